@@ -13,6 +13,7 @@ import (
 type xmlFeedback struct {
 	XMLName   xml.Name `xml:"feedback"`
 	OrgName   string   `xml:"report_metadata>org_name"`
+	Email     string   `xml:"report_metadata>email"`
 	ReportID  string   `xml:"report_metadata>report_id"`
 	Begin     string   `xml:"report_metadata>date_range>begin"`
 	End       string   `xml:"report_metadata>date_range>end"`
@@ -100,6 +101,7 @@ func latin1Reader(charset string, input io.Reader) (io.Reader, error) {
 func (parsed xmlFeedback) convert() Feedback {
 	feedback := Feedback{
 		OrgName:  trim(parsed.OrgName),
+		Email:    trim(parsed.Email),
 		ReportID: trim(parsed.ReportID),
 		Begin:    trim(parsed.Begin),
 		End:      trim(parsed.End),

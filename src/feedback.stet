@@ -6,6 +6,7 @@ import glue
 
 pub data Feedback {
   org_name: Text,
+  email: Text,
   report_id: Text,
   begin: Text,
   end: Text,

@@ -35,6 +35,7 @@ const every_part = """
 test "every part of a report is read" {
   expect Xml.parse(every_part) == Feedback {
     org_name: "Smith & Sons",
+    email: "dmarc@smith.example",
     report_id: "<17@smith.example>",
     begin: "1798761600",
     end: "1798847999",

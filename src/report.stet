@@ -1,0 +1,154 @@
+// A report whose values have been checked. Reports come from strangers, so one that has any
+// unusable value is refused whole.
+import addr { Addr }
+import time { DayNumber }
+import ./domains
+import ./feedback { AuthResult, Feedback, Published, Reason, Record }
+import ./policy { Action, Coverage, Policy }
+
+pub type Count = Int where it >= 0
+
+// Both days are included, and are in UTC.
+pub data Days { first: DayNumber, last: DayNumber } where first <= last
+
+// One DKIM signature or SPF lookup, which may be for any domain.
+pub data Check { domain: Text, is_pass: Bool }
+
+// What a receiver says about one mechanism, DKIM or SPF.
+pub data Evidence {
+  checks: List<Check> = [],
+  is_credited: Bool = false,  // The receiver itself counted the mechanism as a DMARC pass.
+  is_strict: Bool = false,    // The policy demanded exactly the From domain.
+}
+
+// Messages that came from one address and had the same results.
+pub data Row {
+  source: Addr,
+  count: Count,
+  header_from: Text,
+  dkim: Evidence,
+  spf: Evidence,
+  is_marked_forwarded: Bool = false,
+}
+
+pub data Report {
+  reporter: Text,
+  id: Text,
+  domain: Text,
+  days: Days,  // Its messages are counted on the last of them.
+  policy: Policy,
+  rows: List<Row>,
+}
+
+pub data Invalid { element: Text, value: Text }
+
+pub fn Invalid.message(self) -> Text {
+  if @value.is_empty() { return "<{@element}> is missing" }
+  "<{@element}> can't be \"{@value.first_bytes(60)}\""
+}
+
+pub fn Report.read(feedback: Feedback) -> Report {
+  published = feedback.published
+  name = if feedback.org_name.is_empty() { feedback.email } else { feedback.org_name }
+  Report {
+    reporter: required("org_name", name).lower_ascii(),
+    id: required("report_id", feedback.report_id),
+    domain: domains.normalize(required("domain", published.domain)),
+    days: read_days(feedback.begin, feedback.end),
+    policy: read_policy(published),
+    rows: read_rows(feedback.records, published),
+  }
+}
+
+fn required(element: Str, value: Str) -> Text {
+  if value.is_empty() { fail Invalid { element, value } }
+  value
+}
+
+const day_seconds = 24 * 60 * 60
+
+type Seconds = Int where 0 <= it <= time.max_millis / 1000
+
+fn read_seconds(element: Str, value: Str) -> Seconds {
+  number = value.to_int() else fail Invalid { element, value }
+  Seconds.of(number) else fail Invalid { element, value }
+}
+
+// Receivers start their days at different hours, and some end them a second into the next. So a
+// report covers each day whose noon it includes, or if there's none, the day on which it begins.
+fn read_days(begin_text: Str, end_text: Str) -> Days {
+  begin = read_seconds("begin", begin_text)
+  end = read_seconds("end", end_text)
+  if end < begin { fail Invalid { element: "end", value: end_text } }
+
+  first = (begin - day_seconds / 2).ceil_div(day_seconds)
+  last = (end - 1 - day_seconds / 2).floor_div(day_seconds)
+  if first <= last { return Days { first, last } }
+  Days { first: begin / day_seconds, last: begin / day_seconds }
+}
+
+fn read_action(element: Str, value: Str) -> Action {
+  Action.all.first_where(action => value.equals_no_case_ascii(action.word))
+    else fail Invalid { element, value }
+}
+
+fn read_percent(value: Str) -> Coverage {
+  number = value.to_int() else fail Invalid { element: "pct", value }
+  Coverage.of(number) else fail Invalid { element: "pct", value }
+}
+
+// A tag that's left out has its default from the standard.
+fn read_policy(published: Published) -> Policy {
+  domain = read_action("p", published.p)
+  Policy {
+    domain,
+    subdomains: if published.sp.is_empty() { domain } else { read_action("sp", published.sp) },
+    percent: if published.pct.is_empty() { 100 } else { read_percent(published.pct) },
+    is_testing: published.testing.equals_no_case_ascii("y"),
+  }
+}
+
+fn read_rows(records: [Record], published: Published) -> List<Row> {
+  var rows = List<Row>()
+  for record in records {
+    invalid_count = Invalid { element: "count", value: record.count }
+    number = record.count.to_int() else fail invalid_count
+    count = Count.of(number) else fail invalid_count
+
+    // On a day with no mail, some receivers send one record that's blank but for a count of 0.
+    if count == 0 { continue }
+
+    source = addr.parse(record.source_ip)
+      else fail Invalid { element: "source_ip", value: record.source_ip }
+    rows.push(Row {
+      source: source.unmapped(),
+      count,
+      header_from: domains.normalize(record.header_from),
+      dkim: read_evidence(record.dkim, record.evaluated_dkim, published.adkim),
+      spf: read_evidence(record.spf, record.evaluated_spf, published.aspf),
+      is_marked_forwarded: record.reasons.any(means_forwarded),
+    })
+  }
+
+  rows
+}
+
+// Any word but "pass" is a failure, including one that the standard doesn't have.
+fn read_evidence(results: [AuthResult], evaluated: Str, alignment: Str) -> Evidence {
+  Evidence {
+    checks: results.map(found => Check {
+      domain: domains.normalize(found.domain),
+      is_pass: found.outcome.equals_no_case_ascii("pass"),
+    }),
+    is_credited: evaluated.equals_no_case_ascii("pass"),
+    is_strict: alignment.equals_no_case_ascii("s"),
+  }
+}
+
+fn means_forwarded(reason: Reason) -> Bool {
+  match reason.kind.lower_ascii() {
+    "forwarded" | "trusted_forwarder" | "mailing_list" => true
+    "local_policy" => reason.comment.lower_ascii().contains("arc=pass")
+    else => false
+  }
+}

@@ -1,0 +1,82 @@
+import ./samples { january, passing, read_report, record, report_xml }
+
+test "values are read in one spelling, with the standard's defaults" {
+  row = record(
+    "::ffff:192.0.2.1",
+    7,
+    dkim: "Pass Example.COM.",
+    credited: "dkim",
+    from: "EXAMPLE.com",
+  )
+  xml = report_xml(5, [row], reporter: "Big", policy: "<p>Reject</p><aspf>s</aspf>")
+  expect read_report(xml) == Report {
+    reporter: "big",
+    id: "1",
+    domain: "example.com",
+    days: Days { first: january(5), last: january(5) },
+    policy: Policy { domain: :reject, subdomains: :reject },
+    rows: [
+      Row {
+        source: :v4(0xc000_0201),
+        count: 7,
+        header_from: "example.com",
+        dkim: Evidence {
+          checks: [Check { domain: "example.com", is_pass: true }],
+          is_credited: true,
+        },
+        spf: Evidence { is_strict: true },
+      },
+    ],
+  }
+}
+
+test "each tag of a policy is read" {
+  xml = report_xml(5, [], policy: "<p>reject</p><sp>none</sp><pct>5</pct><testing>y</testing>")
+  expect read_report(xml).policy.tags() == "p=reject; sp=none; pct=5; t=y"
+}
+
+test "a reporter with no name goes by its address" {
+  xml = report_xml(5, []).replace("<org_name>big.example</org_name>", "<email>a@b.example</email>")
+  expect read_report(xml).reporter == "a@b.example"
+}
+
+test "a record of no messages is left out" {
+  expect read_report(report_xml(5, [record("", 0)])).rows == []
+}
+
+test "an unusable value refuses the report" {
+  (good, bad, message) = each(
+    (">7<", ">-7<", `<count> can't be "-7"`),
+    (">7<", ">9223372036854775808<", `<count> can't be "9223372036854775808"`),
+    (">7<", "><", "<count> is missing"),
+    ("192.0.2.1", "192.0.2", `<source_ip> can't be "192.0.2"`),
+    ("big.example", "", "<org_name> is missing"),
+    ("<report_id>1", "<report_id>", "<report_id> is missing"),
+    ("<begin>", "<begin>999", `<begin> can't be "9991799107200"`),
+    ("<end>17", "<end>16", `<end> can't be "1699193599"`),
+    ("<p>none", "<p>drop", `<p> can't be "drop"`),
+    ("</p>", "</p><pct>101</pct>", `<pct> can't be "101"`),
+  )
+
+  xml = report_xml(5, [passing("192.0.2.1", 7)]).replace(good, bad)
+  outcome = read_report(xml).id catch Invalid(invalid) { invalid.message() }
+  expect outcome == message
+}
+
+test read_days {
+  "86400", "172799"              => Days { first: 1, last: 1 }
+  "86400", "172800"              => Days { first: 1, last: 1 }
+  "82800", "169200"              => Days { first: 1, last: 1 }
+  "43200", "129600"              => Days { first: 0, last: 0 }
+  "86400", "90000"               => Days { first: 1, last: 1 }
+  "0", "0"                       => Days { first: 0, last: 0 }
+  "0", "604800"                  => Days { first: 0, last: 6 }
+  "253402300799", "253402300799" => Days { first: 2_932_896, last: 2_932_896 }
+}
+
+test means_forwarded {
+  Reason { kind: "Mailing_List", comment: "" }         => true
+  Reason { kind: "local_policy", comment: "arc=pass" } => true
+  Reason { kind: "local_policy", comment: "arc=fail" } => false
+  Reason { kind: "sampled_out", comment: "" }          => false
+}

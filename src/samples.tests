@@ -1,0 +1,71 @@
+// Builds the XML of reports, for the other tests.
+import time
+import ./feedback { Xml }
+import ./report { Report }
+
+// Returns the day number of a date in January 2027, whose 4th is a Monday.
+pub fn january(day: Int) -> Int {
+  time.Date { year: 2027, month: 1, day: 1 }.day_number() + day - 1
+}
+
+// `dkim` and `spf` are empty, or a result and its domain, as in "pass example.com". `credited`
+// names the mechanisms that the receiver counted as a DMARC pass.
+pub fn record(
+  source: Str,
+  count: Int,
+  dkim: Str = "",
+  spf: Str = "",
+  credited: Str = "",
+  from: Str = "example.com",
+  reason: Str = "",
+) -> Text {
+  """
+    <record>
+      <row>
+        <source_ip>{source}</source_ip><count>{count}</count>
+        <policy_evaluated>
+          {verdict("dkim", credited)}{verdict("spf", credited)}<reason><type>{reason}</type></reason>
+        </policy_evaluated>
+      </row>
+      <identifiers><header_from>{from}</header_from></identifiers>
+      <auth_results>{auth_result("dkim", dkim)}{auth_result("spf", spf)}</auth_results>
+    </record>
+    """
+}
+
+fn verdict(mechanism: Str, credited: Str) -> Text {
+  "<{mechanism}>{if credited.contains(mechanism) { "pass" } else { "fail" }}</{mechanism}>"
+}
+
+fn auth_result(mechanism: Str, words: Str) -> Text {
+  (outcome, some(domain)) = words.cut(' ') else return ""
+  "<{mechanism}><domain>{domain}</domain><result>{outcome}</result></{mechanism}>"
+}
+
+pub fn passing(source: Str, count: Int) -> Text {
+  record(source, count, dkim: "pass example.com", spf: "pass example.com", credited: "dkim spf")
+}
+
+// A report on one day of January 2027.
+pub fn report_xml(
+  day: Int,
+  records: [Text],
+  reporter: Str = "big.example",
+  id: Str = "1",
+  domain: Str = "example.com",
+  policy: Str = "<p>none</p>",
+) -> Text {
+  begin = january(day) * 86_400
+  """
+    <feedback>
+      <report_metadata>
+        <org_name>{reporter}</org_name><report_id>{id}</report_id>
+        <date_range><begin>{begin}</begin><end>{begin + 86_399}</end></date_range>
+      </report_metadata>
+      <policy_published><domain>{domain}</domain>{policy}</policy_published>
+      {records.join("")}
+    </feedback>
+    """
+}
+
+pub fn read_report(xml: Str) -> Report { Report.read(Xml.parse(xml)) }
