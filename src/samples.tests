@@ -1,4 +1,4 @@
-// Builds the XML of reports, for the other tests.
+// An owner's list and the XML of reports, for the other tests.
 import time
 import ./feedback { Xml }
 import ./report { Report }
@@ -69,3 +69,16 @@ pub fn report_xml(
 }
 
 pub fn read_report(xml: Str) -> Report { Report.read(Xml.parse(xml)) }
+
+pub const owner_list = `
+  {
+    "domain": "example.com",
+    "allowed_failure_percent": 2,
+    "min_days": 2,
+    "services": [
+      {"name": "Office", "ranges": ["192.0.2.0/24", "2001:db8::/48"]},
+      {"name": "News", "ranges": ["198.51.100.0/24"]},
+      {"name": "Billing", "ranges": ["192.0.2.200"]}
+    ]
+  }
+  `
