@@ -1,0 +1,77 @@
+// The reports that count. Each is here once, however often it was sent.
+import time { DayNumber }
+import ./report { Count, Report, Row }
+
+// An id is only unique to its reporter, and some reporters use it again for another domain or day.
+pub data Identity { reporter: Text, id: Text, domain: Text, day: DayNumber }
+
+pub fn identity_of(report: Report) -> Identity {
+  Identity {
+    reporter: report.reporter,
+    id: report.id,
+    domain: report.domain,
+    day: report.days.last,
+  }
+}
+
+pub data Entry { file: Text, report: Report }
+
+pub type Ledger {
+  pub readonly entries: Map<Identity, Entry> = Map(),
+  pub readonly total: Count = 0,
+}
+  // Each report is kept under its own identity, so no two have the same one.
+  claim every identity, entry in @entries { identity == identity_of(entry.report) }
+  claim @total == @entries.values().sum(entry => entry.report.rows.sum(row => row.count))
+
+pub fn Ledger.new() -> Ledger { Ledger {} }
+
+pub type Outcome =
+  | accepted
+  | resent
+  | conflicting(first_file: Text)  // It was sent before, and said something else.
+  | too_many_messages              // The total wouldn't fit in an Int.
+
+pub fn Ledger.add(edit self, file: Str, report: Report) -> Outcome {
+  claim (result is :resent | :conflicting(_)) == (old @entries).has(identity_of(report))
+  claim if result is :too_many_messages {
+    old @total + report.rows.sum(row => row.count) > Int.max_value()
+  }
+
+  claim if result is :accepted {
+    @entries.get(identity_of(report)) is some(entry)
+      and entry.report == report
+      and @total == old @total + report.rows.sum(row => row.count)
+  } else {
+    identical(self, old self)
+  }
+
+  claim every other: Identity {
+    other == identity_of(report) or @entries.get(other) == (old @entries).get(other)
+  }
+
+  identity = identity_of(report)
+  if @entries.get(identity) is some(first) {
+    return if says_the_same(first.report, report) { :resent } else { :conflicting(first.file) }
+  }
+
+  var total = @total
+  for row in report.rows {
+    total = total.checked_add(row.count) else return :too_many_messages
+  }
+
+  @entries[identity] = Entry { file, report }
+  @total = total
+  :accepted
+}
+
+// A receiver that writes a report again may put its rows in another order.
+fn says_the_same(a: Report, b: Report) -> Bool {
+  a.days == b.days and a.policy == b.policy and occurrences(a.rows) == occurrences(b.rows)
+}
+
+fn occurrences(rows: [Row]) -> Map<Row, Int> {
+  var counts = Map<Row, Int>()
+  for row in rows { counts.increment(row) }
+  counts
+}

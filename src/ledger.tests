@@ -1,0 +1,53 @@
+import ./samples { passing, read_report, record, report_xml }
+
+fn two_rows() -> List<Text> { [passing("192.0.2.1", 5), record("203.0.113.1", 2)] }
+
+fn ledger_with_one_report() -> Ledger {
+  var ledger = Ledger.new()
+  expect ledger.add("first.xml", read_report(report_xml(5, two_rows()))) == :accepted
+  ledger
+}
+
+test "a resent report is dropped, even with its rows in another order" {
+  var ledger = ledger_with_one_report()
+  xml = each(
+    report_xml(5, two_rows()),
+    report_xml(5, two_rows().reversed()),
+    report_xml(5, two_rows(), reporter: "BIG.example", domain: "Example.com."),
+  )
+
+  expect ledger.add("again.xml", read_report(xml)) == :resent
+  expect ledger.total == 7
+}
+
+test "a report that was sent again with other contents is a conflict, and the first one counts" {
+  var ledger = ledger_with_one_report()
+  xml = each(
+    report_xml(5, two_rows()[..1]),
+    report_xml(5, two_rows() + two_rows()),
+    report_xml(5, two_rows(), policy: "<p>reject</p>"),
+  )
+
+  expect ledger.add("again.xml", read_report(xml)) == :conflicting("first.xml")
+  expect ledger.total == 7
+}
+
+test "another reporter, id, domain or day makes another report" {
+  var ledger = ledger_with_one_report()
+  xml = each(
+    report_xml(5, two_rows(), reporter: "small.example"),
+    report_xml(5, two_rows(), id: "2"),
+    report_xml(5, two_rows(), domain: "shop.example.com"),
+    report_xml(6, two_rows()),
+  )
+
+  expect ledger.add("other.xml", read_report(xml)) == :accepted
+  expect ledger.total == 14
+}
+
+test "a report that would overflow the total is refused" {
+  var ledger = ledger_with_one_report()
+  huge = read_report(report_xml(6, [passing("192.0.2.1", Int.max_value() - 6)]))
+  expect ledger.add("huge.xml", huge) == :too_many_messages
+  expect ledger.total == 7 and ledger.entries.size == 1
+}
