@@ -1,0 +1,52 @@
+// Writes what the command prints.
+import ./intake { Intake }
+import ./layout { Page, counted, day_range }
+
+pub fn write(intake: Intake) -> Text {
+  var page = Page.new()
+  write_overview(edit page, intake)
+  write_set_aside(edit page, intake)
+  page.text
+}
+
+fn write_overview(edit page: Page, intake: Intake) {
+  messages = counted(intake.ledger.total, "message", "messages")
+  reports = counted(intake.ledger.entries.size, "report", "reports")
+  days = intake.ledger.entries.map((_, entry) => entry.report.days.last)
+  dates = if (days.min(), days.max()) is (some(first), some(last)) {
+    ", {day_range(first, last)}"
+  } else {
+    ""
+  }
+
+  page.line("{intake.domain}: {messages} in {reports}{dates}")
+}
+
+fn write_set_aside(edit page: Page, intake: Intake) {
+  if intake.set_aside.is_empty() { return }
+
+  page.heading("Not counted")
+  var resent = 0, outside = 0, other_domains = Map<Text, Int>()
+  for item in intake.set_aside {
+    match item.reason {
+      :resent => resent += 1
+      :outside_period => outside += 1
+      :other_domain(domain) => other_domains.increment(domain)
+      :conflicting(first) => page.line("  {item.file} is the same report as {first}, but differs")
+      :unreadable(why) => page.line("  {item.file} can't be read: {why}")
+    }
+  }
+
+  if resent > 0 {
+    page.line("  {counted(resent, "resent report", "resent reports")}")
+  }
+
+  if outside > 0 {
+    before = if intake.period.since is some(since) { "before {since} or " } else { "" }
+    page.line("  {counted(outside, "report", "reports")} dated {before}after {intake.period.until}")
+  }
+
+  for domain, count in other_domains {
+    page.line("  {counted(count, "report", "reports")} about {domain}")
+  }
+}
