@@ -34,6 +34,7 @@ pub type Outcome =
 
 pub fn Ledger.add(edit self, file: Str, report: Report) -> Outcome {
   claim (result is :resent | :conflicting(_)) == (old @entries).has(identity_of(report))
+  claim @entries.size == old @entries.size + if result is :accepted { 1 } else { 0 }
   claim if result is :too_many_messages {
     old @total + report.rows.sum(row => row.count) > Int.max_value()
   }

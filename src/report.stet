@@ -120,10 +120,13 @@ fn read_rows(records: [Record], published: Published) -> List<Row> {
 
     source = addr.parse(record.source_ip)
       else fail Invalid { element: "source_ip", value: record.source_ip }
+
+    // Some receivers leave this blank.
+    from = if record.header_from.is_empty() { published.domain } else { record.header_from }
     rows.push(Row {
       source: source.unmapped(),
       count,
-      header_from: domains.normalize(record.header_from),
+      header_from: domains.normalize(from),
       dkim: read_evidence(record.dkim, record.evaluated_dkim, published.adkim),
       spf: read_evidence(record.spf, record.evaluated_spf, published.aspf),
       is_marked_forwarded: record.reasons.any(means_forwarded),

@@ -1,0 +1,53 @@
+import ./samples { owner_list, read_report, record, report_xml }
+
+fn examine_xml(row: Str, policy: Str = "<p>none</p>", list: Str = owner_list) -> Findings {
+  examine(Owner.read(list), read_report(report_xml(5, [row], policy: policy)).rows[0])
+}
+
+// Gives the same result to each mechanism in turn, and expects the same finding.
+fn finding_for(outcome: Str, is_credited: Bool, from: Str) -> Finding {
+  credited = if is_credited { "dkim spf" } else { "" }
+  dkim = examine_xml(record("192.0.2.1", 1, dkim: outcome, credited: credited, from: from))
+  spf = examine_xml(record("192.0.2.1", 1, spf: outcome, credited: credited, from: from))
+  expect dkim.dkim == spf.spf
+  expect dkim.is_pass() == (dkim.dkim == :aligned) and spf.is_pass() == dkim.is_pass()
+  dkim.dkim
+}
+
+test finding_for {
+  "pass example.com", true, "example.com"           => :aligned
+  "pass bounce.example.com", true, "a.example.com"  => :aligned
+  "pass example.com", true, ""                      => :aligned
+  "pass example.com", false, "example.com"          => :uncredited
+  "temperror example.com", true, "example.com"      => :broken("example.com")
+  "pass mailer.example", true, "example.com"        => :unrelated("mailer.example")
+  "pass notexample.com", true, "example.com"        => :unrelated("notexample.com")
+  "pass example.com.evil.test", true, "example.com" => :unrelated("example.com.evil.test")
+  "pass com", true, "example.com"                   => :unrelated("com")
+  "pass example.com", true, "evil.test"             => :foreign_from("evil.test")
+  "fail mailer.example", false, "example.com"       => :absent
+  "", true, "example.com"                           => :absent
+}
+
+test "someone else's good signature doesn't make up for the owner's broken one" {
+  theirs = "<dkim><domain>mailer.example</domain><result>pass</result></dkim>"
+  row = record("192.0.2.1", 1, dkim: "fail example.com", credited: "dkim")
+  expect examine_xml(row.replace("<auth_results>", "<auth_results>{theirs}"))
+    == Findings { dkim: :broken("example.com"), spf: :absent }
+}
+
+test "strict alignment applies to its own mechanism" {
+  outcome = "pass mail.example.com"
+  row = record("192.0.2.1", 1, dkim: outcome, spf: outcome, credited: "dkim spf")
+  expect examine_xml(row, "<p>none</p><adkim>s</adkim>")
+    == Findings { dkim: :inexact("mail.example.com"), spf: :aligned }
+  expect examine_xml(row, "<p>none</p><aspf>s</aspf>")
+    == Findings { dkim: :aligned, spf: :inexact("mail.example.com") }
+}
+
+test "a parent domain is related only if the owner says so" {
+  row = record("192.0.2.1", 1, dkim: "pass example.com", credited: "dkim", from: "a.example.com")
+  list = `{"domain": "a.example.com", "organization": "example.com", "services": []}`
+  expect examine_xml(row, list: list).is_pass()
+  expect not examine_xml(row, list: `{"domain": "a.example.com", "services": []}`).is_pass()
+}
