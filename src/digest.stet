@@ -1,10 +1,13 @@
 // Writes what the command prints.
 import ./intake { Intake }
-import ./layout { Page, counted, day_range }
+import ./layout { Page, counted, day_range, failure_rate }
+import ./owner { Owner }
+import ./traffic { Group, Tally, Traffic }
 
-pub fn write(intake: Intake) -> Text {
+pub fn write(owner: Owner, intake: Intake, traffic: Traffic) -> Text {
   var page = Page.new()
   write_overview(edit page, intake)
+  write_groups(edit page, owner, traffic)
   write_set_aside(edit page, intake)
   page.text
 }
@@ -20,6 +23,29 @@ fn write_overview(edit page: Page, intake: Intake) {
   }
 
   page.line("{intake.domain}: {messages} in {reports}{dates}")
+}
+
+fn write_groups(edit page: Page, owner: Owner, traffic: Traffic) {
+  var rows: List<List<Text>> = [["Sender", "Messages", "Failed", "Rate"]]
+  for group in owner.services.map(name => Group.service(name)) + [:forwarding, :unknown] {
+    rows.push(tally_cells(title_of(group), Tally.of(traffic.mail_of(group))))
+  }
+
+  rows.push(tally_cells("Total", Tally.of(traffic.batches)))
+  page.heading("Senders")
+  page.columns(rows, [:left, :right, :right, :right])
+}
+
+fn title_of(group: Group) -> Text {
+  match group {
+    :service(name) => name
+    :forwarding => "Likely forwarding"
+    :unknown => "Unknown senders"
+  }
+}
+
+fn tally_cells(title: Str, tally: Tally) -> List<Text> {
+  [title, tally.messages.with_commas(), tally.failed.with_commas(), failure_rate(tally)]
 }
 
 fn write_set_aside(edit page: Page, intake: Intake) {

@@ -2,6 +2,9 @@
 // goes through here has its control characters replaced.
 import printf
 import time { Date, DayNumber }
+import unicode { Align }
+import ./owner { Percent }
+import ./traffic { Tally }
 
 pub type Page { pub readonly text: Text = "" }
 
@@ -12,6 +15,18 @@ pub fn Page.line(edit self, line: Str) { @text.add("{printf.replace_control_char
 pub fn Page.heading(edit self, title: Str) {
   @text.add("\n")
   @line(title.upper_ascii())
+}
+
+pub fn Page.columns(edit self, rows: [List<Text>], alignments: [Align]) {
+  for line in unicode.format_table(rows, alignments).lines() { @line("  {line}") }
+}
+
+// This rounds up, so that a rate which is over the allowance never looks as if it met it.
+pub fn failure_rate(tally: Tally) -> Text {
+  if tally.messages == 0 { return "-" }
+  whole: Percent = 100
+  rate = whole.mul_div(tally.failed, tally.messages, :up) else panic("a share is at most the whole")
+  "{rate}%"
 }
 
 pub fn counted(count: Int, singular: Str, plural: Str) -> Text {
@@ -25,3 +40,10 @@ pub fn day_range(first: DayNumber, last: DayNumber) -> Text {
 
 expect counted(1, "day", "days") == "1 day" and counted(1200, "day", "days") == "1,200 days"
 expect day_range(0, 0) == "1970-01-01" and day_range(0, 1) == "1970-01-01 to 1970-01-02"
+
+test failure_rate {
+  Tally { messages: 0, failed: 0 }                             => "-"
+  Tally { messages: 200, failed: 3 }                           => "1.50%"
+  Tally { messages: 1_000_000, failed: 1 }                     => "0.01%"
+  Tally { messages: Int.max_value(), failed: Int.max_value() } => "100.00%"
+}

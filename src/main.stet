@@ -9,6 +9,7 @@ import ./digest
 import ./folder
 import ./intake { Intake, Period }
 import ./owner { InvalidList, Owner }
+import ./traffic { Traffic }
 
 // Says which senders a stricter DMARC policy would hurt. LIST is a JSON file that names your domain
 // and its services, and FOLDER holds the reports.
@@ -46,7 +47,7 @@ fn run(options: Options) -> Text {
     fail BadInput { message: "{e.unquoted()}" }
   }
 
-  digest.write(intake)
+  digest.write(owner, intake, Traffic.of(owner, intake.ledger))
 }
 
 fn report_error(exit_code: u8, message: Str) -> u8 {

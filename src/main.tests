@@ -47,6 +47,29 @@ test "every file is counted or accounted for" with scenarios {
   })
 }
 
+test "messages are grouped by sender" with scenarios {
+  with_tool(() => {
+    write_file("reports/b.xml", report_xml(6, [
+      record("2001:db8::1", 10),
+      record("198.51.100.7", 40, spf: "pass mailer.example", credited: "spf"),
+      record("203.0.113.1", 6, dkim: "pass example.com", credited: "dkim"),
+      record("203.0.113.2", 2, reason: "forwarded"),
+      record("203.0.113.3", 300),
+    ]))
+
+    expect digest_until(6).stdout.contains("""
+      SENDERS
+        Sender             Messages  Failed     Rate
+        Office                1,010      10    1.00%
+        News                     40      40  100.00%
+        Billing                   0       0        -
+        Likely forwarding         8       2   25.00%
+        Unknown senders         300     300  100.00%
+        Total                 1,358     352   25.93%
+      """)
+  })
+}
+
 test "a report from the future doesn't count" with scenarios {
   with_tool(() => {
     write_file("reports/b.xml", report_xml(400, [passing("192.0.2.1", 1)]))

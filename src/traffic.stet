@@ -1,0 +1,94 @@
+// Sorts the accepted messages into groups: each known service, likely forwarding and unknown
+// senders.
+import addr { Addr }
+import time { DayNumber }
+import ./alignment { Findings, examine }
+import ./ledger { Entry, Ledger }
+import ./owner { Owner }
+import ./report { Count, Row }
+
+pub type Group = service(Text) | forwarding | unknown
+
+// One row of a report, once it's been judged.
+pub data Batch { day: DayNumber, source: Addr, count: Count, findings: Findings, group: Group }
+
+pub fn Batch.failed(self) -> Count {
+  if @findings.is_pass() { 0 } else { @count }
+}
+
+pub fn Batch.of(owner: Owner, day: DayNumber, row: Row) -> Batch {
+  claim result.day == day and result.count == row.count and result.findings == examine(owner, row)
+
+  // A known service's mail is always its own, so its failures can't be put down to forwarding.
+  claim if owner.service_at(row.source) is some(name) { result.group == :service(name) }
+  claim if result.group is :service(name) { owner.service_at(row.source) == name }
+
+  findings = examine(owner, row)
+  group: Group = if owner.service_at(row.source) is some(name) {
+    :service(name)
+  } else if looks_forwarded(row, findings) {
+    :forwarding
+  } else {
+    :unknown
+  }
+
+  Batch { day, source: row.source, count: row.count, findings, group }
+}
+
+// Forwarding keeps a signature and loses SPF. A broken signature isn't evidence, since anyone can
+// add one.
+fn looks_forwarded(row: Row, findings: Findings) -> Bool {
+  row.is_marked_forwarded or (findings.dkim is :aligned and findings.spf is not :aligned)
+}
+
+pub fn batches_of(owner: Owner, entry: Entry) -> List<Batch> {
+  claim result.sum(batch => batch.count) == entry.report.rows.sum(row => row.count)
+
+  entry.report.rows.map(row => Batch.of(owner, entry.report.days.last, row))
+}
+
+pub type Traffic { pub readonly batches: List<Batch>, pub readonly groups: Map<Group, List<Batch>> }
+  claim every batch in @batches { @groups.has(batch.group) }
+  claim every group, members in @groups {
+    members == @batches.filter(batch => batch.group == group)
+  }
+
+pub fn Traffic.of(owner: Owner, ledger: Ledger) -> Traffic {
+  claim result.batches == ledger.entries.values().flat_map(entry => batches_of(owner, entry))
+
+  // The groups' message counts add up to the accepted total.
+  claim result.groups.values().sum(members => members.sum(batch => batch.count)) == ledger.total
+
+  var batches = List<Batch>()
+  for _, entry in ledger.entries { batches.append(batches_of(owner, entry)) }
+  proof no_message_is_lost(owner, ledger.entries.values())
+
+  groups = batches.group_by(batch => batch.group)
+  proof sum_by_groups(batches, batch => batch.group, groups, batch => batch.count)
+  Traffic { batches, groups }
+}
+
+proof fn no_message_is_lost(owner: Owner, entries: [Entry]) {
+  claim entries.flat_map(entry => batches_of(owner, entry)).sum(batch => batch.count)
+    == entries.sum(entry => entry.report.rows.sum(row => row.count))
+
+  if entries.size > 0 { no_message_is_lost(owner, entries[..entries.size - 1]) }
+}
+
+pub fn Traffic.mail_of(self, group: Group) -> [Batch] {
+  claim result == @batches.filter(batch => batch.group == group)
+
+  @groups.get(group) else []
+}
+
+pub data Tally { messages: Count, failed: Count }
+
+pub fn Tally.of(batches: [Batch]) -> Tally {
+  claim result.messages == batches.sum(batch => batch.count)
+  claim result.failed == batches.sum(batch => batch.failed())
+
+  Tally {
+    messages: batches.sum(batch => batch.count),
+    failed: batches.sum(batch => batch.failed()),
+  }
+}

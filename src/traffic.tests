@@ -1,0 +1,23 @@
+import ./samples { owner_list, passing, read_report, record, report_xml }
+
+fn group_of(row: Str) -> Group {
+  Batch.of(Owner.read(owner_list), 0, read_report(report_xml(5, [row])).rows[0]).group
+}
+
+test "a listed address is its service's, however forwarded its mail looks" {
+  expect group_of(record("192.0.2.1", 1, reason: "forwarded")) == :service("Office")
+  expect group_of(record("::ffff:198.51.100.1", 1, dkim: "pass example.com", credited: "dkim"))
+    == :service("News")
+}
+
+test "other mail is likely forwarded if only its signature survived, or the receiver says so" {
+  expect group_of(record("203.0.113.1", 1, dkim: "pass example.com", credited: "dkim"))
+    == :forwarding
+  expect group_of(record("203.0.113.1", 1, reason: "mailing_list")) == :forwarding
+}
+
+test "anything else is from an unknown sender, even if it passes" {
+  expect group_of(passing("203.0.113.1", 1)) == :unknown
+  expect group_of(record("203.0.113.1", 1, dkim: "fail example.com")) == :unknown
+  expect group_of(record("203.0.113.1", 1, dkim: "pass evil.test", credited: "dkim")) == :unknown
+}
