@@ -1,4 +1,5 @@
 // Writes what the command prints.
+import ./advice
 import ./intake { Intake }
 import ./layout { Page, counted, day_range, failure_rate }
 import ./owner { Owner }
@@ -15,7 +16,7 @@ pub fn write(owner: Owner, intake: Intake, traffic: Traffic) -> Text {
 fn write_overview(edit page: Page, intake: Intake) {
   messages = counted(intake.ledger.total, "message", "messages")
   reports = counted(intake.ledger.entries.size, "report", "reports")
-  days = intake.ledger.entries.map((_, entry) => entry.report.days.last)
+  days = advice.report_days(intake)
   dates = if (days.min(), days.max()) is (some(first), some(last)) {
     ", {day_range(first, last)}"
   } else {

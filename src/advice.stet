@@ -1,0 +1,119 @@
+// Decides whether the owner should tighten the policy, and what stands in the way.
+import time { DayNumber }
+import ./intake { Intake }
+import ./owner { Allowance, Owner }
+import ./policy { Policy }
+import ./traffic { Batch, Tally, Traffic }
+
+pub const week = 7
+
+pub type Obstacle =
+  | failing(service: Text)
+  | uncounted_files(count: Int)
+  | too_few_days(count: Int)
+  | no_recent_report
+  | no_known_mail
+
+pub type Advice = tighten(Policy) | already_strictest | wait(List<Obstacle>)
+
+pub fn advise(owner: Owner, intake: Intake, traffic: Traffic) -> Advice {
+  // Tightening is never recommended while a known service exceeds the allowed failure rate.
+  claim if result is not :wait(_) {
+    every name in owner.services {
+      is_healthy(traffic.batches.filter(batch => batch.group == :service(name)), owner.allowance)
+    }
+  }
+
+  claim if result is not :wait(_) {
+    every item in intake.set_aside { not item.reason.is_problem() }
+  }
+
+  // The services that are blamed are exactly those that exceed it.
+  claim if result is :wait(obstacles) {
+    every name in owner.services {
+      obstacles.has(:failing(name)) != is_healthy(
+        traffic.batches.filter(batch => batch.group == :service(name)),
+        owner.allowance,
+      )
+    }
+  }
+
+  var obstacles = failing_services(owner, traffic).map(name => Obstacle.failing(name))
+  obstacles.append(evidence_obstacles(owner, intake, traffic))
+  if not obstacles.is_empty() { return :wait(obstacles) }
+
+  policy = current_policy(intake) else panic("having no reports is an obstacle")
+  if policy.stricter() is some(next) { :tighten(next) } else { :already_strictest }
+}
+
+// The failure rate is allowed over all of a service's mail, and over its latest week of mail.
+pub spec fn is_healthy(mail: [Batch], allowance: Allowance) -> Bool {
+  is_allowed(mail, allowance)
+    and is_allowed(mail.filter(batch => mail.all(other => other.day - batch.day < 7)), allowance)
+}
+
+// The allowance's units are hundredths of a percent.
+pub spec fn is_allowed(mail: [Batch], allowance: Allowance) -> Bool {
+  mail.sum(batch => batch.failed()) * 10_000 <= allowance.units * mail.sum(batch => batch.count)
+}
+
+fn failing_services(owner: Owner, traffic: Traffic) -> List<Text> {
+  owner.services.filter(name => is_failing(traffic.mail_of(:service(name)), owner.allowance))
+}
+
+fn is_failing(mail: [Batch], allowance: Allowance) -> Bool {
+  claim result == not is_healthy(mail, allowance)
+
+  exceeds(Tally.of(mail), allowance) or exceeds(Tally.of(latest_week(mail)), allowance)
+}
+
+pub fn exceeds(tally: Tally, allowance: Allowance) -> Bool {
+  i128(tally.failed) * 10_000 > i128(allowance.units) * i128(tally.messages)
+}
+
+// The week ends with the service's own latest mail, so that it covers one that sends only monthly.
+pub fn latest_week(mail: [Batch]) -> List<Batch> {
+  claim result == mail.filter(batch => mail.all(other => other.day - batch.day < 7))
+
+  latest = mail.max_by(batch => batch.day) else return []
+  mail.filter(batch => latest.day - batch.day < week)
+}
+
+// Returns the reasons why the reports can't show that tightening is safe.
+fn evidence_obstacles(owner: Owner, intake: Intake, traffic: Traffic) -> List<Obstacle> {
+  claim if intake.set_aside.any(item => item.reason.is_problem()) { result.size > 0 }
+  claim every obstacle in result { obstacle is not :failing(_) }
+
+  var obstacles = List<Obstacle>()
+  problems = intake.set_aside.count(item => item.reason.is_problem())
+  if problems > 0 { obstacles.push(:uncounted_files(problems)) }
+
+  days = Set.of(report_days(intake))
+  if days.size < owner.min_days { obstacles.push(:too_few_days(days.size)) }
+  today = intake.period.until.day_number()
+  if not days.any(day => today - day < week) { obstacles.push(:no_recent_report) }
+  if not traffic.batches.any(batch => batch.group is :service(_)) { obstacles.push(:no_known_mail) }
+  obstacles
+}
+
+pub fn report_days(intake: Intake) -> List<DayNumber> {
+  intake.ledger.entries.map((_, entry) => entry.report.days.last)
+}
+
+// Returns the policy in the newest report. A subdomain may have its own, so reports on the domain
+// itself come first. On the day of a change receivers disagree, and the weaker policy is taken.
+pub fn current_policy(intake: Intake) -> Policy? {
+  candidates = intake.ledger.entries.map(
+    (_, entry) => (
+      (entry.report.domain == intake.domain, entry.report.days.last, weakness(entry.report.policy)),
+      entry.report.policy,
+    )
+  )
+
+  (_, policy) = try candidates.max_by(((rank, _)) => rank)
+  policy
+}
+
+fn weakness(policy: Policy) -> (Int, Int, Int, Bool) {
+  (-Int(policy.domain), -Int(policy.subdomains), -policy.percent, policy.is_testing)
+}

@@ -1,0 +1,66 @@
+import time { Date }
+import ./intake { Period }
+import ./samples { january, owner_list, passing, read_report, record, report_xml }
+
+// The sample list allows 2% to fail, and asks for reports on two days.
+fn advice_on(reports: [Text], today: Int = 30) -> Advice {
+  owner = Owner.read(owner_list)
+  period = Period { since: none, until: Date.from_day_number(january(today)) }
+  var intake = Intake.new(owner.domain, period)
+  for xml in reports { intake.add("file", read_report(xml)) }
+  advise(owner, intake, Traffic.of(owner, intake.ledger))
+}
+
+fn office(day: Int, passed: Int, failed: Int, policy: Str = "<p>none</p>") -> Text {
+  report_xml(day, [passing("192.0.2.1", passed), record("192.0.2.1", failed)], policy: policy)
+}
+
+fn to_quarantine() -> Advice {
+  :tighten(Policy { domain: :quarantine, subdomains: :quarantine })
+}
+
+test "a service may fail exactly as much as is allowed, and no more" {
+  scale = each(1, 1_000_000_000_000_000)
+  good = office(29, 98 * scale, 0)
+  expect advice_on([good, office(30, 0, 2 * scale)]) == to_quarantine()
+  expect advice_on([good, office(30, 0, 2 * scale + 1)]) == :wait([:failing("Office")])
+}
+
+test "a large healthy service doesn't hide a small broken one" {
+  billing = report_xml(30, [record("192.0.2.200", 1)])
+  expect advice_on([office(29, 1_000_000, 0), billing]) == :wait([:failing("Billing")])
+}
+
+test "a long good record doesn't hide a new fault, even if the service has been quiet since" {
+  news = report_xml(30, [passing("198.51.100.1", 1)])
+  expect advice_on([office(10, 1, 1), news, office(3, 1000, 0)]) == :wait([:failing("Office")])
+  expect advice_on([office(10, 1, 1), news, office(4, 1000, 0)]) == to_quarantine()
+}
+
+test "a good week doesn't make up for a bad record" {
+  expect advice_on([office(1, 0, 50), office(30, 100, 0)]) == :wait([:failing("Office")])
+}
+
+test "failures by forwarders and strangers are no obstacle" {
+  others =
+    report_xml(30, [record("203.0.113.1", 900), record("203.0.113.2", 900, reason: "forwarded")])
+  expect advice_on([office(29, 10, 0), others]) == to_quarantine()
+}
+
+test "thin, old or doubtful evidence is an obstacle" {
+  expect advice_on([]) == :wait([:too_few_days(0), :no_recent_report, :no_known_mail])
+  expect advice_on([office(30, 10, 0), report_xml(30, [], id: "2")]) == :wait([:too_few_days(1)])
+  expect advice_on([office(22, 10, 0), office(23, 10, 0)]) == :wait([:no_recent_report])
+  expect advice_on([office(22, 10, 0), office(24, 10, 0)]) == to_quarantine()
+  expect advice_on([report_xml(29, []), report_xml(30, [passing("203.0.113.1", 5)])])
+    == :wait([:no_known_mail])
+  expect advice_on([office(29, 10, 0), office(30, 10, 0), office(30, 0, 10)])
+    == :wait([:uncounted_files(1)])
+}
+
+test "the step starts from the newest policy of the domain itself" {
+  rejecting = office(29, 10, 0, "<p>reject</p>")
+  expect advice_on([rejecting, office(28, 10, 0)]) == :already_strictest
+  expect advice_on([rejecting, report_xml(30, [], domain: "a.example.com")]) == :already_strictest
+  expect advice_on([rejecting, report_xml(29, [], id: "2"), office(28, 10, 0)]) == to_quarantine()
+}
