@@ -16,6 +16,10 @@ pub type Obstacle =
 
 pub type Advice = tighten(Policy) | already_strictest | wait(List<Obstacle>)
 
+pub fn Advice.blames(self, service: Str) -> Bool {
+  self is :wait(obstacles) and obstacles.has(:failing(service))
+}
+
 pub fn advise(owner: Owner, intake: Intake, traffic: Traffic) -> Advice {
   // Tightening is never recommended while a known service exceeds the allowed failure rate.
   claim if result is not :wait(_) {

@@ -1,14 +1,16 @@
 // Writes what the command prints.
-import ./advice
+import ./advice { Advice, report_days }
 import ./intake { Intake }
 import ./layout { Page, counted, day_range, failure_rate }
 import ./owner { Owner }
 import ./traffic { Group, Tally, Traffic }
+import ./verdict
 
-pub fn write(owner: Owner, intake: Intake, traffic: Traffic) -> Text {
+pub fn write(owner: Owner, intake: Intake, traffic: Traffic, advice: Advice) -> Text {
   var page = Page.new()
   write_overview(edit page, intake)
-  write_groups(edit page, owner, traffic)
+  verdict.write(edit page, owner, intake, traffic, advice)
+  write_groups(edit page, owner, traffic, advice)
   write_set_aside(edit page, intake)
   page.text
 }
@@ -16,7 +18,7 @@ pub fn write(owner: Owner, intake: Intake, traffic: Traffic) -> Text {
 fn write_overview(edit page: Page, intake: Intake) {
   messages = counted(intake.ledger.total, "message", "messages")
   reports = counted(intake.ledger.entries.size, "report", "reports")
-  days = advice.report_days(intake)
+  days = report_days(intake)
   dates = if (days.min(), days.max()) is (some(first), some(last)) {
     ", {day_range(first, last)}"
   } else {
@@ -26,10 +28,12 @@ fn write_overview(edit page: Page, intake: Intake) {
   page.line("{intake.domain}: {messages} in {reports}{dates}")
 }
 
-fn write_groups(edit page: Page, owner: Owner, traffic: Traffic) {
+fn write_groups(edit page: Page, owner: Owner, traffic: Traffic, advice: Advice) {
   var rows: List<List<Text>> = [["Sender", "Messages", "Failed", "Rate"]]
   for group in owner.services.map(name => Group.service(name)) + [:forwarding, :unknown] {
-    rows.push(tally_cells(title_of(group), Tally.of(traffic.mail_of(group))))
+    var cells = tally_cells(title_of(group), Tally.of(traffic.mail_of(group)))
+    if group is :service(name) and advice.blames(name) { cells.push("misconfigured") }
+    rows.push(cells)
   }
 
   rows.push(tally_cells("Total", Tally.of(traffic.batches)))

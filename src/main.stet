@@ -1,10 +1,13 @@
 // mail-readiness LIST FOLDER [--since DATE] [--until DATE]
 //
-// Digests a folder of DMARC aggregate reports for the owner of a domain.
+// Digests a folder of DMARC aggregate reports for the owner of a domain. Exits with 0 if nothing
+// stands in the way of a stricter policy, 1 if something does, 2 for a mistake in the command or
+// the list, and 3 if output was lost.
 import cli
 import io
 import system
 import time { Date }
+import ./advice { Advice, advise }
 import ./digest
 import ./folder
 import ./intake { Intake, Period }
@@ -35,7 +38,7 @@ fn read_owner(list: cli.File) -> Owner {
   }
 }
 
-fn run(options: Options) -> Text {
+fn run(options: Options) -> (Text, Advice) {
   period = Period { since: options.since, until: options.until else time.date(Clock.now()) }
   if period.since is some(since) and since > period.until {
     fail BadInput { message: "--since is after {period.until}" }
@@ -47,7 +50,9 @@ fn run(options: Options) -> Text {
     fail BadInput { message: "{e.unquoted()}" }
   }
 
-  digest.write(owner, intake, Traffic.of(owner, intake.ledger))
+  traffic = Traffic.of(owner, intake.ledger)
+  advice = advise(owner, intake, traffic)
+  (digest.write(owner, intake, traffic, advice), advice)
 }
 
 fn report_error(exit_code: u8, message: Str) -> u8 {
@@ -56,10 +61,10 @@ fn report_error(exit_code: u8, message: Str) -> u8 {
 
 fn main() -> u8 {
   options = cli.read<Options>("mail-readiness") catch e { return cli.report(e) }
-  text = run(options) catch e { return report_error(2, e.message) }
+  (text, advice) = run(options) catch e { return report_error(2, e.message) }
   io.write_stdout(text) catch e {
     return report_error(3, "the output is incomplete: {e.text()}")
   }
 
-  0
+  if advice is :wait(_) { 1 } else { 0 }
 }

@@ -61,12 +61,57 @@ test "messages are grouped by sender" with scenarios {
       SENDERS
         Sender             Messages  Failed     Rate
         Office                1,010      10    1.00%
-        News                     40      40  100.00%
+        News                     40      40  100.00%  misconfigured
         Billing                   0       0        -
         Likely forwarding         8       2   25.00%
         Unknown senders         300     300  100.00%
         Total                 1,358     352   25.93%
       """)
+  })
+}
+
+test "healthy services get the next step, and exit with 0" with scenarios {
+  with_tool(() => {
+    others = [record("203.0.113.1", 1, reason: "forwarded"), record("203.0.113.2", 30)]
+    write_file("reports/b.xml", report_xml(6, others + [passing("198.51.100.7", 40)]))
+    outcome = digest_until(6)
+    expect outcome.exit_code == 0 and outcome.stdout.contains("""
+      ADVICE AS OF 2027-01-06
+        Your policy is p=none; sp=none.
+        Ready to tighten it to p=quarantine; sp=quarantine.
+        Bear in mind:
+        - Billing sent nothing that was reported, so it's untested.
+        - 1 message failed after likely forwarding.
+        - 30 messages from unknown senders failed. Check that none is yours.
+      """)
+  })
+}
+
+test "each obstacle is named, and exits with 1" with scenarios {
+  with_tool(() => {
+    write_file("reports/b.xml", report_xml(5, [record("192.0.2.1", 250)], id: "2"))
+    write_file("reports/c.xml", "")
+    outcome = digest_until(12)
+    expect outcome.exit_code == 1 and outcome.stdout.contains("""
+        Don't tighten yet:
+        - Office fails 20.00% overall and 20.00% in its latest week. You allow 2.00%.
+        - 1 file couldn't be counted, and may hide failures.
+        - There are reports for 1 day, and you ask for 2.
+        - There's no report for the last 7 days.
+      """)
+  })
+}
+
+test "a policy that already rejects is only checked" with scenarios {
+  (row, exit_code, words) = each(
+    (passing("192.0.2.1", 50), 0, "It's as strict as it can be"),
+    (record("192.0.2.1", 50), 1, "Failures are already rejected, but:\n  - Office fails"),
+  )
+
+  with_tool(() => {
+    write_file("reports/b.xml", report_xml(6, [row], policy: "<p>reject</p>"))
+    outcome = digest_until(6)
+    expect outcome.exit_code == exit_code and outcome.stdout.contains(words)
   })
 }
 

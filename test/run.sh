@@ -13,7 +13,9 @@ echo '<feedback/>' > elsewhere/report.xml
 ln -s ../elsewhere/report.xml reports/link.xml
 echo '<feedback/>' > "reports/$(printf 'caf\351').xml"
 
-"$PROGRAM" list.json reports > out
+code=0
+"$PROGRAM" list.json reports > out || code=$?
+test "$code" = 1
 expect_text "pipe.xml can't be read"
 expect_text "link.xml can't be read"
 expect_text ".xml can't be read: <org_name> is missing"

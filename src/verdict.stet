@@ -1,0 +1,67 @@
+// Puts the advice into words.
+import ./advice { Advice, Obstacle, current_policy, latest_week, week }
+import ./intake { Intake }
+import ./layout { Page, counted, failure_rate }
+import ./owner { Owner }
+import ./traffic { Tally, Traffic }
+
+pub fn write(edit page: Page, owner: Owner, intake: Intake, traffic: Traffic, advice: Advice) {
+  page.heading("Advice as of {intake.period.until}")
+  policy = current_policy(intake)
+  if policy is some(current) { page.line("  Your policy is {current.tags()}.") }
+
+  match advice {
+    :tighten(next) => page.line("  Ready to tighten it to {next.tags()}.")
+    :already_strictest => page.line("  It's as strict as it can be, and your services are healthy.")
+    :wait(obstacles) => {
+      is_strictest = policy is some(current) and current.stricter() is none
+      page.line(
+        if is_strictest { "  Failures are already rejected, but:" } else { "  Don't tighten yet:" }
+      )
+      for obstacle in obstacles { page.line("  - {describe(obstacle, owner, traffic)}") }
+    }
+  }
+
+  write_cautions(edit page, owner, traffic)
+}
+
+fn describe(obstacle: Obstacle, owner: Owner, traffic: Traffic) -> Text {
+  match obstacle {
+    :failing(service) => {
+      mail = traffic.mail_of(:service(service))
+      overall = failure_rate(Tally.of(mail))
+      lately = failure_rate(Tally.of(latest_week(mail)))
+      "{service} fails {overall} overall and {lately} in its latest week. You allow {owner.allowance}%."
+    }
+    :uncounted_files(count) =>
+      "{counted(count, "file", "files")} couldn't be counted, and may hide failures."
+    :too_few_days(count) =>
+      "There are reports for {counted(count, "day", "days")}, and you ask for {owner.min_days}."
+    :no_recent_report => "There's no report for the last {week} days."
+    :no_known_mail => "No mail came from any of your services. Check their address ranges."
+  }
+}
+
+// These don't hold a stricter policy back, but only the owner can tell whether they matter.
+fn write_cautions(edit page: Page, owner: Owner, traffic: Traffic) {
+  var cautions = List<Text>()
+  for service in owner.services {
+    if traffic.mail_of(:service(service)).is_empty() {
+      cautions.push("{service} sent nothing that was reported, so it's untested.")
+    }
+  }
+
+  forwarded = Tally.of(traffic.mail_of(:forwarding)).failed
+  if forwarded > 0 {
+    cautions.push("{counted(forwarded, "message", "messages")} failed after likely forwarding.")
+  }
+
+  unknown = Tally.of(traffic.mail_of(:unknown)).failed
+  if unknown > 0 {
+    messages = counted(unknown, "message", "messages")
+    cautions.push("{messages} from unknown senders failed. Check that none is yours.")
+  }
+
+  if not cautions.is_empty() { page.line("  Bear in mind:") }
+  for caution in cautions { page.line("  - {caution}") }
+}
