@@ -1,16 +1,26 @@
 // Writes what the command prints.
 import ./advice { Advice, report_days }
+import ./fixes
 import ./intake { Intake }
-import ./layout { Page, counted, day_range, failure_rate }
+import ./layout { Page, counted, day_range, tally_cells }
 import ./owner { Owner }
 import ./traffic { Group, Tally, Traffic }
 import ./verdict
 
-pub fn write(owner: Owner, intake: Intake, traffic: Traffic, advice: Advice) -> Text {
-  var page = Page.new()
+pub fn write(
+  owner: Owner,
+  intake: Intake,
+  traffic: Traffic,
+  advice: Advice,
+  list_limit: Size,
+) -> Text {
+  var page = Page.new(list_limit)
   write_overview(edit page, intake)
   verdict.write(edit page, owner, intake, traffic, advice)
   write_groups(edit page, owner, traffic, advice)
+  fixes.write_services(edit page, owner, traffic, advice)
+  fixes.write_networks(edit page, title_of(:forwarding), traffic, :forwarding)
+  fixes.write_networks(edit page, title_of(:unknown), traffic, :unknown)
   write_set_aside(edit page, intake)
   page.text
 }
@@ -47,10 +57,6 @@ fn title_of(group: Group) -> Text {
     :forwarding => "Likely forwarding"
     :unknown => "Unknown senders"
   }
-}
-
-fn tally_cells(title: Str, tally: Tally) -> List<Text> {
-  [title, tally.messages.with_commas(), tally.failed.with_commas(), failure_rate(tally)]
 }
 
 fn write_set_aside(edit page: Page, intake: Intake) {

@@ -6,9 +6,9 @@ import unicode { Align }
 import ./owner { Percent }
 import ./traffic { Tally }
 
-pub type Page { pub readonly text: Text = "" }
+pub type Page { pub readonly text: Text = "", pub readonly list_limit: Size }
 
-pub fn Page.new() -> Page { Page {} }
+pub fn Page.new(list_limit: Size) -> Page { Page { list_limit } }
 
 pub fn Page.line(edit self, line: Str) { @text.add("{printf.replace_control_chars(line)}\n") }
 
@@ -19,6 +19,16 @@ pub fn Page.heading(edit self, title: Str) {
 
 pub fn Page.columns(edit self, rows: [List<Text>], alignments: [Align]) {
   for line in unicode.format_table(rows, alignments).lines() { @line("  {line}") }
+}
+
+// Ends a list of `size` items, of which only the first `list_limit` were written.
+pub fn Page.note_unlisted(edit self, size: Size, indent: Str) {
+  if size <= @list_limit { return }
+  @line("{indent}and {(size - @list_limit).with_commas()} more, which --all lists")
+}
+
+pub fn tally_cells(title: Str, tally: Tally) -> List<Text> {
+  [title, tally.messages.with_commas(), tally.failed.with_commas(), failure_rate(tally)]
 }
 
 // This rounds up, so that a rate which is over the allowance never looks as if it met it.

@@ -21,6 +21,7 @@ data Options {
   reports: cli.File,
   since: Date?,  // leave out reports before this day
   until: Date?,  // leave out reports after this day, and advise as of it (default: today)
+  all: Bool,     // list everything, and not just the first ten of each kind
 }
 
 Options is cli.Cli {
@@ -52,7 +53,8 @@ fn run(options: Options) -> (Text, Advice) {
 
   traffic = Traffic.of(owner, intake.ledger)
   advice = advise(owner, intake, traffic)
-  (digest.write(owner, intake, traffic, advice), advice)
+  list_limit = if options.all { Size.largest() } else { 10 }
+  (digest.write(owner, intake, traffic, advice, list_limit), advice)
 }
 
 fn report_error(exit_code: u8, message: Str) -> u8 {

@@ -115,6 +115,18 @@ test "a policy that already rejects is only checked" with scenarios {
   })
 }
 
+test "a long list is cut short unless --all is given" with scenarios {
+  with_tool(() => {
+    write_file(
+      "reports/b.xml",
+      report_xml(6, List.filled_by(11, i => record("10.0.{i}.1", 20 - i))),
+    )
+    brief = digest_until(6).stdout
+    expect brief.contains("10.0.9.0/24") and not brief.contains("10.0.10.0/24")
+    expect digest_until(6, "--all").stdout.contains("10.0.10.0/24")
+  })
+}
+
 test "a report from the future doesn't count" with scenarios {
   with_tool(() => {
     write_file("reports/b.xml", report_xml(400, [passing("192.0.2.1", 1)]))

@@ -1,0 +1,127 @@
+// Says which mail a stricter policy would hurt, why it fails, and what to do about it.
+import addr { Net }
+import time { Date }
+import ./advice { Advice }
+import ./alignment { Finding, Findings }
+import ./layout { Page, counted, tally_cells }
+import ./owner { Owner }
+import ./traffic { Batch, Group, Tally, Traffic }
+
+pub fn write_services(edit page: Page, owner: Owner, traffic: Traffic, advice: Advice) {
+  var has_heading = false
+  for name in owner.services.sorted_by(name => not advice.blames(name)) {
+    mail = traffic.mail_of(:service(name))
+    tally = Tally.of(mail)
+    unsigned = mail.sum(batch => if passes_by_spf_alone(batch.findings) { batch.count } else { 0 })
+    if tally.failed == 0 and unsigned == 0 { continue }
+
+    if not has_heading { page.heading("What to fix") }
+    has_heading = true
+    standing = if advice.blames(name) { "must be fixed first" } else { "within your allowance" }
+    page.line(
+      "  {name}: {tally.failed.with_commas()} of {messages(tally.messages)} failed, {standing}"
+    )
+    write_causes(edit page, owner, mail.filter(batch => not batch.findings.is_pass()))
+    if unsigned > 0 {
+      page.line("    {messages(unsigned)} passed by SPF alone, and would fail if forwarded")
+      page.line("      Have the service sign with DKIM as {owner.domain}.")
+    }
+  }
+}
+
+fn passes_by_spf_alone(findings: Findings) -> Bool {
+  findings.spf is :aligned and findings.dkim is not :aligned
+}
+
+fn messages(count: Int) -> Text { counted(count, "message", "messages") }
+
+fn write_causes(edit page: Page, owner: Owner, failures: [Batch]) {
+  causes = largest_first(failures.group_by(batch => batch.findings))
+  for cause in causes.first_items(page.list_limit) {
+    count = messages(Tally.of(cause.value).messages)
+    page.line("    {count} from {sources(cause.value)}, last on {last_seen(cause.value)}")
+    page.line(
+      "      DKIM {describe(cause.key.dkim)}. {remedy(:dkim, cause.key.dkim, owner.domain)}"
+    )
+    page.line("      SPF {describe(cause.key.spf)}. {remedy(:spf, cause.key.spf, owner.domain)}")
+  }
+
+  page.note_unlisted(causes.size, "    ")
+}
+
+// Lists a group that isn't a known service, by network, with the most failures first.
+pub fn write_networks(edit page: Page, title: Str, traffic: Traffic, group: Group) {
+  networks = largest_first(traffic.mail_of(group).group_by(network_of))
+  if networks.is_empty() { return }
+
+  var rows: List<List<Text>> = [
+    ["Network", "Messages", "Failed", "Rate", "Last seen", "Main finding"],
+  ]
+  for network in networks.first_items(page.list_limit) {
+    usual = largest_first(network.value.group_by(batch => batch.findings))[0].key
+    rows.push(
+      tally_cells("{network.key}", Tally.of(network.value))
+        + ["{last_seen(network.value)}", "DKIM {describe(usual.dkim)}, SPF {describe(usual.spf)}"]
+    )
+  }
+
+  page.heading(title)
+  page.columns(rows, [:left, :right, :right, :right])
+  page.note_unlisted(networks.size, "  ")
+}
+
+// One sender's servers tend to share a /24 or a /48.
+fn network_of(batch: Batch) -> Net {
+  Net.new(batch.source, if batch.source is :v4(_) { 24 } else { 48 })
+    else panic("each length suits its kind of address")
+}
+
+// Sorts by failures, and then by messages.
+fn largest_first<K: Key + Copy>(groups: Map<K, List<Batch>>) -> List<MapEntry<K, List<Batch>>> {
+  var ranked = groups.map((key, mail) => (Tally.of(mail), MapEntry { key, value: mail }))
+  ranked.sort_by(((tally, _)) => (-tally.failed, -tally.messages))
+  var entries = List<MapEntry<K, List<Batch>>>()
+  for (_, entry) in take ranked { entries.push(entry) }
+  entries
+}
+
+// Names the address that sent the most.
+fn sources(mail: [Batch]) -> Text {
+  require mail.size > 0
+
+  addresses = largest_first(mail.group_by(batch => batch.source))
+  if addresses.size == 1 { return "{addresses[0].key}" }
+  "{addresses[0].key} and {counted(addresses.size - 1, "other address", "other addresses")}"
+}
+
+fn last_seen(mail: [Batch]) -> Date {
+  Date.from_day_number(mail.map(batch => batch.day).max() else panic("a group is never empty"))
+}
+
+fn describe(finding: Finding) -> Text {
+  match finding {
+    :aligned => "passes"
+    :foreign_from(domain) => "is for mail from {domain}"
+    :uncredited => "passes, but the receiver didn't count it"
+    :inexact(domain) => "passes only for {domain}, and your policy is strict"
+    :broken(domain) => "fails for {domain}"
+    :unrelated(domain) => "passes only for {domain}"
+    :absent => "has no pass"
+  }
+}
+
+type Mechanism = dkim | spf
+
+fn remedy(mechanism: Mechanism, finding: Finding, domain: Str) -> Text {
+  match (mechanism, finding) {
+    (_, :aligned) => "Nothing needs to change."
+    (_, :foreign_from(_)) => "Check the From address, which isn't in {domain}."
+    (_, :uncredited) => "Check that it's for the same domain as the From address."
+    (:dkim, :inexact(_)) => "Sign as the From domain itself, or set adkim=r."
+    (:dkim, :broken(_)) => "Check the key in your DNS, and that nothing edits signed mail."
+    (:dkim, :unrelated(_) | :absent) => "Have the service sign as {domain}."
+    (:spf, :inexact(_)) => "Use the From domain itself for bounces, or set aspf=r."
+    (:spf, :broken(_)) => "Check that its SPF record is valid and lists the service."
+    (:spf, :unrelated(_) | :absent) => "Give the service a bounce address in {domain}."
+  }
+}

@@ -1,0 +1,58 @@
+import ./ledger { Ledger }
+import ./samples { owner_list, passing, read_report, record, report_xml }
+
+fn traffic_of(rows: [Text]) -> Traffic {
+  var ledger = Ledger.new()
+  expect ledger.add("file", read_report(report_xml(5, rows))) == :accepted
+  Traffic.of(Owner.read(owner_list), ledger)
+}
+
+test "each cause of a service's failures gets its remedy, the largest first" {
+  traffic = traffic_of([
+    record("192.0.2.1", 900, spf: "pass example.com", credited: "spf"),
+    passing("192.0.2.200", 50),
+    record("198.51.100.1", 3, dkim: "fail example.com", spf: "softfail example.com"),
+    record("198.51.100.2", 10, dkim: "pass mailer.example"),
+    record("198.51.100.3", 20, dkim: "pass mailer.example"),
+  ])
+
+  var page = Page.new(list_limit: 10)
+  write_services(edit page, Owner.read(owner_list), traffic, :wait([:failing("News")]))
+  expect page.text == """
+
+    WHAT TO FIX
+      News: 33 of 33 messages failed, must be fixed first
+        30 messages from 198.51.100.3 and 1 other address, last on 2027-01-05
+          DKIM passes only for mailer.example. Have the service sign as example.com.
+          SPF has no pass. Give the service a bounce address in example.com.
+        3 messages from 198.51.100.1, last on 2027-01-05
+          DKIM fails for example.com. Check the key in your DNS, and that nothing edits signed mail.
+          SPF fails for example.com. Check that its SPF record is valid and lists the service.
+      Office: 0 of 900 messages failed, within your allowance
+        900 messages passed by SPF alone, and would fail if forwarded
+          Have the service sign with DKIM as example.com.
+
+    """
+}
+
+test "other senders are listed by network, with the most failures first" {
+  traffic = traffic_of([
+    passing("10.0.0.1", 5000),
+    record("2001:db8:1::1", 7),
+    passing("203.0.113.1", 30),
+    record("203.0.113.2", 10, spf: "pass crm.example"),
+  ])
+
+  var page = Page.new(list_limit: 2)
+  write_networks(edit page, "Unknown senders", traffic, :unknown)
+  write_networks(edit page, "Likely forwarding", traffic, :forwarding)
+  expect page.text == """
+
+    UNKNOWN SENDERS
+      Network          Messages  Failed     Rate  Last seen   Main finding
+      203.0.113.0/24         40      10   25.00%  2027-01-05  DKIM has no pass, SPF passes only for crm.example
+      2001:db8:1::/48         7       7  100.00%  2027-01-05  DKIM has no pass, SPF has no pass
+      and 1 more, which --all lists
+
+    """
+}
