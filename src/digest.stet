@@ -5,6 +5,7 @@ import ./intake { Intake }
 import ./layout { Page, counted, day_range, tally_cells }
 import ./owner { Owner }
 import ./traffic { Group, Tally, Traffic }
+import ./trends
 import ./verdict
 
 pub fn write(
@@ -21,6 +22,7 @@ pub fn write(
   fixes.write_services(edit page, owner, traffic, advice)
   fixes.write_networks(edit page, title_of(:forwarding), traffic, :forwarding)
   fixes.write_networks(edit page, title_of(:unknown), traffic, :unknown)
+  trends.write(edit page, owner, traffic)
   write_set_aside(edit page, intake)
   page.text
 }
