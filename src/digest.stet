@@ -1,6 +1,7 @@
 // Writes what the command prints.
 import ./advice { Advice, report_days }
 import ./fixes
+import ./gaps
 import ./intake { Intake }
 import ./layout { Page, counted, day_range, tally_cells }
 import ./owner { Owner }
@@ -23,6 +24,7 @@ pub fn write(
   fixes.write_networks(edit page, title_of(:forwarding), traffic, :forwarding)
   fixes.write_networks(edit page, title_of(:unknown), traffic, :unknown)
   trends.write(edit page, owner, traffic)
+  gaps.write(edit page, intake)
   write_set_aside(edit page, intake)
   page.text
 }
