@@ -2,6 +2,7 @@
 // name, unless it's hidden.
 import glue
 import io
+import ./attachment { Attachment }
 import ./feedback { Xml }
 import ./intake { Intake }
 import ./report { Invalid, Report }
@@ -9,20 +10,33 @@ import ./report { Invalid, Report }
 fn is_hidden(path: Str) -> Bool { path.starts_with(".") or path.contains("/.") }
 
 // Fails only if a folder can't be listed. A file that can't be read is set aside.
-pub fn read_reports(folder: Path, edit intake: Intake) {
+pub fn read_reports(folder: Path, max_unpacked_bytes: Size, edit intake: Intake) {
   for entry in io.walk(folder, below => not is_hidden(below)) {
     if entry.stat.kind == :folder or is_hidden(entry.name) { continue }
 
-    report = Report.read(Xml.parse(io.read(entry.path))) catch e {
+    documents = Attachment.unpack(io.read(entry.path), max_unpacked_bytes) catch e {
       intake.add_unreadable(entry.name, match e {
         io.Error(error) => "{error.reason}"
         glue.LibraryError(error) => error.message
-        Invalid(invalid) => invalid.message()
       })
 
       continue
     }
 
-    intake.add(entry.name, report)
+    for document in documents {
+      name = if document.name.is_empty() { entry.name } else { "{entry.name}/{document.name}" }
+      read_report(name, document.content, edit intake)
+    }
   }
+}
+
+fn read_report(name: Str, xml: [u8], edit intake: Intake) {
+  report = Report.read(Xml.parse(xml)) catch e {
+    return intake.add_unreadable(name, match e {
+      glue.LibraryError(error) => error.message
+      Invalid(invalid) => invalid.message()
+    })
+  }
+
+  intake.add(name, report)
 }

@@ -1,4 +1,4 @@
-// mail-readiness LIST FOLDER [--since DATE] [--until DATE]
+// mail-readiness LIST FOLDER [--since DATE] [--until DATE] [--all] [--max-unpacked MB]
 //
 // Digests a folder of DMARC aggregate reports for the owner of a domain. Exits with 0 if nothing
 // stands in the way of a stricter policy, 1 if something does, 2 for a mistake in the command or
@@ -14,6 +14,10 @@ import ./intake { Intake, Period }
 import ./owner { InvalidList, Owner }
 import ./traffic { Traffic }
 
+const megabyte = 1_000_000
+
+type Megabytes = Int where 1 <= it <= Size.largest() / megabyte
+
 // Says which senders a stricter DMARC policy would hurt. LIST is a JSON file that names your domain
 // and its services, and FOLDER holds the reports.
 data Options {
@@ -21,11 +25,16 @@ data Options {
   reports: cli.File,
   since: Date?,  // leave out reports before this day
   until: Date?,  // leave out reports after this day, and advise as of it (default: today)
-  all: Bool,     // list everything, and not just the first ten of each kind
+  all: Bool,  // list everything, and not just the first ten of each kind
+  max_unpacked: Megabytes?,  // refuse an archive that unpacks to more than this
 }
 
 Options is cli.Cli {
-  list as "LIST", reports as "FOLDER", since as "--since DATE", until as "--until DATE"
+  list as "LIST",
+  reports as "FOLDER",
+  since as "--since DATE",
+  until as "--until DATE",
+  max_unpacked as "--max-unpacked MB"
 }
 
 data BadInput { message: Text }
@@ -47,7 +56,8 @@ fn run(options: Options) -> (Text, Advice) {
 
   owner = read_owner(options.list)
   var intake = Intake.new(owner.domain, period)
-  folder.read_reports(options.reports.path(), edit intake) catch e {
+  max_unpacked_bytes = options.max_unpacked.map(count => count * megabyte) else Size.largest()
+  folder.read_reports(options.reports.path(), max_unpacked_bytes, edit intake) catch e {
     fail BadInput { message: "{e.unquoted()}" }
   }
 

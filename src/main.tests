@@ -47,6 +47,22 @@ test "every file is counted or accounted for" with scenarios {
   })
 }
 
+const attachments = embed "../test/attachments/"
+
+test "a report counts once, whichever ways it was packed" with scenarios {
+  with_tool(() => {
+    for (name, content) in attachments { write_file("reports/mail/{name}", content) }
+    output = digest_until(6).stdout
+    expect output.starts_with("example.com: 1,320 messages in 3 reports")
+    expect output.ends_with("""
+        mail/empty.zip can't be read: the zip is empty
+        mail/several.zip/torn.xml can't be read: XML syntax error on line 1: unexpected EOF
+        3 resent reports
+
+      """)
+  })
+}
+
 test "messages are grouped by sender" with scenarios {
   with_tool(() => {
     write_file("reports/b.xml", report_xml(6, [

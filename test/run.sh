@@ -12,11 +12,13 @@ mkfifo reports/pipe.xml
 echo '<feedback/>' > elsewhere/report.xml
 ln -s ../elsewhere/report.xml reports/link.xml
 echo '<feedback/>' > "reports/$(printf 'caf\351').xml"
+head -c 2000000 /dev/zero | gzip > reports/bomb.gz
 
 code=0
-"$PROGRAM" list.json reports > out || code=$?
+"$PROGRAM" list.json reports --max-unpacked 1 > out || code=$?
 test "$code" = 1
 expect_text "pipe.xml can't be read"
+expect_text "bomb.gz can't be read: it unpacks to more than"
 expect_text "link.xml can't be read"
 expect_text ".xml can't be read: <org_name> is missing"
 
