@@ -179,3 +179,103 @@ test "output that's lost exits with 3" with scenarios {
     expect process.wait_for_exit(1m) == 3
   })
 }
+
+// The rest of this file compares the whole command with a plain model, which calls none of its
+// code.
+
+table Source | address: Str  | service: Str? {
+  office     | "192.0.2.1"   | "Office"
+  billing    | "192.0.2.200" | "Billing"
+  stranger   | "203.0.113.1" | none
+}
+
+table Auth | words: Str              | is_owners_pass: Bool {
+  own      | "pass example.com"      | true
+  sub      | "pass mail.example.com" | true
+  broken   | "fail example.com"      | false
+  similar  | "pass notexample.com"   | false
+}
+
+// 49 passes and 1 failure meet the sample list's 2% exactly.
+table Amount | count: Int {
+  one        | 1
+  many       | 49
+  most       | 5000
+}
+
+table SentOn | day: Int {
+  early      | 4
+  week_ago   | 5
+  late       | 11
+}
+
+data ModelRow { source: Source, amount: Amount, dkim: Auth, spf: Auth, is_credited: Bool }
+type ModelRows = List<ModelRow> where it.size <= 4
+data ModelReport { sent: SentOn, rows: ModelRows, is_resent: Bool }
+type ModelReports = List<ModelReport> where it.size <= 5
+
+fn ModelRow.xml(self) -> Text {
+  credited = if @is_credited { "dkim spf" } else { "" }
+  record(@source.address, @amount.count, dkim: @dkim.words, spf: @spf.words, credited: credited)
+}
+
+fn ModelRow.failed(self) -> Int {
+  if @is_credited and (@dkim.is_owners_pass or @spf.is_owners_pass) { 0 } else { @amount.count }
+}
+
+fn ModelRow.sender(self) -> Str {
+  is_forwarded = @is_credited and @dkim.is_owners_pass and not @spf.is_owners_pass
+  @source.service else if is_forwarded { "Likely forwarding" } else { "Unknown senders" }
+}
+
+fn rows_from(reports: [ModelReport], sender: Str, since: Int = 0) -> List<ModelRow> {
+  rows = reports.filter(report => report.sent.day >= since).flat_map(report => copy report.rows)
+  rows.filter(row => sender == "Total" or row.sender() == sender)
+}
+
+fn is_over_two_percent(rows: [ModelRow]) -> Bool {
+  rows.sum(row => row.failed()) * 50 > rows.sum(row => row.amount.count)
+}
+
+fn is_misconfigured(reports: [ModelReport], service: Str) -> Bool {
+  active = reports.filter(report => report.rows.any(row => row.sender() == service))
+  latest = active.map(report => report.sent.day).max() else return false
+  is_over_two_percent(rows_from(reports, service))
+    or is_over_two_percent(rows_from(reports, service, since: latest - 6))
+}
+
+test "the groups and the advice match a plain model" (reports: ModelReports) with scenarios {
+  scenarios.run(
+    main,
+    autostart: false,
+    files: [("list.json", owner_list), ("reports/.keep", "")],
+    () => {
+      for index, report in reports {
+        xml = report_xml(report.sent.day, report.rows.map(row => row.xml()), id: "{index}")
+        write_file("reports/{index}.xml", xml)
+        if report.is_resent { write_file("reports/again-{index}.xml", xml) }
+      }
+
+      outcome = digest_until(11)
+      table_text = outcome.stdout.cut_text("\nSENDERS\n").1 else panic("the table is always there")
+      for sender in ["Office", "Billing", "Likely forwarding", "Unknown senders", "Total"] {
+        line = table_text.lines().filter_map(text => text.strip_prefix("  {sender} "))[0]
+        cells = line.words().list()
+        rows = rows_from(reports, sender)
+        expect cells[0] == rows.sum(row => row.amount.count).with_commas()
+        expect cells[1] == rows.sum(row => row.failed()).with_commas()
+        expect cells.has("misconfigured")
+          == (sender is "Office" | "Billing" and is_misconfigured(reports, sender))
+      }
+
+      has_two_days = reports.any(report => report.sent != reports[0].sent)
+      has_known_mail = rows_from(reports, "Total").any(row => row.source != :stranger)
+      is_ready = has_two_days
+        and has_known_mail
+        and not is_misconfigured(reports, "Office")
+        and not is_misconfigured(reports, "Billing")
+      expect outcome.stdout.contains("Ready to tighten") == is_ready
+      expect outcome.exit_code == if is_ready { 0 } else { 1 }
+    },
+  )
+}
