@@ -29,7 +29,7 @@ pub fn advise(owner: Owner, intake: Intake, traffic: Traffic) -> Advice {
   }
 
   claim if result is not :wait(_) {
-    every item in intake.set_aside { not item.reason.is_problem() }
+    every item in intake.set_aside { not (item.reason is :unreadable(_) | :conflicting(_)) }
   }
 
   // The services that are blamed are exactly those that exceed it.
@@ -58,10 +58,16 @@ pub spec fn is_healthy(mail: [Batch], allowance: Allowance) -> Bool {
 
 // The allowance's units are hundredths of a percent.
 pub spec fn is_allowed(mail: [Batch], allowance: Allowance) -> Bool {
-  mail.sum(batch => batch.failed()) * 10_000 <= allowance.units * mail.sum(batch => batch.count)
+  failed = mail.sum(batch => if batch.findings.is_pass() { 0 } else { batch.count })
+  failed * 10_000 <= allowance.units * mail.sum(batch => batch.count)
 }
 
 fn failing_services(owner: Owner, traffic: Traffic) -> List<Text> {
+  claim every name in owner.services {
+    result.has(name)
+      != is_healthy(traffic.batches.filter(batch => batch.group == :service(name)), owner.allowance)
+  }
+
   owner.services.filter(name => is_failing(traffic.mail_of(:service(name)), owner.allowance))
 }
 
@@ -71,7 +77,7 @@ fn is_failing(mail: [Batch], allowance: Allowance) -> Bool {
   exceeds(Tally.of(mail), allowance) or exceeds(Tally.of(latest_week(mail)), allowance)
 }
 
-pub fn exceeds(tally: Tally, allowance: Allowance) -> Bool {
+fn exceeds(tally: Tally, allowance: Allowance) -> Bool {
   i128(tally.failed) * 10_000 > i128(allowance.units) * i128(tally.messages)
 }
 
