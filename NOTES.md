@@ -3,6 +3,8 @@
 ## Open questions
 - **What failure rate is allowed, and over what time?** SPEC.md gives neither. The owner sets the rate, and it's 1% otherwise. A service has to meet it over the whole period, and over its latest seven days too, so that a long good record can't hide a new fault.
 - **Which domains are related to the owner's?** There's no list of public suffixes here, so the owner names the domain, and a pass also needs the receiver's own verdict.
+- **What makes a report a resend?** It has the same reporter, id, domain and day as another. A report that's sent again under a new id counts again, because some receivers send several for one day that look alike.
+- **Should an archive's size be limited?** SPEC.md gives no limit, so there's none unless the owner passes `--max-unpacked`. Without it, a hostile archive can use up the machine's memory.
 
 ## Rules that must always hold
 1. A report counts once, however often it was sent and whatever its file is called.
@@ -10,3 +12,18 @@
 3. A pass for a domain that isn't mine never counts as my pass.
 4. I'm never told to tighten my policy while one of my known services fails more than I allow.
 5. A file that can't be read is never passed over in silence, and I'm not told to tighten until it's dealt with.
+
+## Other rules
+- If a resend differs from the first copy, other than in the order of its rows, it's a conflict. The first by file name counts, and the advice is to wait until one is removed.
+- A report with any unusable value is refused whole, as is one that would take the total past 2^63 - 1. A record of 0 messages is ignored.
+- Pipes, and links that lead out of the folder, are unreadable files. A folder that can't be listed ends the run with 2.
+- XML may be in UTF-8, ASCII, Latin-1 or Windows-1252. A report with no `org_name` goes by its `email`, and a blank From domain is the report's domain.
+- Reports on the domain's subdomains count. Those on other domains, or outside the period, are set aside and hold nothing back.
+- A report covers each day whose noon, in UTC, it includes, or else the day on which it begins. Its messages count on the last of those days.
+- Mail from an unlisted address is likely forwarding if it passes by DKIM alone, or if the receiver says that it was forwarded, came through a mailing list or passed ARC. Otherwise it's from an unknown sender, even if it passes.
+- A service's latest week is the seven days that end with its own newest mail. A rate equal to the allowance is allowed. Printed rates are rounded up.
+- The advice is also to wait if there's no report for the last seven days, or no mail from any known service. Silent services, gaps, and failures by forwarders and unknown senders are shown, but hold nothing back.
+- The current policy is the one in the newest report on the domain itself, or failing that on a subdomain. If that day's reports disagree, it's the weakest.
+- A step first drops `pct` and `t=y` from a policy that's enforced. After that it raises `p` and `sp` from none to quarantine, and then both to reject.
+- Today's and yesterday's reports aren't missing yet. A reporter's own gaps are listed only if it covers at least three days, and half of those from its first report to its last.
+- A service is better or worse if its latest week differs from its earlier mail by a percentage point or more. Weeks in the table start on Monday.
