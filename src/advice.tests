@@ -58,6 +58,11 @@ test "thin, old or doubtful evidence is an obstacle" {
     == :wait([:uncounted_files(1)])
 }
 
+test "a report that's too large to add up is an obstacle" {
+  huge = office(28, 0, Int.max_value())
+  expect advice_on([office(29, 10, 0), office(30, 10, 0), huge]) == :wait([:uncounted_files(1)])
+}
+
 test "the step starts from the newest policy of the domain itself" {
   rejecting = office(29, 10, 0, "<p>reject</p>")
   expect advice_on([rejecting, office(28, 10, 0)]) == :already_strictest

@@ -35,6 +35,16 @@ test "each cause of a service's failures gets its remedy, the largest first" {
     """
 }
 
+fn explain(mechanism: Mechanism, finding: Finding) -> Text {
+  "{describe(finding)}. {remedy(mechanism, finding, "a.test")}"
+}
+
+test explain {
+  :dkim, :inexact("b.a.test")   => "passes only for b.a.test, and your policy is strict. Sign as the From domain itself, or set adkim=r."
+  :spf, :inexact("b.a.test")    => "passes only for b.a.test, and your policy is strict. Use the From domain itself for bounces, or set aspf=r."
+  :spf, :foreign_from("b.test") => "is for mail from b.test. Check the From address, which isn't in a.test."
+}
+
 test "other senders are listed by network, with the most failures first" {
   traffic = traffic_of([
     passing("10.0.0.1", 5000),

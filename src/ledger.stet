@@ -6,6 +6,9 @@ import ./report { Count, Report, Row }
 pub data Identity { reporter: Text, id: Text, domain: Text, day: DayNumber }
 
 pub fn identity_of(report: Report) -> Identity {
+  claim result.reporter == report.reporter and result.id == report.id
+  claim result.domain == report.domain and result.day == report.days.last
+
   Identity {
     reporter: report.reporter,
     id: report.id,

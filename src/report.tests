@@ -54,6 +54,8 @@ test "an unusable value refuses the report" {
     ("<report_id>1", "<report_id>", "<report_id> is missing"),
     ("<begin>", "<begin>999", `<begin> can't be "9991799107200"`),
     ("<end>17", "<end>16", `<end> can't be "1699193599"`),
+    ("<end>17", "<end>x17", `<end> can't be "x1799193599"`),
+    ("</p>", "</p><pct>all</pct>", `<pct> can't be "all"`),
     ("<p>none", "<p>drop", `<p> can't be "drop"`),
     ("</p>", "</p><pct>101</pct>", `<pct> can't be "101"`),
   )

@@ -43,6 +43,10 @@ fn looks_forwarded(row: Row, findings: Findings) -> Bool {
 
 pub fn batches_of(owner: Owner, entry: Entry) -> List<Batch> {
   claim result.sum(batch => batch.count) == entry.report.rows.sum(row => row.count)
+  claim result.size == entry.report.rows.size
+  claim every i, row in entry.report.rows {
+    result[i] == Batch.of(owner, entry.report.days.last, row)
+  }
 
   entry.report.rows.map(row => Batch.of(owner, entry.report.days.last, row))
 }
