@@ -58,10 +58,21 @@ fn write_services(edit page: Page, owner: Owner, traffic: Traffic) {
 
 type Direction = better | steady | worse
 
-// A change of less than one percentage point is steady.
+// A change of less than one percentage point is steady. Floats would make 1.4 - 0.4 less than 1.
 fn direction(earlier: Tally, lately: Tally) -> Direction {
-  change = percentage(lately) - percentage(earlier)
-  if change >= 1.0 { :worse } else if change <= -1.0 { :better } else { :steady }
+  require earlier.messages > 0 and lately.messages > 0
+  claim (result is :worse) == is_a_point_higher(lately, earlier)
+  claim (result is :better) == is_a_point_higher(earlier, lately)
+
+  // Both of these are fractions of `whole`.
+  whole = i128(earlier.messages) * i128(lately.messages)
+  change =
+    i128(lately.failed) * i128(earlier.messages) - i128(earlier.failed) * i128(lately.messages)
+  point = (whole + 99) / 100
+  if change >= point { :worse } else if change <= -point { :better } else { :steady }
 }
 
-fn percentage(tally: Tally) -> F64 { F64(tally.failed) * 100.0 / F64(tally.messages) }
+// This is high.failed / high.messages >= low.failed / low.messages + 1 / 100, multiplied out.
+spec fn is_a_point_higher(high: Tally, low: Tally) -> Bool {
+  100 * high.failed * low.messages >= (100 * low.failed + low.messages) * high.messages
+}

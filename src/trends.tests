@@ -40,3 +40,13 @@ test direction {
   Tally { messages: 1000, failed: 10 }, Tally { messages: 1000, failed: 20 } => :worse
   Tally { messages: 1000, failed: 10 }, Tally { messages: 1000, failed: 0 }  => :better
 }
+
+test "a change of exactly one point counts, and one message less doesn't" {
+  (messages, per_mille) = (each(1000, 4_000_000_000_000_000_000), each(0..=20))
+  low = Tally { messages, failed: messages / 1000 * per_mille }
+  high = Tally { messages, failed: messages / 1000 * (per_mille + 10) }
+  expect direction(low, high) == :worse and direction(high, low) == :better
+
+  almost = Tally { messages, failed: high.failed - 1 }
+  expect direction(low, almost) == :steady and direction(almost, low) == :steady
+}
