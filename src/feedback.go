@@ -5,7 +5,9 @@ import (
 	"bytes"
 	"encoding/xml"
 	"errors"
+	"fmt"
 	"io"
+	"reflect"
 	"strings"
 )
 
@@ -30,11 +32,10 @@ type xmlFeedback struct {
 }
 
 type xmlRecord struct {
-	SourceIP string `xml:"row>source_ip"`
-	// A list, because a string would keep only the last count of a record that has several rows.
-	Counts        []string `xml:"row>count"`
-	EvaluatedDkim string   `xml:"row>policy_evaluated>dkim"`
-	EvaluatedSpf  string   `xml:"row>policy_evaluated>spf"`
+	SourceIP      string `xml:"row>source_ip"`
+	Count         string `xml:"row>count"`
+	EvaluatedDkim string `xml:"row>policy_evaluated>dkim"`
+	EvaluatedSpf  string `xml:"row>policy_evaluated>spf"`
 	Reasons       []struct {
 		Type    string `xml:"type"`
 		Comment string `xml:"comment"`
@@ -53,16 +54,19 @@ var trim = strings.TrimSpace
 
 func Parse(document []byte) (Feedback, error) {
 	var parsed xmlFeedback
-	if err := decode(bytes.NewReader(document), &parsed); err != nil {
+	source := xml.NewDecoder(bytes.NewReader(document))
+	source.CharsetReader = latin1Reader
+	if err := decode(xml.NewTokenDecoder(&shapeChecker{source: source}), &parsed); err != nil {
+		if syntax, ok := err.(*xml.SyntaxError); ok {
+			syntax.Line, _ = source.InputPos() // A decoder of tokens doesn't count lines.
+		}
 		// An error can quote the document, and Stet only accepts UTF-8.
 		return Feedback{}, errors.New(strings.ToValidUTF8(err.Error(), "\uFFFD"))
 	}
 	return parsed.convert(), nil
 }
 
-func decode(input io.Reader, parsed *xmlFeedback) error {
-	decoder := xml.NewDecoder(input)
-	decoder.CharsetReader = latin1Reader
+func decode(decoder *xml.Decoder, parsed *xmlFeedback) error {
 	if err := decoder.Decode(parsed); err == io.EOF {
 		return errors.New("it holds no XML")
 	} else if err != nil {
@@ -81,6 +85,111 @@ func decode(input io.Reader, parsed *xmlFeedback) error {
 			return errors.New("more XML follows the end of the report")
 		}
 	}
+}
+
+// A shape says what an element holds. It's worked out from the tags above, so that a field which is
+// added there is checked too.
+type shape struct {
+	children  map[string]*shape
+	isValue   bool
+	mayRepeat bool
+	bit       uint64 // This tells it from its siblings.
+}
+
+var reportShape = new(shape).fill(reflect.TypeFor[xmlFeedback]())
+var unreadShape = new(shape)
+
+func (s *shape) fill(held reflect.Type) *shape {
+	switch held.Kind() {
+	case reflect.Slice:
+		s.mayRepeat = true
+		s.fill(held.Elem())
+	case reflect.Struct:
+		for _, field := range reflect.VisibleFields(held) {
+			if field.Name != "XMLName" {
+				s.at(field.Tag.Get("xml")).fill(field.Type)
+			}
+		}
+	default:
+		s.isValue = true
+	}
+	return s
+}
+
+// Returns the shape at a path such as "row>count", and adds it if it's new.
+func (s *shape) at(path string) *shape {
+	for _, name := range strings.Split(path, ">") {
+		if s.children == nil {
+			s.children = map[string]*shape{}
+		}
+		if s.children[name] == nil {
+			s.children[name] = &shape{bit: 1 << len(s.children)}
+		}
+		s = s.children[name]
+	}
+	return s
+}
+
+// By itself, encoding/xml keeps the last of a repeated element, and skips one that it doesn't know.
+// That could turn a stranger's pass into the owner's, or lose failures. A shapeChecker passes
+// tokens on, and fails wherever either could happen.
+type shapeChecker struct {
+	source *xml.Decoder
+	open   []openElement
+}
+
+type openElement struct {
+	name  string
+	shape *shape
+	seen  uint64 // The bits of its children so far.
+}
+
+func (c *shapeChecker) Token() (xml.Token, error) {
+	// The decoder that reads these tokens matches their tags, and it's slow to do that twice.
+	token, err := c.source.RawToken()
+	switch element := token.(type) {
+	case xml.StartElement:
+		opened := openElement{name: element.Name.Local, shape: reportShape}
+		if len(c.open) > 0 {
+			if opened.shape, err = c.open[len(c.open)-1].admit(opened.name); err != nil {
+				return nil, err
+			}
+		}
+		c.open = append(c.open, opened)
+	case xml.EndElement:
+		if len(c.open) == 0 {
+			return nil, fmt.Errorf("</%s> ends nothing", element.Name.Local)
+		}
+		c.open = c.open[:len(c.open)-1]
+	}
+	return token, err
+}
+
+// Returns the shape of the parent's next child.
+func (parent *openElement) admit(name string) (*shape, error) {
+	if child := parent.shape.children[name]; child != nil {
+		if parent.seen&child.bit != 0 && !child.mayRepeat {
+			return nil, fmt.Errorf("<%s> has two of <%s>", parent.name, name)
+		}
+		parent.seen |= child.bit
+		return child, nil
+	}
+
+	for known := range parent.shape.children {
+		if strings.EqualFold(name, known) {
+			return nil, fmt.Errorf("<%s> should be <%s>", name, known)
+		}
+	}
+	if parent.shape.isValue || holdsMail(name) {
+		return nil, fmt.Errorf("<%s> can't be in <%s>", name, parent.name)
+	}
+	return unreadShape, nil
+}
+
+// Receivers add elements of their own, which are skipped unless they hold one of these.
+func holdsMail(name string) bool {
+	name = strings.ToLower(name)
+	return name == "record" || name == "row" || name == "source_ip"
 }
 
 // Windows-1252 differs from Latin-1 only in characters that no address, domain or count uses.
@@ -124,7 +233,7 @@ func (parsed xmlFeedback) convert() Feedback {
 func (parsed xmlRecord) convert() Record {
 	record := Record{
 		SourceIP:      trim(parsed.SourceIP),
-		Count:         trim(strings.Join(parsed.Counts, ",")), // Several counts aren't a number.
+		Count:         trim(parsed.Count),
 		HeaderFrom:    trim(parsed.HeaderFrom),
 		EvaluatedDkim: trim(parsed.EvaluatedDkim),
 		EvaluatedSpf:  trim(parsed.EvaluatedSpf),

@@ -1,7 +1,8 @@
 // Reads the XML of DMARC aggregate reports with Go's encoding/xml. feedback.go answers the port.
 //
 // Go only finds the elements. Every value comes back as trimmed text, which is empty if the element
-// is missing, so that all the checking is done in Stet.
+// is missing, so that all the checking of values is done in Stet. Go refuses a report whose
+// elements are repeated, misspelt or misplaced, since Stet would never see what was dropped.
 import glue
 
 pub data Feedback {

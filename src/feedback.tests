@@ -74,9 +74,90 @@ test "a byte-order mark and Latin-1 are read" {
   expect Xml.parse(latin1).org_name == "Café"
 }
 
+fn refusal_of(document: Str) -> Text {
+  _ = Xml.parse(document) catch e { return e.message }
+  "it was read"
+}
+
 test "a record with two counts doesn't pass for one with the last" {
   row = "<row><count>9</count></row><row><count>1</count></row>"
-  expect Xml.parse("<feedback><record>{row}</record></feedback>").records[0].count == "9,1"
+  expect refusal_of("<feedback><record>{row}</record></feedback>") == "<record> has two of <row>"
+}
+
+test "a stranger's pass can't be given the owner's domain afterward" {
+  forged = "<domain>evil.example</domain><result>pass</result><domain>example.com</domain>"
+  document = every_part.replace("<auth_results>", "<auth_results><dkim>{forged}</dkim>")
+  expect refusal_of(document) == "<dkim> has two of <domain>"
+}
+
+// Each line has an element of `every_part`, and the names of those in it that may appear once.
+const single_elements = """
+  feedback report_metadata policy_published
+  report_metadata org_name email report_id date_range
+  date_range begin end
+  policy_published domain adkim aspf p sp pct testing
+  record row identifiers auth_results
+  row source_ip count policy_evaluated
+  policy_evaluated dkim spf
+  reason type comment
+  identifiers header_from
+  dkim domain result
+  spf domain result
+  """
+
+// Adds to the last element of `every_part` that has this name.
+fn with_child(parent: Str, child: Str) -> Text {
+  pieces = every_part.split_text("</{parent}>").list()
+  "{pieces[..pieces.size - 1].join("</{parent}>")}{child}</{parent}>{pieces[pieces.size - 1]}"
+}
+
+test "every element that should appear once is refused if it's repeated, or in capitals" {
+  for line in single_elements.lines() {
+    names = line.words().list()
+    parent = names[0]
+    for name in names[1..] {
+      expect refusal_of(with_child(parent, "<{name}/>")) == "<{parent}> has two of <{name}>"
+
+      capitals = name.upper_ascii()
+      expect refusal_of(with_child(parent, "<{capitals}/>")) == "<{capitals}> should be <{name}>"
+    }
+  }
+}
+
+test "records that are misspelt or misplaced aren't taken for no mail" {
+  (start, end, message) = each(
+    ("<Record>", "</Record>", "<Record> should be <record>"),
+    ("<recrod>", "</recrod>", "<row> can't be in <recrod>"),
+    ("<records><record>", "</record></records>", "<record> can't be in <records>"),
+    ("<records><RECORD>", "</RECORD></records>", "<RECORD> can't be in <records>"),
+    ("<record><record>", "</record></record>", "<record> can't be in <record>"),
+    ("", "", "<row> can't be in <feedback>"),
+    ("<entry><source_ip/>", "</entry>", "<source_ip> can't be in <entry>"),
+  )
+
+  expect refusal_of(every_part.replace("<record>", start).replace("</record>", end)) == message
+}
+
+test "markup can't hide part of a value" {
+  document = every_part.replace("<domain>example.com", "<domain><b>not</b>example.com")
+  expect refusal_of(document) == "<b> can't be in <domain>"
+}
+
+test "elements that aren't read may be anywhere else, any number of times" {
+  parent = each("feedback", "report_metadata", "policy_published", "record", "row", "dkim")
+  extra = "<error>a</error><error>b</error><extension><domain/><domain/><count/></extension>"
+  expect Xml.parse(with_child(parent, extra)) == Xml.parse(every_part)
+}
+
+test "records, reasons and results may be repeated" {
+  expect Xml.parse(with_child("feedback", "<record/>")).records.size == 2
+  expect Xml.parse(with_child("policy_evaluated", "<reason/>")).records[0].reasons.size == 2
+  expect Xml.parse(with_child("auth_results", "<spf/>")).records[0].spf.size == 2
+}
+
+test "names may have a namespace's prefix" {
+  prefixed = "<d:feedback xmlns:d='urn:dmarc'><d:record><d:row><d:count>7</d:count></d:row>"
+  expect Xml.parse("{prefixed}</d:record></d:feedback>").records[0].count == "7"
 }
 
 test "anything but one whole report is refused" {
@@ -85,11 +166,18 @@ test "anything but one whole report is refused" {
     "<html></html>",
     "<feedback><record>",
     "<feedback/><feedback/>",
+    "<feedback/></feedback>",
+    "</feedback>",
     `<?xml version="1.0" encoding="EBCDIC"?><feedback/>`,
     `<!DOCTYPE feedback [<!ENTITY x SYSTEM "file:///secret">]><feedback>&x;</feedback>`,
   )
 
   expect Xml.parse(document) fails glue.LibraryError { .. }
+}
+
+test "a tag that doesn't match is refused, with its line" {
+  expect refusal_of(every_part.replace("</count>", "</row>"))
+    == "XML syntax error on line 16: element <count> closed by </row>"
 }
 
 test "a damaged report is read or refused, and never crashes the reader" (at: u16, byte: u8) {
