@@ -5,6 +5,7 @@ import (
 	"archive/zip"
 	"bytes"
 	"compress/gzip"
+	"encoding/binary"
 	"errors"
 	"io"
 	"path"
@@ -50,6 +51,10 @@ func unzip(file []byte, maxBytes int) ([]Document, error) {
 		return nil, err
 	}
 
+	if !fillsFile(archive, file) {
+		return nil, errors.New("the zip is joined to another file")
+	}
+
 	var documents []Document
 	for _, entry := range archive.File {
 		if entry.FileInfo().IsDir() || strings.HasPrefix(path.Base(entry.Name), ".") {
@@ -76,6 +81,23 @@ func unzip(file []byte, maxBytes int) ([]Document, error) {
 		documents[0].Name = ""
 	}
 	return documents, nil
+}
+
+// archive/zip skips whatever comes before or after a zip, even another zip. A zip's trailer says
+// how far it is from the start, and only padding may follow it.
+func fillsFile(archive *zip.Reader, file []byte) bool {
+	const trailerSize, locatorSize = 22, 20
+	at := bytes.LastIndex(file[:len(file)-trailerSize+4], []byte("PK\x05\x06"))
+	if len(bytes.TrimRight(file, "\x00 \t\r\n")) > at+trailerSize+len(archive.Comment) {
+		return false
+	}
+
+	// A zip64 has a second trailer, and a locator that says where that is.
+	if locator := file[max(at-locatorSize, 0):]; bytes.HasPrefix(locator, []byte("PK\x06\x07")) {
+		return int(binary.LittleEndian.Uint64(locator[8:])) == bytes.LastIndex(file[:at], []byte("PK\x06\x06"))
+	}
+	directorySize, directoryStart := binary.LittleEndian.Uint32(file[at+12:]), binary.LittleEndian.Uint32(file[at+16:])
+	return int(directoryStart)+int(directorySize) == at
 }
 
 func readAtMost(input io.Reader, maxBytes int) ([]byte, error) {
