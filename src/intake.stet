@@ -2,7 +2,7 @@
 // reason.
 import time { Date, DayNumber }
 import ./domains
-import ./ledger { Ledger }
+import ./ledger { Ledger, identity_of }
 import ./report { Report }
 
 pub data Period { since: Date?, until: Date }
@@ -33,12 +33,62 @@ pub type Intake {
   pub readonly ledger: Ledger = Ledger.new(),
   pub readonly set_aside: List<SetAside> = [],
 }
+  claim every _, entry in @ledger.entries { is_relevant(entry.report, @domain, @period) }
+  claim every method { @domain == old @domain and @period == old @period }
 
-pub fn Intake.new(domain: Str, period: Period) -> Intake { Intake { domain, period } }
+  // Nothing that comes later can take a report out of the count, or clear a problem.
+  claim every method {
+    every identity, entry in old @ledger.entries { @ledger.entries.get(identity) == entry }
+  }
+
+  claim every method {
+    if (old self).has_problem() { @has_problem() }
+  }
+
+pub fn Intake.new(domain: Str, period: Period) -> Intake {
+  claim result.domain == domain and result.period == period
+  claim result.ledger.entries.size == 0 and result.set_aside.size == 0
+
+  Intake { domain, period }
+}
+
+// The report is on the owner's domain or one below it, and ends in the period.
+pub spec fn is_relevant(report: Report, domain: Str, period: Period) -> Bool {
+  date = Date.from_day_number(report.days.last)
+  (report.domain == domain or report.domain.bytes.ends_with(['.'] + domain.bytes))
+    and (period.since else date) <= date <= period.until
+}
+
+pub spec fn Intake.has_problem(self) -> Bool {
+  any item in @set_aside { item.reason is :unreadable(_) | :conflicting(_) }
+}
+
+// No failure in the report can go unnoticed: if it's relevant, it counts or the advice is held
+// back.
+pub spec fn Intake.accounts_for(self, report: Report) -> Bool {
+  not is_relevant(report, @domain, @period) or @ledger.holds(report) or @has_problem()
+}
 
 pub fn Intake.add(edit self, file: Str, report: Report) {
   // The report is either counted or set aside.
   claim @ledger.entries.size + @set_aside.size == old (@ledger.entries.size + @set_aside.size) + 1
+  claim @accounts_for(report)
+
+  // A relevant report counts if it's new and there's room for it, and nothing else comes to count.
+  claim if is_relevant(report, @domain, @period) {
+    @ledger.entries.has(identity_of(report))
+      or old @ledger.total + report.rows.sum(row => row.count) > Int.max_value()
+  }
+
+  claim every identity, entry in @ledger.entries {
+    entry.report == report or (old @ledger.entries).get(identity) == entry
+  }
+
+  // A resend changes nothing, and only a relevant report that isn't counted holds the advice back.
+  claim if (old @ledger).holds(report) { identical(@ledger, old @ledger) }
+  claim @has_problem()
+    == ((old self).has_problem()
+      or (is_relevant(report, @domain, @period) and not @ledger.holds(report)))
 
   reason: Reason = if not domains.is_within(report.domain, @domain) {
     :other_domain(report.domain)
@@ -57,5 +107,8 @@ pub fn Intake.add(edit self, file: Str, report: Report) {
 }
 
 pub fn Intake.add_unreadable(edit self, file: Str, why: Str) {
+  claim @has_problem() and identical(@ledger, old @ledger)
+  claim @set_aside == old @set_aside + [SetAside { file, reason: :unreadable(why) }]
+
   @set_aside.push(SetAside { file, reason: :unreadable(why) })
 }

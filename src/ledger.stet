@@ -29,6 +29,14 @@ pub type Ledger {
 
 pub fn Ledger.new() -> Ledger { Ledger {} }
 
+// Returns whether the report is counted, as itself or as an earlier copy that says the same.
+pub spec fn Ledger.holds(self, report: Report) -> Bool {
+  @entries.get(identity_of(report)) is some(entry)
+    and entry.report.days == report.days
+    and entry.report.policy == report.policy
+    and is_permutation(entry.report.rows, report.rows)
+}
+
 pub type Outcome =
   | accepted
   | resent
@@ -37,6 +45,7 @@ pub type Outcome =
 
 pub fn Ledger.add(edit self, file: Str, report: Report) -> Outcome {
   claim (result is :resent | :conflicting(_)) == (old @entries).has(identity_of(report))
+  claim (result is :resent) == (old self).holds(report)
   claim @entries.size == old @entries.size + if result is :accepted { 1 } else { 0 }
   claim if result is :too_many_messages {
     old @total + report.rows.sum(row => row.count) > Int.max_value()
@@ -71,10 +80,16 @@ pub fn Ledger.add(edit self, file: Str, report: Report) -> Outcome {
 
 // A receiver that writes a report again may put its rows in another order.
 fn says_the_same(a: Report, b: Report) -> Bool {
+  claim result == (a.days == b.days and a.policy == b.policy and is_permutation(a.rows, b.rows))
+
   a.days == b.days and a.policy == b.policy and occurrences(a.rows) == occurrences(b.rows)
 }
 
 fn occurrences(rows: [Row]) -> Map<Row, Int> {
+  claim every row: Row {
+    result.get(row) == if rows.has(row) { some(rows.count_of(row)) } else { none }
+  }
+
   var counts = Map<Row, Int>()
   for row in rows { counts.increment(row) }
   counts
