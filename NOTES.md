@@ -21,6 +21,7 @@
 - XML may be in UTF-8, ASCII, Latin-1 or Windows-1252. A report with no `org_name` goes by its `email`, and a blank From domain is the report's domain.
 - Reports on the domain's subdomains count. Those on other domains, or outside the period, are set aside and hold nothing back.
 - A report covers each day whose noon, in UTC, it includes, or else the day on which it begins. Its messages count on the last of those days.
+- An IPv4 address or range that's written as IPv6, such as `::ffff:192.0.2.0/120`, is the same as its usual form. A list that gives one range to two services, in either form, is refused.
 - Mail from an unlisted address is likely forwarding if it passes by DKIM alone, or if the receiver says that it was forwarded, came through a mailing list or passed ARC. Otherwise it's from an unknown sender, even if it passes.
 - A service's latest week is the seven days that end with its own newest mail. A rate equal to the allowance is allowed. Printed rates are rounded up.
 - The advice is also to wait if there's no report for the last seven days, or no mail from any known service. Silent services, gaps, and failures by forwarders and unknown senders are shown, but hold nothing back.

@@ -20,6 +20,27 @@ test "an address belongs to the service with the smallest range" {
   expect (Owner.read(owner_list).service_at(address) else "nobody") == service
 }
 
+test "the smallest range wins, in whatever order and form the ranges are listed" {
+  services = [
+    `{"name": "Any", "ranges": ["0.0.0.0/0"]}`,
+    `{"name": "Mapped", "ranges": ["::ffff:192.0.2.0/120"]}`,
+    `{"name": "Half", "ranges": ["192.0.2.128/25", "::/0"]}`,
+  ]
+
+  order = each([0, 1, 2], [0, 2, 1], [1, 0, 2], [1, 2, 0], [2, 0, 1], [2, 1, 0])
+  listed = order.map(at => services[at]).join(",")
+  owner = Owner.read(`{"domain": "example.com", "services": [ALL]}`.replace("ALL", listed))
+  for (source, service) in [
+    ("192.0.1.255", "Any"),
+    ("192.0.2.127", "Mapped"),
+    ("::ffff:192.0.2.127", "Mapped"),
+    ("192.0.2.128", "Half"),
+    ("2001:db8::1", "Half"),
+  ] {
+    expect owner.service_at(addr.parse(source) else panic("that's an address")) == service
+  }
+}
+
 test "a mistake in the list is refused, and named" {
   (good, bad, message) = each(
     (`"example.com"`, `"com"`, "must be a name such as example.com"),
@@ -31,6 +52,7 @@ test "a mistake in the list is refused, and named" {
     (`"News"`, `" "`, "can't be blank"),
     (`["192.0.2.200"]`, `[]`, "can't be empty"),
     ("192.0.2.200", "192.0.2.0/24", "192.0.2.0/24 is listed for both Office and Billing"),
+    ("192.0.2.200", "::ffff:192.0.2.0/120", "is listed for both Office and Billing"),
     ("192.0.2.200", "192.0.2.200/24", "services[2].ranges[0]"),
   )
 
