@@ -3,7 +3,7 @@ import time { DayNumber }
 import ./intake { Intake }
 import ./owner { Allowance, Owner }
 import ./policy { Policy }
-import ./traffic { Batch, Tally, Traffic }
+import ./traffic { Batch, Tally, Traffic, counted_mail }
 
 pub const week = 7
 
@@ -21,6 +21,9 @@ pub fn Advice.blames(self, service: Str) -> Bool {
 }
 
 pub fn advise(owner: Owner, intake: Intake, traffic: Traffic) -> Advice {
+  proved require traffic.batches == counted_mail(owner, intake.ledger)
+  claim (result is not :wait(_)) == (is_safe(owner, intake) and has_evidence(owner, intake))
+
   // Tightening is never recommended while a known service exceeds the allowed failure rate.
   claim if result is not :wait(_) {
     every name in owner.services {
@@ -48,6 +51,22 @@ pub fn advise(owner: Owner, intake: Intake, traffic: Traffic) -> Advice {
 
   policy = current_policy(intake) else panic("having no reports is an obstacle")
   if policy.stricter() is some(next) { :tighten(next) } else { :already_strictest }
+}
+
+// No file is in doubt, and each service is healthy in the reports that count.
+pub spec fn is_safe(owner: Owner, intake: Intake) -> Bool {
+  mail = counted_mail(owner, intake.ledger)
+  not intake.has_problem() and every name in owner.services {
+    is_healthy(mail.filter(batch => batch.group == :service(name)), owner.allowance)
+  }
+}
+
+// There are reports for enough days, one from the last seven, and mail from a known service.
+pub spec fn has_evidence(owner: Owner, intake: Intake) -> Bool {
+  days = intake.ledger.entries.values().map(entry => entry.report.days.last)
+  Set.of(days).size >= owner.min_days
+    and days.any(day => intake.period.until.day_number() - day < 7)
+    and counted_mail(owner, intake.ledger).any(batch => batch.group is :service(_))
 }
 
 // The failure rate is allowed over all of a service's mail, and over its latest week of mail.
@@ -91,11 +110,13 @@ pub fn latest_week(mail: [Batch]) -> List<Batch> {
 
 // Returns the reasons why the reports can't show that tightening is safe.
 fn evidence_obstacles(owner: Owner, intake: Intake, traffic: Traffic) -> List<Obstacle> {
-  claim if intake.set_aside.any(item => item.reason.is_problem()) { result.size > 0 }
+  proved require traffic.batches == counted_mail(owner, intake.ledger)
+  claim result.is_empty() == (not intake.has_problem() and has_evidence(owner, intake))
   claim every obstacle in result { obstacle is not :failing(_) }
 
   var obstacles = List<Obstacle>()
   problems = intake.set_aside.count(item => item.reason.is_problem())
+  prove (problems > 0) == intake.has_problem()
   if problems > 0 { obstacles.push(:uncounted_files(problems)) }
 
   days = Set.of(report_days(intake))
@@ -107,6 +128,8 @@ fn evidence_obstacles(owner: Owner, intake: Intake, traffic: Traffic) -> List<Ob
 }
 
 pub fn report_days(intake: Intake) -> List<DayNumber> {
+  claim result == intake.ledger.entries.values().map(entry => entry.report.days.last)
+
   intake.ledger.entries.map((_, entry) => entry.report.days.last)
 }
 

@@ -57,8 +57,13 @@ pub type Traffic { pub readonly batches: List<Batch>, pub readonly groups: Map<G
     members == @batches.filter(batch => batch.group == group)
   }
 
+// Every row of every report that counts.
+pub spec fn counted_mail(owner: Owner, ledger: Ledger) -> [Batch] {
+  ledger.entries.values().flat_map(entry => batches_of(owner, entry))
+}
+
 pub fn Traffic.of(owner: Owner, ledger: Ledger) -> Traffic {
-  claim result.batches == ledger.entries.values().flat_map(entry => batches_of(owner, entry))
+  claim result.batches == counted_mail(owner, ledger)
 
   // The groups' message counts add up to the accepted total.
   claim result.groups.values().sum(members => members.sum(batch => batch.count)) == ledger.total
