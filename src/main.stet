@@ -10,7 +10,7 @@ import time { Date }
 import ./advice { Advice, advise }
 import ./digest
 import ./folder
-import ./intake { Intake, Period }
+import ./intake { Period }
 import ./owner { InvalidList, Owner }
 import ./traffic { Traffic }
 
@@ -55,9 +55,13 @@ fn run(options: Options) -> (Text, Advice) {
   }
 
   owner = read_owner(options.list)
-  var intake = Intake.new(owner.domain, period)
   max_unpacked_bytes = options.max_unpacked.map(count => count * megabyte) else Size.largest()
-  folder.read_reports(options.reports.path(), max_unpacked_bytes, edit intake) catch e {
+  intake = folder.read_reports(
+    options.reports.path(),
+    max_unpacked_bytes,
+    owner.domain,
+    period,
+  ) catch e {
     fail BadInput { message: "{e.unquoted()}" }
   }
 
