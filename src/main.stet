@@ -7,12 +7,12 @@ import cli
 import io
 import system
 import time { Date }
-import ./advice { Advice, advise }
+import ./advice { Advice, advise, has_evidence, is_safe }
 import ./digest
 import ./folder
-import ./intake { Period }
+import ./intake { Intake, Period }
 import ./owner { InvalidList, Owner }
-import ./traffic { Traffic }
+import ./traffic { Traffic, counted_mail }
 
 const megabyte = 1_000_000
 
@@ -48,7 +48,32 @@ fn read_owner(list: cli.File) -> Owner {
   }
 }
 
+// The owner and the reports were read from the list, the folder and the period that were asked for.
+spec fn was_read(options: Options, owner: Owner, intake: Intake) -> Bool {
+  intake.domain == owner.domain
+    and intake.period.since == options.since
+    and (options.until is none or options.until == intake.period.until)
+    and any read_owner(list) returned listed { list == options.list and identical(listed, owner) }
+    and any folder.read_reports(reports, _, _, _) returned found {
+      reports == options.reports.path() and identical(found, intake)
+    }
+}
+
+// The text is the digest of what was read, and its advice is to go ahead exactly if that's safe and
+// there's evidence enough.
+spec fn is_digest(options: Options, text: [u8], is_ready: Bool) -> Bool {
+  any digest.write(owner, intake, traffic, advice, _) returned written {
+    written.bytes == text
+      and was_read(options, owner, intake)
+      and traffic.batches == counted_mail(owner, intake.ledger)
+      and is_ready == (advice is not :wait(_))
+      and is_ready == (is_safe(owner, intake) and has_evidence(owner, intake))
+  }
+}
+
 fn run(options: Options) -> (Text, Advice) {
+  claim if succeeds { is_digest(options, result.0.bytes, result.1 is not :wait(_)) }
+
   period = Period { since: options.since, until: options.until else time.date(Clock.now()) }
   if period.since is some(since) and since > period.until {
     fail BadInput { message: "--since is after {period.until}" }
@@ -76,6 +101,16 @@ fn report_error(exit_code: u8, message: Str) -> u8 {
 }
 
 fn main() -> u8 {
+  // The exit code and what's printed give the same advice, on the reports that were read.
+  claim if result <= 1 {
+    any cli.read<Options>(_, _, _, _, _) returned options {
+      io.printed() is some(text) and is_digest(options, text, result == 0)
+    }
+  }
+
+  // Once the reports are read, only lost output keeps it from giving that advice.
+  claim folder.read_reports never returned _ or result <= 1 or io.write_stdout failed _
+
   options = cli.read<Options>("mail-readiness") catch e { return cli.report(e) }
   (text, advice) = run(options) catch e { return report_error(2, e.message) }
   io.write_stdout(text) catch e {
