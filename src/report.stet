@@ -48,6 +48,12 @@ pub fn Invalid.message(self) -> Text {
 }
 
 pub fn Report.read(feedback: Feedback) -> Report {
+  claim if succeeds {
+    result.domain == domains.normalize(feedback.published.domain)
+  }
+
+  claim if succeeds { are_rows_of(result.rows, feedback.records) }
+
   published = feedback.published
   name = if feedback.org_name.is_empty() { feedback.email } else { feedback.org_name }
   Report {
@@ -58,6 +64,30 @@ pub fn Report.read(feedback: Feedback) -> Report {
     policy: read_policy(published),
     rows: read_rows(feedback.records, published),
   }
+}
+
+// Each record that has any messages is one row, in order, with the same count, address and passes.
+pub spec fn are_rows_of(rows: [Row], records: [Record]) -> Bool {
+  with_mail = records.filter(record => record.count.to_int() != 0)
+  rows.size == with_mail.size and every i, row in rows { is_row_of(row, with_mail[i]) }
+}
+
+spec fn is_row_of(row: Row, record: Record) -> Bool {
+  record.count.to_int() == row.count
+    and addr.parse(record.source_ip) is some(source)
+    and row.source == source.unmapped()
+    and is_evidence_of(row.dkim, record.dkim, record.evaluated_dkim)
+    and is_evidence_of(row.spf, record.spf, record.evaluated_spf)
+}
+
+// Each result stays with its own domain.
+spec fn is_evidence_of(evidence: Evidence, results: [AuthResult], evaluated: Str) -> Bool {
+  evidence.is_credited == evaluated.equals_no_case_ascii("pass")
+    and evidence.checks.size == results.size
+    and every i, check in evidence.checks {
+      check.domain == domains.normalize(results[i].domain)
+        and check.is_pass == results[i].outcome.equals_no_case_ascii("pass")
+    }
 }
 
 fn required(element: Str, value: Str) -> Text {
@@ -109,8 +139,12 @@ fn read_policy(published: Published) -> Policy {
 }
 
 fn read_rows(records: [Record], published: Published) -> List<Row> {
+  claim if succeeds { are_rows_of(result, records) }
+
   var rows = List<Row>()
-  for record in records {
+  for at, record in records {
+    invariant are_rows_of(rows, records[..at])
+
     invalid_count = Invalid { element: "count", value: record.count }
     number = record.count.to_int() else fail invalid_count
     count = Count.of(number) else fail invalid_count
@@ -138,6 +172,8 @@ fn read_rows(records: [Record], published: Published) -> List<Row> {
 
 // Any word but "pass" is a failure, including one that the standard doesn't have.
 fn read_evidence(results: [AuthResult], evaluated: Str, alignment: Str) -> Evidence {
+  claim is_evidence_of(result, results, evaluated)
+
   Evidence {
     checks: results.map(found => Check {
       domain: domains.normalize(found.domain),

@@ -23,6 +23,9 @@ pub fn Batch.of(owner: Owner, day: DayNumber, row: Row) -> Batch {
   claim if owner.service_at(row.source) is some(name) { result.group == :service(name) }
   claim if result.group is :service(name) { owner.service_at(row.source) == name }
 
+  // No mail is put in a group that the digest doesn't list, and the advice doesn't look at.
+  claim if result.group is :service(name) { owner.services.has(name) }
+
   findings = examine(owner, row)
   group: Group = if owner.service_at(row.source) is some(name) {
     :service(name)
