@@ -1,6 +1,8 @@
 // These tests run the real main, and the real Go code, on a simulated machine.
 import server/scenarios { CommandResult, run_command, start_command, write_file }
+import ./model { Outcome, Sender, World, outcome_of }
 import ./samples { owner_list, passing, record, report_xml }
+import ./worlds { draw_world, file_xml, list_json }
 
 // Runs a test's commands on a machine that has the sample list and one good report.
 fn with_tool(scene: fn()) {
@@ -180,102 +182,78 @@ test "output that's lost exits with 3" with scenarios {
   })
 }
 
-// The rest of this file compares the whole command with a plain model, which calls none of its
-// code.
+// The rest of this file compares the whole command with the plain model in model.tests.
 
-table Source | address: Str  | service: Str? {
-  office     | "192.0.2.1"   | "Office"
-  billing    | "192.0.2.200" | "Billing"
-  stranger   | "203.0.113.1" | none
+fn section(output: Str, heading: Str) -> List<Text> {
+  rest = output.cut_text("\n{heading}").1 else return []
+  rest.cut_text("\n\n").0.lines()[1..].map(line => "{line.trim()}")
 }
 
-table Auth | words: Str              | is_owners_pass: Bool {
-  own      | "pass example.com"      | true
-  sub      | "pass mail.example.com" | true
-  broken   | "fail example.com"      | false
-  similar  | "pass notexample.com"   | false
+fn printed_sender(line: Str) -> Sender {
+  (name, some(rest)) = line.cut_text("  ") else panic("two spaces follow the name")
+  cells = rest.words().map(cell => cell.replace(",", ""))
+  Sender {
+    name,
+    messages: cells[0].to_int() else panic("that's a number"),
+    failed: cells[1].to_int() else panic("that's a number"),
+    is_misconfigured: cells.has("misconfigured"),
+  }
 }
 
-// 49 passes and 1 failure meet the sample list's 2% exactly.
-table Amount | count: Int {
-  one        | 1
-  many       | 49
-  most       | 5000
+fn expect_outcome(actual: CommandResult, expected: Outcome) {
+  expect actual.exit_code == if expected.obstacles() == 0 { 0 } else { 1 }
+  expect actual.stdout.lines()[0].contains(" in {expected.reports} report")
+  expect section(actual.stdout, "SENDERS")[1..].map(line => printed_sender(line))
+    == expected.senders
+
+  not_counted = section(actual.stdout, "NOT COUNTED")
+  expect not_counted.count(line => line.contains(".xml ")) == expected.problems
+
+  advice = section(actual.stdout, "ADVICE")
+  before_cautions = advice[..advice.find("Bear in mind:") else advice.size]
+  expect before_cautions.count(line => line.starts_with("- ")) == expected.obstacles()
+
+  level = expected.level else return
+  expect advice[0] == "Your policy is {level.tags}."
+  expect advice[1] == match (expected.obstacles(), level.next) {
+    (0, some(next)) => "Ready to tighten it to {next}."
+    (0, none) => "It's as strict as it can be, and your services are healthy."
+    (_, some(_)) => "Don't tighten yet:"
+    (_, none) => "Failures are already rejected, but:"
+  }
 }
 
-table SentOn | day: Int {
-  early      | 4
-  week_ago   | 5
-  late       | 11
+fn compare_with_model(world: World) {
+  scenarios.run(main, autostart: false, files: [("reports/.keep", "")], () => {
+    write_file("list.json", list_json(world.list))
+    for index, file in world.files {
+      write_file("reports/{index.zero_pad(2)}.xml", file_xml(file))
+    }
+
+    options = if world.since is some(day) { "--since 2027-01-{day.zero_pad(2)}" } else { "" }
+    expect_outcome(digest_until(model.today, options), outcome_of(world))
+  })
 }
 
-data ModelRow { source: Source, amount: Amount, dkim: Auth, spf: Auth, is_credited: Bool }
-type ModelRows = List<ModelRow> where it.size <= 4
-data ModelReport { sent: SentOn, rows: ModelRows, is_resent: Bool }
-type ModelReports = List<ModelReport> where it.size <= 5
-
-fn ModelRow.xml(self) -> Text {
-  credited = if @is_credited { "dkim spf" } else { "" }
-  record(@source.address, @amount.count, dkim: @dkim.words, spf: @spf.words, credited: credited)
+test "the groups and the advice match a plain model" (seed: Int) with scenarios {
+  compare_with_model(draw_world(seed))
 }
 
-fn ModelRow.failed(self) -> Int {
-  if @is_credited and (@dkim.is_owners_pass or @spf.is_owners_pass) { 0 } else { @amount.count }
+const fixed_worlds = 400
+
+test "they match it on a fixed set of lists and folders" with scenarios {
+  set_time_limit(120s)
+  compare_with_model(draw_world(each(0..fixed_worlds)))
 }
 
-fn ModelRow.sender(self) -> Str {
-  is_forwarded = @is_credited and @dkim.is_owners_pass and not @spf.is_owners_pass
-  @source.service else if is_forwarded { "Likely forwarding" } else { "Unknown senders" }
-}
+test "in that set, each reason to wait is sometimes the only one, and often there's none" {
+  outcomes = List.filled_by(fixed_worlds, seed => outcome_of(draw_world(seed)))
+  expect outcomes.count(outcome => outcome.obstacles() == 0) >= fixed_worlds / 5
 
-fn rows_from(reports: [ModelReport], sender: Str, since: Int = 0) -> List<ModelRow> {
-  rows = reports.filter(report => report.sent.day >= since).flat_map(report => copy report.rows)
-  rows.filter(row => sender == "Total" or row.sender() == sender)
-}
-
-fn is_over_two_percent(rows: [ModelRow]) -> Bool {
-  rows.sum(row => row.failed()) * 50 > rows.sum(row => row.amount.count)
-}
-
-fn is_misconfigured(reports: [ModelReport], service: Str) -> Bool {
-  active = reports.filter(report => report.rows.any(row => row.sender() == service))
-  latest = active.map(report => report.sent.day).max() else return false
-  is_over_two_percent(rows_from(reports, service))
-    or is_over_two_percent(rows_from(reports, service, since: latest - 6))
-}
-
-test "the groups and the advice match a plain model" (reports: ModelReports) with scenarios {
-  scenarios.run(
-    main,
-    autostart: false,
-    files: [("list.json", owner_list), ("reports/.keep", "")],
-    () => {
-      for index, report in reports {
-        xml = report_xml(report.sent.day, report.rows.map(row => row.xml()), id: "{index}")
-        write_file("reports/{index}.xml", xml)
-        if report.is_resent { write_file("reports/again-{index}.xml", xml) }
-      }
-
-      outcome = digest_until(11)
-      table_text = outcome.stdout.cut_text("\nSENDERS\n").1 else panic("the table is always there")
-      for sender in ["Office", "Billing", "Likely forwarding", "Unknown senders", "Total"] {
-        line = table_text.lines().filter_map(text => text.strip_prefix("  {sender} "))[0]
-        cells = line.words().list()
-        rows = rows_from(reports, sender)
-        expect cells[0] == rows.sum(row => row.amount.count).with_commas()
-        expect cells[1] == rows.sum(row => row.failed()).with_commas()
-        expect cells.has("misconfigured")
-          == (sender is "Office" | "Billing" and is_misconfigured(reports, sender))
-      }
-
-      has_two_days = reports.any(report => report.sent != reports[0].sent)
-      has_known_mail = rows_from(reports, "Total").any(row => row.source != :stranger)
-      is_ready = has_two_days
-        and has_known_mail
-        and not is_misconfigured(reports, "Office")
-        and not is_misconfigured(reports, "Billing")
-      expect outcome.stdout.contains("Ready to tighten") == is_ready
-      expect outcome.exit_code == if is_ready { 0 } else { 1 }
-    },
-  )
+  alone = outcomes.filter(outcome => outcome.obstacles() == 1)
+  expect alone.any(outcome => outcome.senders.any(sender => sender.is_misconfigured))
+  expect alone.any(outcome => outcome.problems > 0)
+  expect alone.any(outcome => not outcome.has_enough_days)
+  expect alone.any(outcome => not outcome.has_recent_report)
+  expect alone.any(outcome => not outcome.has_known_mail)
 }

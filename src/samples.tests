@@ -37,7 +37,7 @@ fn verdict(mechanism: Str, credited: Str) -> Text {
   "<{mechanism}>{if credited.contains(mechanism) { "pass" } else { "fail" }}</{mechanism}>"
 }
 
-fn auth_result(mechanism: Str, words: Str) -> Text {
+pub fn auth_result(mechanism: Str, words: Str) -> Text {
   (outcome, some(domain)) = words.cut(' ') else return ""
   "<{mechanism}><domain>{domain}</domain><result>{outcome}</result></{mechanism}>"
 }

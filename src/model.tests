@@ -1,0 +1,170 @@
+// A plain model of the whole command, written from SPEC.md and NOTES.md. It calls none of the
+// command's code. worlds.tests draws its inputs, and main.tests compares the two.
+
+pub const today = 11
+
+// Addresses are numbered from 0 to 15 within one IPv4 network and one IPv6 network.
+pub data Address { is_v6: Bool, number: Int }
+
+// It has `size` addresses, from `first` on.
+pub data Block { service: Text, first: Address, size: Int }
+
+pub data OwnerList {
+  domain: Text,
+  organization: Text?,
+  allowed_percent: Int,
+  min_days: Int,
+  blocks: List<Block>,
+}
+
+// From the weakest to the strictest.
+pub table Level | tags: Str                             | next: Str? {
+  off           | "p=none; sp=none"                     | "p=quarantine; sp=quarantine"
+  sampled       | "p=quarantine; sp=quarantine; pct=50" | "p=quarantine; sp=quarantine"
+  quarantine    | "p=quarantine; sp=quarantine"         | "p=reject; sp=reject"
+  lenient       | "p=reject; sp=none"                   | "p=reject; sp=quarantine"
+  reject        | "p=reject; sp=reject"                 | none
+}
+
+pub data Attempt { domain: Text, is_pass: Bool }
+pub data Mechanism { attempts: List<Attempt>, is_credited: Bool }
+
+pub data Mail {
+  source: Address,
+  count: Int,
+  from: Text,
+  dkim: Mechanism,
+  spf: Mechanism,
+  is_marked_forwarded: Bool,
+}
+
+pub data Sent {
+  reporter: Text,
+  id: Int,
+  domain: Text,
+  day: Int,
+  level: Level,
+  is_dkim_strict: Bool,
+  is_spf_strict: Bool,
+  mail: List<Mail>,
+}
+
+pub type Damage = torn | misspelt_record | repeated_domain
+
+// A report that's respelt has its names in capitals, and its IPv4 addresses written as IPv6.
+pub data File { report: Sent, is_respelt: Bool = false, damage: Damage? = none }
+
+// The files are in the order of their names.
+pub data World { list: OwnerList, since: Int?, files: List<File> }
+
+pub data Sender { name: Text, messages: Int, failed: Int, is_misconfigured: Bool }
+
+pub data Outcome {
+  reports: Int,
+  problems: Int,
+  level: Level?,
+  senders: List<Sender>,
+  has_enough_days: Bool,
+  has_recent_report: Bool,
+  has_known_mail: Bool,
+}
+
+pub fn Outcome.obstacles(self) -> Int {
+  needs = [@problems == 0, @has_enough_days, @has_recent_report, @has_known_mail]
+  @senders.count(sender => sender.is_misconfigured) + needs.count(is_met => not is_met)
+}
+
+pub fn OwnerList.services(self) -> List<Text> { Set.of(@blocks.map(block => block.service)).keys() }
+
+fn is_under(name: Str, parent: Str) -> Bool { ".{name}".ends_with(".{parent}") }
+
+fn passes(list: OwnerList, from: Str, mechanism: Mechanism, is_strict: Bool) -> Bool {
+  own = mechanism.attempts.filter(
+    attempt => is_under(attempt.domain, list.organization else list.domain)
+  )
+  is_under(from, list.domain)
+    and mechanism.is_credited
+    and own.any(attempt => attempt.is_pass and (attempt.domain == from or not is_strict))
+}
+
+data Judged { sender: Text, day: Int, count: Int, failed: Int }
+
+fn judge(list: OwnerList, report: Sent, mail: Mail) -> Judged {
+  by_dkim = passes(list, mail.from, mail.dkim, report.is_dkim_strict)
+  by_spf = passes(list, mail.from, mail.spf, report.is_spf_strict)
+  holders = list.blocks.filter(
+    block => block.first.is_v6 == mail.source.is_v6
+      and 0 <= mail.source.number - block.first.number < block.size
+  )
+
+  is_forwarded = mail.is_marked_forwarded or (by_dkim and not by_spf)
+  unlisted: Text = if is_forwarded { "Likely forwarding" } else { "Unknown senders" }
+  Judged {
+    sender: holders.min_by(block => block.size)?.service else unlisted,
+    day: report.day,
+    count: mail.count,
+    failed: if by_dkim or by_spf { 0 } else { mail.count },
+  }
+}
+
+fn is_same_report(a: Sent, b: Sent) -> Bool {
+  a.reporter == b.reporter and a.id == b.id and a.domain == b.domain and a.day == b.day
+}
+
+// Alignment is only compared if there's mail for it to apply to.
+fn contents(report: Sent) -> (Level, List<Text>) {
+  rows = report.mail.map(mail => "{mail} {report.is_dkim_strict} {report.is_spf_strict}")
+  (report.level, rows.sorted())
+}
+
+fn is_over(list: OwnerList, mail: [Judged]) -> Bool {
+  mail.sum(row => row.failed) * 100 > mail.sum(row => row.count) * list.allowed_percent
+}
+
+fn sender(list: OwnerList, name: Str, all_mail: [Judged]) -> Sender {
+  mail = all_mail.filter(row => name == "Total" or row.sender == name)
+  latest = mail.map(row => row.day).max() else today
+  Sender {
+    name,
+    messages: mail.sum(row => row.count),
+    failed: mail.sum(row => row.failed),
+    is_misconfigured: list.services().has(name)
+      and (is_over(list, mail) or is_over(list, mail.filter(row => row.day >= latest - 6))),
+  }
+}
+
+fn current_level(list: OwnerList, counted: [Sent]) -> Level? {
+  own = counted.filter(report => report.domain == list.domain)
+  candidates = if own.is_empty() { copy counted } else { own }
+  newest = try candidates.map(report => report.day).max()
+  levels = candidates.filter(report => report.day == newest).map(report => report.level)
+  Level.all.first_where(level => levels.has(level))
+}
+
+pub fn outcome_of(world: World) -> Outcome {
+  list = world.list
+  var counted = List<Sent>(), problems = 0
+  for file in world.files {
+    report = file.report
+    if file.damage is not none {
+      problems += 1
+    } else if is_under(report.domain, list.domain) and (world.since else 0) <= report.day <= today {
+      match counted.find_where(earlier => is_same_report(earlier, report)) {
+        some(first) => if contents(counted[first]) != contents(report) { problems += 1 }
+        none => counted.push(report)
+      }
+    }
+  }
+
+  mail = counted.flat_map(report => report.mail.map(row => judge(list, report, row)))
+  names = list.services() + ["Likely forwarding", "Unknown senders", "Total"]
+  Outcome {
+    reports: counted.size,
+    problems,
+    level: current_level(list, counted),
+    senders: names.map(name => sender(list, name, mail)),
+    has_enough_days: Set.of(counted.map(report => report.day)).size >= list.min_days,
+    has_recent_report: counted.any(report => report.day >= today - 6),
+    has_known_mail: mail.any(row => list.services().has(row.sender)),
+  }
+}

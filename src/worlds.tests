@@ -1,0 +1,198 @@
+// Draws lists and folders for the model in model.tests, and writes them as the command reads them.
+//
+// Each choice has a usual value. If all were equally likely, something would always hold the advice
+// back, and would hide a mistake in any other reason to wait.
+import random { Rng }
+import ./model {
+  Address, Attempt, Block, Damage, File, Level, Mail, Mechanism, OwnerList, Sent, World,
+}
+import ./samples { auth_result, record, report_xml }
+
+const domains: List<Text> = [
+  "example.com",
+  "shop.example.com",
+  "eu.shop.example.com",
+  "mail.example.com",
+  "notexample.com",
+  "example.com.evil.test",
+]
+
+fn pick<T: Copy>(edit rng: Rng, choices: [T]) -> T { choices[rng.below(choices.size)] }
+
+fn is_rare(edit rng: Rng) -> Bool { rng.below(6) == 0 }
+
+fn draw_domain(edit rng: Rng, usual: Str) -> Text {
+  if rng.below(4) == 0 { pick(edit rng, domains) } else { usual }
+}
+
+fn draw_address(edit rng: Rng) -> Address {
+  Address { is_v6: is_rare(edit rng), number: rng.below(16) }
+}
+
+fn draw_list(edit rng: Rng) -> OwnerList {
+  var blocks = List<Block>()
+  for _ in 0..1 + rng.below(6) {
+    size = pick(edit rng, [1, 2, 4, 8, 8, 16])
+    inside = draw_address(edit rng)
+    first = Address { ..inside, number: inside.number / size * size }
+    if blocks.any(block => block.first == first and block.size == size) { continue }
+    blocks.push(Block { service: pick(edit rng, ["Office", "Billing", "News"]), first, size })
+  }
+
+  OwnerList {
+    domain: pick(edit rng, domains[..2]),
+    organization: if rng.below(2) == 0 { "example.com" } else { none },
+    allowed_percent: pick(edit rng, [0, 2, 2, 50, 100]),
+    min_days: pick(edit rng, [1, 1, 2, 2, 3]),
+    blocks,
+  }
+}
+
+fn draw_mechanism(edit rng: Rng, from: Str) -> Mechanism {
+  var attempts = List<Attempt>()
+  for _ in 0..pick(edit rng, [0, 1, 1, 1, 1, 1, 2, 2]) {
+    attempts.push(Attempt { domain: draw_domain(edit rng, from), is_pass: not is_rare(edit rng) })
+  }
+
+  Mechanism { attempts, is_credited: not is_rare(edit rng) }
+}
+
+fn draw_mail(edit rng: Rng, domain: Str) -> Mail {
+  from: Text = if is_rare(edit rng) { draw_domain(edit rng, domain) } else { domain }
+  Mail {
+    source: draw_address(edit rng),
+    count: pick(edit rng, [1, 1, 49, 49, 5000]),  // 49 passes and 1 failure meet 2% exactly.
+    from,
+    dkim: draw_mechanism(edit rng, from),
+    spf: draw_mechanism(edit rng, from),
+    is_marked_forwarded: is_rare(edit rng),
+  }
+}
+
+fn draw_report(edit rng: Rng, list: OwnerList) -> Sent {
+  domain = draw_domain(edit rng, list.domain)
+  Sent {
+    reporter: pick(edit rng, ["big.example", "small.example"]),
+    id: rng.below(5),
+    domain,
+    day: pick(edit rng, [3, 4, 4, 5, 5, 11, 11, 12]),
+    level: pick(edit rng, Level.all),
+    is_dkim_strict: rng.below(3) == 0,
+    is_spf_strict: rng.below(3) == 0,
+    mail: List.filled_by(rng.below(5), _ => draw_mail(edit rng, domain)),
+  }
+}
+
+// Returns a resend, a conflict, or another report that only looks like this one.
+fn draw_copy(edit rng: Rng, first: Sent) -> Sent {
+  match rng.below(10) {
+    0 => Sent { ..first, level: pick(edit rng, Level.all) }
+    1 => Sent { ..first, mail: first.mail + copy first.mail.first_items(1) }
+    2 => Sent { ..first, reporter: "other.example" }
+    3 => Sent { ..first, id: first.id + 1 }
+    4 => Sent { ..first, day: first.day + 1 }
+    5 => Sent { ..first, domain: "eu.shop.example.com" }
+    else => Sent { ..first, mail: first.mail.reversed() }
+  }
+}
+
+pub fn draw_world(seed: Int) -> World {
+  var rng = random.new(seed), files = List<File>()
+  list = draw_list(edit rng)
+  for _ in 0..rng.below(11) {
+    is_copy = files.size > 0 and rng.below(3) == 0
+    earlier = if is_copy { some(pick(edit rng, files).report) } else { none }
+    files.push(File {
+      report: if earlier is some(first) {
+        draw_copy(edit rng, first)
+      } else {
+        draw_report(edit rng, list)
+      },
+      is_respelt: is_rare(edit rng),
+      damage: if rng.below(40) == 0 { pick(edit rng, Damage.all) } else { none },
+    })
+  }
+
+  World { list, since: if is_rare(edit rng) { pick(edit rng, [4, 5]) } else { none }, files }
+}
+
+fn address_text(address: Address, is_respelt: Bool = false) -> Text {
+  if address.is_v6 { return "2001:db8::{address.number.hex(1)}" }
+  "{if is_respelt { "::ffff:" } else { "" }}192.0.2.{address.number}"
+}
+
+fn block_json(block: Block) -> Text {
+  bits = if block.first.is_v6 { 128 } else { 32 }
+  host_bits = [1, 2, 4, 8, 16].find(block.size) else panic("a block has one of those sizes")
+  "\"{address_text(block.first)}/{bits - host_bits}\""
+}
+
+pub fn list_json(list: OwnerList) -> Text {
+  services = list.services().map(name => {
+    ranges = list.blocks.filter(block => block.service == name).map(block_json)
+    "\{\"name\": \"{name}\", \"ranges\": [{ranges.join(", ")}]}"
+  })
+
+  organization = if list.organization is some(name) { "\"organization\": \"{name}\"," } else { "" }
+  """
+    \{"domain": "{list.domain}", {organization} "min_days": {list.min_days},
+    "allowed_failure_percent": {list.allowed_percent}, "services": [{services.join(", ")}]}
+    """
+}
+
+fn spelt(name: Str, is_respelt: Bool) -> Text {
+  if is_respelt { name.upper_ascii() } else { name }
+}
+
+fn results_xml(name: Str, mechanism: Mechanism, is_respelt: Bool) -> Text {
+  mechanism.attempts
+    .map(attempt => {
+      outcome = if attempt.is_pass { "pass" } else { "fail" }
+      auth_result(name, spelt("{outcome} {attempt.domain}", is_respelt))
+    })
+    .join("")
+}
+
+fn mail_xml(mail: Mail, is_respelt: Bool) -> Text {
+  dkim = if mail.dkim.is_credited { "dkim" } else { "" }
+  spf = if mail.spf.is_credited { "spf" } else { "" }
+  results = results_xml("dkim", mail.dkim, is_respelt) + results_xml("spf", mail.spf, is_respelt)
+  record(
+    address_text(mail.source, is_respelt),
+    mail.count,
+    credited: "{dkim} {spf}",
+    from: spelt(mail.from, is_respelt),
+    reason: if mail.is_marked_forwarded { "forwarded" } else { "" },
+  ).replace("<auth_results>", "<auth_results>{results}")
+}
+
+fn policy_xml(report: Sent) -> Text {
+  var tags = report.level.tags.split_text("; ").map(tag => "{tag}")
+  if report.is_dkim_strict { tags.push("adkim=s") }
+  if report.is_spf_strict { tags.push("aspf=s") }
+  tags
+    .map(tag => {
+      (name, value) = tag.cut('=')
+      "<{name}>{value else panic("a tag has a value")}</{name}>"
+    })
+    .join("")
+}
+
+pub fn file_xml(file: File) -> Text {
+  report = file.report
+  xml = report_xml(
+    report.day,
+    report.mail.map(mail => mail_xml(mail, file.is_respelt)),
+    reporter: spelt(report.reporter, file.is_respelt),
+    id: "{report.id}",
+    domain: spelt(report.domain, file.is_respelt),
+    policy: policy_xml(report),
+  )
+
+  damage = file.damage else return xml
+  match damage {
+    :torn => xml.replace("</feedback>", "")
+    :misspelt_record => xml.replace("</feedback>", "<Record></Record></feedback>")
+    :repeated_domain => xml.replace("</domain>", "</domain><domain>other.example</domain>")
+  }
+}
