@@ -49,6 +49,23 @@ test "every file is counted or accounted for" with scenarios {
   })
 }
 
+// The claims on read_reports start from the folder's listing, so only this shows that it's whole.
+test "a failing report holds the advice back, however deep it is, unless it's hidden"
+    with scenarios {
+  (path, exit_code) = each(
+    ("2027/01/06/big.example/c.xml", 1),
+    ("a.b/c.d/no extension", 1),
+    ("2027/.old/c.xml", 0),
+    ("2027/.c.xml", 0),
+  )
+
+  with_tool(() => {
+    write_file("reports/b.xml", report_xml(6, [passing("192.0.2.1", 1)]))
+    write_file("reports/{path}", report_xml(6, [record("192.0.2.1", 500)], id: "2"))
+    expect digest_until(6).exit_code == exit_code
+  })
+}
+
 const attachments = embed "../test/attachments/"
 
 test "a report counts once, whichever ways it was packed" with scenarios {
