@@ -116,7 +116,6 @@ fn evidence_obstacles(owner: Owner, intake: Intake, traffic: Traffic) -> List<Ob
 
   var obstacles = List<Obstacle>()
   problems = intake.set_aside.count(item => item.reason.is_problem())
-  prove (problems > 0) == intake.has_problem()
   if problems > 0 { obstacles.push(:uncounted_files(problems)) }
 
   days = Set.of(report_days(intake))

@@ -57,6 +57,7 @@ pub fn read_reports(folder: Path, max_unpacked_bytes: Size, domain: Str, period:
   var intake = Intake.new(domain, period)
   entries = io.walk(folder, below => not is_hidden(below))
   for at, entry in entries {
+    // A later file can't undo this, since an Intake never drops a report or clears a problem.
     invariant accounts_for_files(intake, entries[..at])
 
     if entry.stat.kind == :folder or is_hidden(entry.name) { continue }

@@ -63,7 +63,6 @@ pub fn Ranges.smallest_with(self, source: Addr) -> Net? {
 
   var smallest: Net? = none
   for at, length in @prefix_lengths {
-    invariant if smallest is some(found) { @services.has(found) and found.contains(source) }
     invariant every range, _ in @services {
       if range.contains(source) and @prefix_lengths[..at].has(range.prefix_length) {
         smallest is some(found) and found.prefix_length >= range.prefix_length

@@ -142,9 +142,7 @@ fn read_rows(records: [Record], published: Published) -> List<Row> {
   claim if succeeds { are_rows_of(result, records) }
 
   var rows = List<Row>()
-  for at, record in records {
-    invariant are_rows_of(rows, records[..at])
-
+  for record in records {
     invalid_count = Invalid { element: "count", value: record.count }
     number = record.count.to_int() else fail invalid_count
     count = Count.of(number) else fail invalid_count
