@@ -4,6 +4,7 @@
 - **What failure rate is allowed, and over what time?** SPEC.md gives neither. The owner sets the rate, and it's 1% otherwise. A service has to meet it over the whole period, and over its latest seven days too, so that a long good record can't hide a new fault.
 - **Which domains are related to the owner's?** There's no list of public suffixes here, so the owner names the domain, and a pass also needs the receiver's own verdict.
 - **What makes a report a resend?** It has the same reporter, id, domain and day as another. A report that's sent again under a new id counts again, because some receivers send several for one day that look alike.
+- **Should a subdomain's owner count reports on the parent domain?** They can hold the subdomain's mail, from before it had a DMARC record of its own. They're about another policy, so they're set aside and hold nothing back, even with `organization`.
 - **Should an archive's size be limited?** SPEC.md gives no limit, so there's none unless the owner passes `--max-unpacked`. Without it, a hostile archive can use up the machine's memory.
 
 ## Rules that must always hold
@@ -14,7 +15,7 @@
 5. A file that can't be read is never passed over in silence, and I'm not told to tighten until it's dealt with.
 
 ## Other rules
-- If a resend differs from the first copy, other than in the order of its rows, it's a conflict. The first by file name counts, and the advice is to wait until one is removed.
+- If a resend differs from the first copy in its days, policy or rows, other than in their order, it's a conflict. The first by file name counts, and the advice is to wait until one is removed.
 - A report with any unusable value is refused whole, as is one that would take the total past 2^63 - 1. A record of 0 messages is ignored.
 - A report is also refused whole if an element that's read appears twice where one belongs, is spelt with capitals, or has markup in its value, or if a `record`, `row` or `source_ip` is out of its place. Other unknown elements are skipped.
 - Pipes, links that lead out of the folder, and a zip that's joined to another file are unreadable files. A folder that can't be listed ends the run with 2.
