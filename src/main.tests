@@ -150,6 +150,25 @@ test "a policy that already rejects is only checked" with scenarios {
   })
 }
 
+test "a subdomain's policy isn't taken for the domain's" with scenarios {
+  shop = "shop.example.com"
+  policy = each("<p>quarantine</p>", "<p>reject</p>")
+  with_tool(() => {
+    for (file, day) in [("a.xml", 5), ("b.xml", 6)] {
+      xml = report_xml(day, [passing("192.0.2.1", 50)], domain: shop, policy: policy)
+      write_file("reports/{file}", xml)
+    }
+
+    outcome = digest_until(6)
+    expect outcome.exit_code == 1 and outcome.stdout.contains("""
+      ADVICE AS OF 2027-01-06
+        Don't tighten yet:
+        - There's no report on example.com itself, so its policy isn't known.
+        Bear in mind:
+      """)
+  })
+}
+
 test "a long list is cut short unless --all is given" with scenarios {
   with_tool(() => {
     write_file(
