@@ -3,6 +3,7 @@ import time { DayNumber }
 import ./intake { Intake }
 import ./owner { Allowance, Owner }
 import ./policy { Policy }
+import ./report { Report }
 import ./traffic { Batch, Tally, Traffic, counted_mail }
 
 pub const week = 7
@@ -35,6 +36,15 @@ pub fn advise(owner: Owner, intake: Intake, traffic: Traffic) -> Advice {
     every item in intake.set_aside { not (item.reason is :unreadable(_) | :conflicting(_)) }
   }
 
+  // Advice to go ahead starts from the policy in a newest report on the domain itself.
+  claim if result is not :wait(_) {
+    any _, entry in intake.ledger.entries {
+      is_newest_own(intake, entry.report)
+        and entry.report.policy.stricter()
+          == if result is :tighten(next) { some(next) } else { none }
+    }
+  }
+
   // The services that are blamed are exactly those that exceed it.
   claim if result is :wait(obstacles) {
     every name in owner.services {
@@ -51,6 +61,12 @@ pub fn advise(owner: Owner, intake: Intake, traffic: Traffic) -> Advice {
 
   policy = current_policy(intake) else panic("having no reports is an obstacle")
   if policy.stricter() is some(next) { :tighten(next) } else { :already_strictest }
+}
+
+spec fn is_newest_own(intake: Intake, report: Report) -> Bool {
+  report.domain == intake.domain and every _, other in intake.ledger.entries {
+    other.report.domain != intake.domain or other.report.days.last <= report.days.last
+  }
 }
 
 // No file is in doubt, and each service is healthy in the reports that count.
