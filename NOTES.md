@@ -25,8 +25,8 @@
 - An IPv4 address or range that's written as IPv6, such as `::ffff:192.0.2.0/120`, is the same as its usual form. A list that gives one range to two services, in either form, is refused.
 - Mail from an unlisted address is likely forwarding if it passes by DKIM alone, or if the receiver says that it was forwarded, came through a mailing list or passed ARC. Otherwise it's from an unknown sender, even if it passes.
 - A service's latest week is the seven days that end with its own newest mail. A rate equal to the allowance is allowed. Printed rates are rounded up.
-- The advice is also to wait if there's no report for the last seven days, or no mail from any known service. Silent services, gaps, and failures by forwarders and unknown senders are shown, but hold nothing back.
-- The current policy is the one in the newest report on the domain itself, or failing that on a subdomain. If that day's reports disagree, it's the weakest.
+- The advice is also to wait if there's no report for the last seven days, none on the domain itself, or no mail from any known service. Silent services, gaps, and failures by forwarders and unknown senders are shown, but hold nothing back.
+- The current policy is the one in the newest report on the domain itself. If that day's reports disagree, it's the weakest.
 - A step first drops `pct` and `t=y` from a policy that's enforced. After that it raises `p` and `sp` from none to quarantine, and then both to reject.
 - Today's and yesterday's reports aren't missing yet. A reporter's own gaps are listed only if it covers at least three days, and half of those from its first report to its last.
 - A service is better or worse if its latest week differs from its earlier mail by a percentage point or more. Weeks in the table start on Monday.

@@ -13,6 +13,7 @@ pub type Obstacle =
   | uncounted_files(count: Int)
   | too_few_days(count: Int)
   | no_recent_report
+  | no_own_report
   | no_known_mail
 
 pub type Advice = tighten(Policy) | already_strictest | wait(List<Obstacle>)
@@ -59,7 +60,7 @@ pub fn advise(owner: Owner, intake: Intake, traffic: Traffic) -> Advice {
   obstacles.append(evidence_obstacles(owner, intake, traffic))
   if not obstacles.is_empty() { return :wait(obstacles) }
 
-  policy = current_policy(intake) else panic("having no reports is an obstacle")
+  policy = current_policy(intake) else panic("having no report on the domain is an obstacle")
   if policy.stricter() is some(next) { :tighten(next) } else { :already_strictest }
 }
 
@@ -77,11 +78,13 @@ pub spec fn is_safe(owner: Owner, intake: Intake) -> Bool {
   }
 }
 
-// There are reports for enough days, one from the last seven, and mail from a known service.
+// There are reports for enough days, one from the last seven, one on the domain itself, and mail
+// from a known service.
 pub spec fn has_evidence(owner: Owner, intake: Intake) -> Bool {
   days = intake.ledger.entries.values().map(entry => entry.report.days.last)
   Set.of(days).size >= owner.min_days
     and days.any(day => intake.period.until.day_number() - day < 7)
+    and intake.ledger.entries.values().any(entry => entry.report.domain == intake.domain)
     and counted_mail(owner, intake.ledger).any(batch => batch.group is :service(_))
 }
 
@@ -138,6 +141,7 @@ fn evidence_obstacles(owner: Owner, intake: Intake, traffic: Traffic) -> List<Ob
   if days.size < owner.min_days { obstacles.push(:too_few_days(days.size)) }
   today = intake.period.until.day_number()
   if not days.any(day => today - day < week) { obstacles.push(:no_recent_report) }
+  if current_policy(intake) is none { obstacles.push(:no_own_report) }
   if not traffic.batches.any(batch => batch.group is :service(_)) { obstacles.push(:no_known_mail) }
   obstacles
 }
@@ -148,17 +152,25 @@ pub fn report_days(intake: Intake) -> List<DayNumber> {
   intake.ledger.entries.map((_, entry) => entry.report.days.last)
 }
 
-// Returns the policy in the newest report. A subdomain may have its own, so reports on the domain
-// itself come first. On the day of a change receivers disagree, and the weaker policy is taken.
+// Returns the policy in the newest report on the domain itself, since a subdomain may have its own.
+// On the day of a change receivers disagree, and the weaker policy is taken.
 pub fn current_policy(intake: Intake) -> Policy? {
-  candidates = intake.ledger.entries.map(
-    (_, entry) => (
-      (entry.report.domain == intake.domain, entry.report.days.last, weakness(entry.report.policy)),
-      entry.report.policy,
-    )
-  )
+  claim (result is not none)
+    == intake.ledger.entries.values().any(entry => entry.report.domain == intake.domain)
+  claim if result is some(policy) {
+    any _, entry in intake.ledger.entries {
+      is_newest_own(intake, entry.report) and entry.report.policy == policy
+    }
+  }
 
-  (_, policy) = try candidates.max_by(((rank, _)) => rank)
+  sightings = intake.ledger.entries.filter_map(
+    (_, entry) => if entry.report.domain == intake.domain {
+      some((entry.report.days.last, entry.report.policy))
+    } else {
+      none
+    }
+  )
+  (_, policy) = try sightings.max_by(((day, seen)) => (day, weakness(seen)))
   policy
 }
 

@@ -48,7 +48,8 @@ test "failures by forwarders and strangers are no obstacle" {
 }
 
 test "thin, old or doubtful evidence is an obstacle" {
-  expect advice_on([]) == :wait([:too_few_days(0), :no_recent_report, :no_known_mail])
+  expect advice_on([])
+    == :wait([:too_few_days(0), :no_recent_report, :no_own_report, :no_known_mail])
   expect advice_on([office(30, 10, 0), report_xml(30, [], id: "2")]) == :wait([:too_few_days(1)])
   expect advice_on([office(22, 10, 0), office(23, 10, 0)]) == :wait([:no_recent_report])
   expect advice_on([office(22, 10, 0), office(24, 10, 0)]) == to_quarantine()

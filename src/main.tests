@@ -291,5 +291,6 @@ test "in that set, each reason to wait is sometimes the only one, and often ther
   expect alone.any(outcome => outcome.problems > 0)
   expect alone.any(outcome => not outcome.has_enough_days)
   expect alone.any(outcome => not outcome.has_recent_report)
+  expect alone.any(outcome => outcome.level is none)
   expect alone.any(outcome => not outcome.has_known_mail)
 }

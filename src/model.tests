@@ -70,7 +70,13 @@ pub data Outcome {
 }
 
 pub fn Outcome.obstacles(self) -> Int {
-  needs = [@problems == 0, @has_enough_days, @has_recent_report, @has_known_mail]
+  needs = [
+    @problems == 0,
+    @has_enough_days,
+    @has_recent_report,
+    @level is not none,
+    @has_known_mail,
+  ]
   @senders.count(sender => sender.is_misconfigured) + needs.count(is_met => not is_met)
 }
 
@@ -135,9 +141,8 @@ fn sender(list: OwnerList, name: Str, all_mail: [Judged]) -> Sender {
 
 fn current_level(list: OwnerList, counted: [Sent]) -> Level? {
   own = counted.filter(report => report.domain == list.domain)
-  candidates = if own.is_empty() { copy counted } else { own }
-  newest = try candidates.map(report => report.day).max()
-  levels = candidates.filter(report => report.day == newest).map(report => report.level)
+  newest = try own.map(report => report.day).max()
+  levels = own.filter(report => report.day == newest).map(report => report.level)
   Level.all.first_where(level => levels.has(level))
 }
 

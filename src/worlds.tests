@@ -69,8 +69,8 @@ fn draw_mail(edit rng: Rng, domain: Str) -> Mail {
   }
 }
 
-fn draw_report(edit rng: Rng, list: OwnerList) -> Sent {
-  domain = draw_domain(edit rng, list.domain)
+fn draw_report(edit rng: Rng, usual_domain: Str) -> Sent {
+  domain = draw_domain(edit rng, usual_domain)
   Sent {
     reporter: pick(edit rng, ["big.example", "small.example"]),
     id: rng.below(5),
@@ -99,6 +99,7 @@ fn draw_copy(edit rng: Rng, first: Sent) -> Sent {
 pub fn draw_world(seed: Int) -> World {
   var rng = random.new(seed), files = List<File>()
   list = draw_list(edit rng)
+  usual_domain: Text = if rng.below(12) == 0 { "eu.shop.example.com" } else { list.domain }
   for _ in 0..rng.below(11) {
     is_copy = files.size > 0 and rng.below(3) == 0
     earlier = if is_copy { some(pick(edit rng, files).report) } else { none }
@@ -106,7 +107,7 @@ pub fn draw_world(seed: Int) -> World {
       report: if earlier is some(first) {
         draw_copy(edit rng, first)
       } else {
-        draw_report(edit rng, list)
+        draw_report(edit rng, usual_domain)
       },
       is_respelt: is_rare(edit rng),
       damage: if rng.below(40) == 0 { pick(edit rng, Damage.all) } else { none },
