@@ -66,6 +66,25 @@ test "a failing report holds the advice back, however deep it is, unless it's hi
   })
 }
 
+test "a subdomain's mail counts, even in a report on its parent" with scenarios {
+  shop = "shop.example.com"
+  good = record("192.0.2.1", 1000, dkim: "pass {shop}", credited: "dkim", from: shop)
+  with_tool(() => {
+    write_file("list.json", owner_list.replace("example.com", shop))
+    write_file("reports/b.xml", report_xml(5, [good], domain: shop))
+    write_file("reports/c.xml", report_xml(6, [good], domain: shop))
+    write_file("reports/d.xml", report_xml(4, [
+      record("198.51.100.1", 500, from: shop),
+      passing("198.51.100.1", 90_000),
+    ]))
+
+    outcome = digest_until(6)
+    expect outcome.exit_code == 1 and outcome.stdout.contains("News fails 100.00% overall")
+    expect outcome.stdout.starts_with("{shop}: 2,500 messages in 3 reports")
+    expect outcome.stdout.ends_with("NOT COUNTED\n  1 report about example.com\n")
+  })
+}
+
 const attachments = embed "../test/attachments/"
 
 test "a report counts once, whichever ways it was packed" with scenarios {
