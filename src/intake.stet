@@ -52,11 +52,15 @@ pub fn Intake.new(domain: Str, period: Period) -> Intake {
   Intake { domain, period }
 }
 
+spec fn Period.includes(self, day: DayNumber) -> Bool {
+  date = Date.from_day_number(day)
+  (@since else date) <= date <= @until
+}
+
 // The report is on the owner's domain or one below it, and ends in the period.
 pub spec fn is_relevant(report: Report, domain: Str, period: Period) -> Bool {
-  date = Date.from_day_number(report.days.last)
   (report.domain == domain or report.domain.bytes.ends_with(['.'] + domain.bytes))
-    and (period.since else date) <= date <= period.until
+    and period.includes(report.days.last)
 }
 
 pub spec fn Intake.has_problem(self) -> Bool {
@@ -73,6 +77,15 @@ pub fn Intake.add(edit self, file: Str, report: Report) {
   // The report is either counted or set aside.
   claim @ledger.entries.size + @set_aside.size == old (@ledger.entries.size + @set_aside.size) + 1
   claim @accounts_for(report)
+
+  // Mail from the owner's domain is never left out in silence, whatever the report is about.
+  claim if @period.includes(report.days.last) and not @has_problem() {
+    every row in report.rows {
+      if domains.is_within(row.header_from, @domain) {
+        @ledger.entries.get(identity_of(report)) is some(entry) and entry.report.rows.has(row)
+      }
+    }
+  }
 
   // A relevant report counts if it's new and there's room for it, and nothing else comes to count.
   claim if is_relevant(report, @domain, @period) {
