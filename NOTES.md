@@ -4,7 +4,6 @@
 - **What failure rate is allowed, and over what time?** SPEC.md gives neither. The owner sets the rate, and it's 1% otherwise. A service has to meet it over the whole period, and over its latest seven days too, so that a long good record can't hide a new fault.
 - **Which domains are related to the owner's?** There's no list of public suffixes here, so the owner names the domain, and a pass also needs the receiver's own verdict.
 - **What makes a report a resend?** It has the same reporter, id, domain and day as another. A report that's sent again under a new id counts again, because some receivers send several for one day that look alike.
-- **Should a subdomain's owner count reports on the parent domain?** They can hold the subdomain's mail, from before it had a DMARC record of its own. They're about another policy, so they're set aside and hold nothing back, even with `organization`.
 - **Should an archive's size be limited?** SPEC.md gives no limit, so there's none unless the owner passes `--max-unpacked`. Without it, a hostile archive can use up the machine's memory.
 
 ## Rules that must always hold
@@ -20,7 +19,7 @@
 - A report is also refused whole if an element that's read appears twice where one belongs, is spelt with capitals, or has markup in its value, or if a `record`, `row` or `source_ip` is out of its place. Other unknown elements are skipped.
 - Pipes, links that lead out of the folder, and a zip that's joined to another file are unreadable files. A folder that can't be listed ends the run with 2.
 - XML may be in UTF-8, ASCII, Latin-1 or Windows-1252. A report with no `org_name` goes by its `email`, and a blank From domain is the report's domain.
-- Reports on the domain's subdomains count. Those on other domains, or outside the period, are set aside and hold nothing back.
+- Reports on the domain's subdomains count. Of a report on any other domain, such as its parent, only the mail from the owner's domain counts. One that has none, or is outside the period, is set aside and holds nothing back.
 - A report covers each day whose noon, in UTC, it includes, or else the day on which it begins. Its messages count on the last of those days.
 - An IPv4 address or range that's written as IPv6, such as `::ffff:192.0.2.0/120`, is the same as its usual form. A list that gives one range to two services, in either form, is refused.
 - Mail from an unlisted address is likely forwarding if it passes by DKIM alone, or if the receiver says that it was forwarded, came through a mailing list or passed ARC. Otherwise it's from an unknown sender, even if it passes.

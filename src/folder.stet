@@ -4,7 +4,7 @@ import glue
 import io
 import ./attachment { Attachment }
 import ./feedback { Xml }
-import ./intake { Intake, Period }
+import ./intake { Intake, Period, own_part }
 import ./report { Invalid, Report }
 
 fn is_hidden(path: Str) -> Bool { path.starts_with(".") or path.contains("/.") }
@@ -51,7 +51,9 @@ pub fn read_reports(folder: Path, max_unpacked_bytes: Size, domain: Str, period:
 
   // Nothing counts but what was read.
   claim if succeeds {
-    every _, entry in result.ledger.entries { Report.read returned entry.report }
+    every _, entry in result.ledger.entries {
+      any Report.read(_) returned report { entry.report == own_part(report, domain) }
+    }
   }
 
   var intake = Intake.new(domain, period)

@@ -1,9 +1,9 @@
 // Decides what becomes of each file in the folder: its report counts, or it's set aside for a
 // reason.
 import time { Date, DayNumber }
-import ./domains
+import ./domains { is_within }
 import ./ledger { Ledger, identity_of }
-import ./report { Report }
+import ./report { Report, Row }
 
 pub data Period { since: Date?, until: Date }
 
@@ -57,10 +57,24 @@ spec fn Period.includes(self, day: DayNumber) -> Bool {
   (@since else date) <= date <= @until
 }
 
-// The report is on the owner's domain or one below it, and ends in the period.
+// The report ends in the period, and is on the owner's domain or has mail from it.
 pub spec fn is_relevant(report: Report, domain: Str, period: Period) -> Bool {
-  (report.domain == domain or report.domain.bytes.ends_with(['.'] + domain.bytes))
-    and period.includes(report.days.last)
+  period.includes(report.days.last)
+    and (is_within(report.domain, domain)
+      or report.rows.any(row => is_within(row.header_from, domain)))
+}
+
+// Until a subdomain has a DMARC record of its own, its mail is in the reports on its parent, among
+// mail that isn't the owner's.
+pub fn own_part(report: Report, domain: Str) -> Report {
+  claim result == Report { ..report, rows: result.rows }
+  claim every row: Row {
+    is_own = is_within(report.domain, domain) or is_within(row.header_from, domain)
+    result.rows.count_of(row) == if is_own { report.rows.count_of(row) } else { 0 }
+  }
+
+  if is_within(report.domain, domain) { return report }
+  Report { ..report, rows: report.rows.filter(row => is_within(row.header_from, domain)) }
 }
 
 pub spec fn Intake.has_problem(self) -> Bool {
@@ -70,7 +84,9 @@ pub spec fn Intake.has_problem(self) -> Bool {
 // No failure in the report can go unnoticed: if it's relevant, it counts or the advice is held
 // back.
 pub spec fn Intake.accounts_for(self, report: Report) -> Bool {
-  not is_relevant(report, @domain, @period) or @ledger.holds(report) or @has_problem()
+  not is_relevant(report, @domain, @period)
+    or @ledger.holds(own_part(report, @domain))
+    or @has_problem()
 }
 
 pub fn Intake.add(edit self, file: Str, report: Report) {
@@ -81,7 +97,7 @@ pub fn Intake.add(edit self, file: Str, report: Report) {
   // Mail from the owner's domain is never left out in silence, whatever the report is about.
   claim if @period.includes(report.days.last) and not @has_problem() {
     every row in report.rows {
-      if domains.is_within(row.header_from, @domain) {
+      if is_within(row.header_from, @domain) {
         @ledger.entries.get(identity_of(report)) is some(entry) and entry.report.rows.has(row)
       }
     }
@@ -90,25 +106,26 @@ pub fn Intake.add(edit self, file: Str, report: Report) {
   // A relevant report counts if it's new and there's room for it, and nothing else comes to count.
   claim if is_relevant(report, @domain, @period) {
     @ledger.entries.has(identity_of(report))
-      or old @ledger.total + report.rows.sum(row => row.count) > Int.max_value()
+      or old @ledger.total + own_part(report, @domain).rows.sum(row => row.count) > Int.max_value()
   }
 
   claim every identity, entry in @ledger.entries {
-    entry.report == report or (old @ledger.entries).get(identity) == entry
+    entry.report == own_part(report, @domain) or (old @ledger.entries).get(identity) == entry
   }
 
   // A resend changes nothing, and only a relevant report that isn't counted holds the advice back.
-  claim if (old @ledger).holds(report) { identical(@ledger, old @ledger) }
+  claim if (old @ledger).holds(own_part(report, @domain)) { identical(@ledger, old @ledger) }
   claim @has_problem()
     == ((old self).has_problem()
-      or (is_relevant(report, @domain, @period) and not @ledger.holds(report)))
+      or (is_relevant(report, @domain, @period) and not @ledger.holds(own_part(report, @domain))))
 
-  reason: Reason = if not domains.is_within(report.domain, @domain) {
+  own = own_part(report, @domain)
+  reason: Reason = if not is_within(report.domain, @domain) and own.rows.is_empty() {
     :other_domain(report.domain)
   } else if not @period.has(report.days.last) {
     :outside_period
   } else {
-    match @ledger.add(file, report) {
+    match @ledger.add(file, own) {
       :accepted => return
       :resent => :resent
       :conflicting(first_file) => :conflicting(first_file)

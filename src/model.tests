@@ -150,10 +150,12 @@ pub fn outcome_of(world: World) -> Outcome {
   list = world.list
   var counted = List<Sent>(), problems = 0
   for file in world.files {
-    report = file.report
+    is_ours = is_under(file.report.domain, list.domain)
+    our_mail = file.report.mail.filter(mail => is_ours or is_under(mail.from, list.domain))
+    report = Sent { ..file.report, mail: our_mail }
     if file.damage is not none {
       problems += 1
-    } else if is_under(report.domain, list.domain) and (world.since else 0) <= report.day <= today {
+    } else if (is_ours or report.mail.size > 0) and (world.since else 0) <= report.day <= today {
       match counted.find_where(earlier => is_same_report(earlier, report)) {
         some(first) => if contents(counted[first]) != contents(report) { problems += 1 }
         none => counted.push(report)

@@ -57,8 +57,8 @@ fn draw_mechanism(edit rng: Rng, from: Str) -> Mechanism {
   Mechanism { attempts, is_credited: not is_rare(edit rng) }
 }
 
-fn draw_mail(edit rng: Rng, domain: Str) -> Mail {
-  from: Text = if is_rare(edit rng) { draw_domain(edit rng, domain) } else { domain }
+fn draw_mail(edit rng: Rng, list: OwnerList, domain: Str) -> Mail {
+  from: Text = if is_rare(edit rng) { draw_domain(edit rng, list.domain) } else { domain }
   Mail {
     source: draw_address(edit rng),
     count: pick(edit rng, [1, 1, 49, 49, 5000]),  // 49 passes and 1 failure meet 2% exactly.
@@ -69,7 +69,7 @@ fn draw_mail(edit rng: Rng, domain: Str) -> Mail {
   }
 }
 
-fn draw_report(edit rng: Rng, usual_domain: Str) -> Sent {
+fn draw_report(edit rng: Rng, list: OwnerList, usual_domain: Str) -> Sent {
   domain = draw_domain(edit rng, usual_domain)
   Sent {
     reporter: pick(edit rng, ["big.example", "small.example"]),
@@ -79,7 +79,7 @@ fn draw_report(edit rng: Rng, usual_domain: Str) -> Sent {
     level: pick(edit rng, Level.all),
     is_dkim_strict: rng.below(3) == 0,
     is_spf_strict: rng.below(3) == 0,
-    mail: List.filled_by(rng.below(5), _ => draw_mail(edit rng, domain)),
+    mail: List.filled_by(rng.below(5), _ => draw_mail(edit rng, list, domain)),
   }
 }
 
@@ -107,7 +107,7 @@ pub fn draw_world(seed: Int) -> World {
       report: if earlier is some(first) {
         draw_copy(edit rng, first)
       } else {
-        draw_report(edit rng, usual_domain)
+        draw_report(edit rng, list, usual_domain)
       },
       is_respelt: is_rare(edit rng),
       damage: if rng.below(40) == 0 { pick(edit rng, Damage.all) } else { none },
