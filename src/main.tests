@@ -85,6 +85,20 @@ test "a subdomain's mail counts, even in a report on its parent" with scenarios 
   })
 }
 
+test "a report whose domain is garbled isn't taken for someone else's" with scenarios {
+  domain = each("example.com;", "example.com..", ".", "bücher.example")
+  with_tool(() => {
+    write_file("reports/b.xml", report_xml(6, [passing("192.0.2.1", 1)]))
+    write_file(
+      "reports/c.xml",
+      report_xml(6, [record("198.51.100.1", 500, from: domain)], domain: domain),
+    )
+    outcome = digest_until(6)
+    expect outcome.exit_code == 1
+    expect outcome.stdout.ends_with("c.xml can't be read: <domain> can't be \"{domain}\"\n")
+  })
+}
+
 const attachments = embed "../test/attachments/"
 
 test "a report counts once, whichever ways it was packed" with scenarios {
