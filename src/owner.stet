@@ -37,14 +37,10 @@ pub type Owner {
 
 pub data InvalidList { message: Text }
 
-const label_characters = ascii_set_where(c => c is 'a'..='z' | '0'..='9' | '-' | '_')
-
 // One label is refused, since "com" would make every .com domain the owner's.
 fn is_domain_name(name: Str) -> Bool {
   normalized = domains.normalize(name)
-  labels = normalized.split('.').list()
-  labels.size >= 2
-    and labels.all(label => not label.is_empty() and label.skip(0, label_characters) == label.size)
+  domains.is_name(normalized) and normalized.has('.')
 }
 
 pub fn Owner.read(source: [u8]) -> Owner {

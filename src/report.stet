@@ -34,7 +34,7 @@ pub data Row {
 pub data Report {
   reporter: Text,
   id: Text,
-  domain: Text,
+  domain: domains.Name,
   days: Days,  // Its messages are counted on the last of them.
   policy: Policy,
   rows: List<Row>,
