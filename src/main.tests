@@ -224,7 +224,7 @@ test "a report from the future doesn't count" with scenarios {
 test "a report can't send control characters to the terminal" with scenarios {
   with_tool(() => {
     write_file("reports/b.xml", report_xml(5, [], domain: "a\u{9b}2J\nREADY"))
-    expect digest_until(6).stdout.contains("about a\u{fffd}2j\u{fffd}ready")
+    expect digest_until(6).stdout.contains("can't be \"a\u{fffd}2J\u{fffd}READY\"")
   })
 }
 

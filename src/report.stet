@@ -59,7 +59,7 @@ pub fn Report.read(feedback: Feedback) -> Report {
   Report {
     reporter: required("org_name", name).lower_ascii(),
     id: required("report_id", feedback.report_id),
-    domain: domains.normalize(required("domain", published.domain)),
+    domain: read_domain(published.domain),
     days: read_days(feedback.begin, feedback.end),
     policy: read_policy(published),
     rows: read_rows(feedback.records, published),
@@ -93,6 +93,11 @@ spec fn is_evidence_of(evidence: Evidence, results: [AuthResult], evaluated: Str
 fn required(element: Str, value: Str) -> Text {
   if value.is_empty() { fail Invalid { element, value } }
   value
+}
+
+// A garbled name may stand for the owner's domain, so it can't be set aside as someone else's.
+fn read_domain(value: Str) -> domains.Name {
+  domains.Name.of(domains.normalize(value)) else fail Invalid { element: "domain", value }
 }
 
 const day_seconds = 24 * 60 * 60

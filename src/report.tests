@@ -52,6 +52,7 @@ test "an unusable value refuses the report" {
     ("192.0.2.1", "192.0.2", `<source_ip> can't be "192.0.2"`),
     ("big.example", "", "<org_name> is missing"),
     ("<report_id>1", "<report_id>", "<report_id> is missing"),
+    ("<domain>example.com</domain><p>", "<p>", "<domain> is missing"),
     ("<begin>", "<begin>999", `<begin> can't be "9991799107200"`),
     ("<end>17", "<end>16", `<end> can't be "1699193599"`),
     ("<end>17", "<end>x17", `<end> can't be "x1799193599"`),
