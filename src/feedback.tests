@@ -74,6 +74,13 @@ test "a byte-order mark and Latin-1 are read" {
   expect Xml.parse(latin1).org_name == "Café"
 }
 
+test "Latin-1 is converted once, however often it's declared" {
+  declarations = `<?xml version="1.0" encoding="ISO-8859-1"?>`.repeat(3)
+  start = "{declarations}<feedback><report_metadata><org_name>Caf"
+  latin1 = concat([start, [0xe9], "</org_name></report_metadata></feedback>"])
+  expect Xml.parse(latin1).org_name == "Café"
+}
+
 fn refusal_of(document: Str) -> Text {
   _ = Xml.parse(document) catch e { return e.message }
   "it was read"
