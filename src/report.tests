@@ -66,6 +66,16 @@ test "an unusable value refuses the report" {
   expect outcome == message
 }
 
+// Each record with no From domain gets a copy of it.
+test "a report's domain is no longer than the DNS allows" {
+  longest = "{"a.".repeat(121)}example.com"
+  expect longest.size == 253 and read_report(report_xml(5, [], domain: longest)).domain == longest
+  expect read_report(report_xml(5, [], domain: "a{longest}")) fails Invalid {
+    element: "domain",
+    ..,
+  }
+}
+
 test read_days {
   "86400", "172799"              => Days { first: 1, last: 1 }
   "86400", "172800"              => Days { first: 1, last: 1 }
