@@ -30,7 +30,8 @@ func Unpack(file []byte, maxBytes Int) ([]Document, error) {
 // which gzip.Reader would take for a damaged member.
 func gunzip(file []byte, maxBytes int) ([]byte, error) {
 	var content []byte
-	for rest := bytes.NewBuffer(file); len(bytes.TrimSpace(rest.Bytes())) > 0; {
+	padding := len(file) - len(bytes.TrimSpace(file))
+	for rest := bytes.NewBuffer(file); rest.Len() > padding; {
 		member, err := gzip.NewReader(rest)
 		if err != nil {
 			return nil, err
@@ -53,6 +54,9 @@ func unzip(file []byte, maxBytes int) ([]Document, error) {
 
 	if !fillsFile(archive, file) {
 		return nil, errors.New("the zip is joined to another file")
+	}
+	if !entriesFit(archive, file) {
+		return nil, errors.New("the zip's entries overlap")
 	}
 
 	var documents []Document
@@ -98,6 +102,18 @@ func fillsFile(archive *zip.Reader, file []byte) bool {
 	}
 	directorySize, directoryStart := binary.LittleEndian.Uint32(file[at+12:]), binary.LittleEndian.Uint32(file[at+16:])
 	return int(directoryStart)+int(directorySize) == at
+}
+
+// Entries that share their data would have it read once for each, even if it unpacks to nothing.
+func entriesFit(archive *zip.Reader, file []byte) bool {
+	room := uint64(len(file))
+	for _, entry := range archive.File {
+		if entry.CompressedSize64 > room {
+			return false
+		}
+		room -= entry.CompressedSize64
+	}
+	return true
 }
 
 func readAtMost(input io.Reader, maxBytes int) ([]byte, error) {

@@ -3,11 +3,13 @@
 // An international name has to be in its xn-- form.
 pub type Name = Text where is_name(it)
 
+const max_name_size = 253  // This limit is the DNS's.
 const label_characters = ascii_set_where(c => c is 'a'..='z' | '0'..='9' | '-' | '_')
 
 pub fn is_name(name: Str) -> Bool {
-  name.split('.')
-    .all(label => not label.is_empty() and label.skip(0, label_characters) == label.size)
+  name.size <= max_name_size
+    and name.split('.')
+      .all(label => not label.is_empty() and label.skip(0, label_characters) == label.size)
 }
 
 pub fn normalize(name: Str) -> Text { name.trim_suffix(".").lower_ascii() }

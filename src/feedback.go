@@ -55,7 +55,7 @@ var trim = strings.TrimSpace
 func Parse(document []byte) (Feedback, error) {
 	var parsed xmlFeedback
 	source := xml.NewDecoder(bytes.NewReader(document))
-	source.CharsetReader = latin1Reader
+	source.CharsetReader = new(latin1Converter).convert
 	if err := decode(xml.NewTokenDecoder(&shapeChecker{source: source}), &parsed); err != nil {
 		if syntax, ok := err.(*xml.SyntaxError); ok {
 			syntax.Line, _ = source.InputPos() // A decoder of tokens doesn't count lines.
@@ -192,13 +192,21 @@ func holdsMail(name string) bool {
 	return name == "record" || name == "row" || name == "source_ip"
 }
 
+// encoding/xml asks for the rest of the document to be converted at every declaration. Doing that
+// each time would double it again and again.
+type latin1Converter struct{ isDone bool }
+
 // Windows-1252 differs from Latin-1 only in characters that no address, domain or count uses.
-func latin1Reader(charset string, input io.Reader) (io.Reader, error) {
+func (c *latin1Converter) convert(charset string, input io.Reader) (io.Reader, error) {
 	switch strings.ToLower(charset) {
 	case "us-ascii", "iso-8859-1", "windows-1252":
 	default:
 		return nil, errors.New("that encoding isn't supported")
 	}
+	if c.isDone {
+		return input, nil
+	}
+	c.isDone = true
 	raw, err := io.ReadAll(input)
 	var text strings.Builder
 	for _, b := range raw {

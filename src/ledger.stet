@@ -17,7 +17,7 @@ pub fn identity_of(report: Report) -> Identity {
   }
 }
 
-pub data Entry { file: Text, report: Report }
+pub data Entry { file: Text, report: Report, bulk: Int }
 
 pub type Ledger {
   pub readonly entries: Map<Identity, Entry> = Map(),
@@ -25,6 +25,7 @@ pub type Ledger {
 }
   // Each report is kept under its own identity, so no two have the same one.
   claim every identity, entry in @entries { identity == identity_of(entry.report) }
+  claim every _, entry in @entries { entry.bulk == entry.report.rows.sum(bulk_of) }
   claim @total == @entries.values().sum(entry => entry.report.rows.sum(row => row.count))
 
 pub fn Ledger.new() -> Ledger { Ledger {} }
@@ -64,8 +65,11 @@ pub fn Ledger.add(edit self, file: Str, report: Report) -> Outcome {
   }
 
   identity = identity_of(report)
+  bulk = report.rows.sum(bulk_of)
   if @entries.get(identity) is some(first) {
-    return if says_the_same(first.report, report) { :resent } else { :conflicting(first.file) }
+    proof permutation_sum(first.report.rows, report.rows, bulk_of)
+    is_resent = first.bulk == bulk and says_the_same(first.report, report)
+    return if is_resent { :resent } else { :conflicting(first.file) }
   }
 
   var total = @total
@@ -73,9 +77,18 @@ pub fn Ledger.add(edit self, file: Str, report: Report) -> Outcome {
     total = total.checked_add(row.count) else return :too_many_messages
   }
 
-  @entries[identity] = Entry { file, report }
+  @entries[identity] = Entry { file, report, bulk }
   @total = total
   :accepted
+}
+
+// Measures the work of comparing a row. Reports of different bulk aren't compared, or a stranger
+// could have one long report gone over again for each of many short ones.
+fn bulk_of(row: Row) -> Int {
+  var bulk: Int = 1 + row.header_from.size  // As in a checksum, it does no harm if this wraps.
+  for check in row.dkim.checks { bulk = bulk +% (1 + check.domain.size) }
+  for check in row.spf.checks { bulk = bulk +% (1 + check.domain.size) }
+  bulk
 }
 
 // A receiver that writes a report again may put its rows in another order.

@@ -5,7 +5,7 @@
 import gzip, io, os, resource, struct, subprocess, zipfile
 
 size = 1_000_000  # This is about the size of each part.
-max_seconds = 20  # This is processor time, and no file needs a tenth of it.
+max_seconds = 20  # This is processor time, and no file needs more than 3 s.
 
 
 def repeated(piece):
