@@ -182,6 +182,11 @@ test "anything but one whole report is refused" {
   expect Xml.parse(document) fails glue.LibraryError { .. }
 }
 
+test "a second attachment after the report isn't passed over" {
+  rest = "\n--part\nContent-Transfer-Encoding: base64\n\nH4sIAAAAAAAAA7NJS01NSUpMzta3AwA=\n"
+  expect refusal_of("{every_part}{rest}") == "there's text outside the report's elements"
+}
+
 test "a tag that doesn't match is refused, with its line" {
   expect refusal_of(every_part.replace("</count>", "</row>"))
     == "XML syntax error on line 16: element <count> closed by </row>"
