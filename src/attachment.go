@@ -8,7 +8,6 @@ import (
 	"encoding/binary"
 	"errors"
 	"io"
-	"path"
 	"strings"
 )
 
@@ -61,7 +60,7 @@ func unzip(file []byte, maxBytes int) ([]Document, error) {
 
 	var documents []Document
 	for _, entry := range archive.File {
-		if entry.FileInfo().IsDir() || strings.HasPrefix(path.Base(entry.Name), ".") {
+		if isFolder(entry) || isHidden(entry) {
 			continue
 		}
 		opened, err := entry.Open()
@@ -85,6 +84,15 @@ func unzip(file []byte, maxBytes int) ([]Document, error) {
 		documents[0].Name = ""
 	}
 	return documents, nil
+}
+
+func isFolder(entry *zip.File) bool {
+	return entry.FileInfo().IsDir() && entry.UncompressedSize64 == 0
+}
+
+// Some programs on Windows write their paths with backslashes.
+func isHidden(entry *zip.File) bool {
+	return strings.HasPrefix(entry.Name[strings.LastIndexAny(entry.Name, `/\`)+1:], ".")
 }
 
 // archive/zip skips whatever comes before or after a zip, even another zip. A zip's trailer says

@@ -56,12 +56,16 @@ func Parse(document []byte) (Feedback, error) {
 	var parsed xmlFeedback
 	source := xml.NewDecoder(bytes.NewReader(document))
 	source.CharsetReader = new(latin1Converter).convert
-	if err := decode(xml.NewTokenDecoder(&shapeChecker{source: source}), &parsed); err != nil {
+	checker := &shapeChecker{source: source}
+	if err := decode(xml.NewTokenDecoder(checker), &parsed); err != nil {
 		if syntax, ok := err.(*xml.SyntaxError); ok {
 			syntax.Line, _ = source.InputPos() // A decoder of tokens doesn't count lines.
 		}
 		// An error can quote the document, and Stet only accepts UTF-8.
 		return Feedback{}, errors.New(strings.ToValidUTF8(err.Error(), "\uFFFD"))
+	}
+	if checker.hasLooseText {
+		return Feedback{}, errors.New("there's text outside the report's elements")
 	}
 	return parsed.convert(), nil
 }
@@ -136,6 +140,9 @@ func (s *shape) at(path string) *shape {
 type shapeChecker struct {
 	source *xml.Decoder
 	open   []openElement
+
+	// Text beside the report or its records may be more mail, in base64 or escaped.
+	hasLooseText bool
 }
 
 type openElement struct {
@@ -156,6 +163,10 @@ func (c *shapeChecker) Token() (xml.Token, error) {
 			}
 		}
 		c.open = append(c.open, opened)
+	case xml.CharData:
+		if len(c.open) <= 1 && len(bytes.Trim(element, " \t\r\n\uFEFF")) > 0 {
+			c.hasLooseText = true
+		}
 	case xml.EndElement:
 		if len(c.open) == 0 {
 			return nil, fmt.Errorf("</%s> ends nothing", element.Name.Local)
