@@ -32,6 +32,16 @@ test "a report that was sent again with other contents is a conflict, and the fi
   expect ledger.total == 7
 }
 
+test "a report that's sent again with a later end doesn't count twice" {
+  longer = report_xml(5, two_rows()).replace("<end>1799193599", "<end>1799279999")
+  (first, second) =
+    each((report_xml(5, two_rows()), copy longer), (copy longer, report_xml(5, two_rows())))
+  var ledger = Ledger.new()
+  expect ledger.add("first.xml", read_report(first)) == :accepted
+  expect ledger.add("again.xml", read_report(second)) == :conflicting("first.xml")
+  expect ledger.total == 7
+}
+
 test "another reporter, id, domain or day makes another report" {
   var ledger = ledger_with_one_report()
   xml = each(
