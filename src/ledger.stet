@@ -17,6 +17,14 @@ pub fn identity_of(report: Report) -> Identity {
   }
 }
 
+// They have the same reporter, id and domain, and cover a day in common.
+pub spec fn is_same_report(a: Report, b: Report) -> Bool {
+  a.reporter == b.reporter
+    and a.id == b.id
+    and a.domain == b.domain
+    and max(a.days.first, b.days.first) <= min(a.days.last, b.days.last)
+}
+
 pub data Entry { file: Text, report: Report, bulk: Int }
 
 pub type Ledger {
@@ -25,6 +33,14 @@ pub type Ledger {
 }
   // Each report is kept under its own identity, so no two have the same one.
   claim every identity, entry in @entries { identity == identity_of(entry.report) }
+
+  // No report counts twice for any day that it covers.
+  claim every one, first in @entries {
+    every other, second in @entries {
+      one == other or not is_same_report(first.report, second.report)
+    }
+  }
+
   claim every _, entry in @entries { entry.bulk == entry.report.rows.sum(bulk_of) }
   claim @total == @entries.values().sum(entry => entry.report.rows.sum(row => row.count))
 
