@@ -3,7 +3,7 @@
 ## Open questions
 - **What failure rate is allowed, and over what time?** SPEC.md gives neither. The owner sets the rate, and it's 1% otherwise. A service has to meet it over the whole period, and over its latest seven days too, so that a long good record can't hide a new fault.
 - **Which domains are related to the owner's?** There's no list of public suffixes here, so the owner names the domain, and a pass also needs the receiver's own verdict.
-- **What makes a report a resend?** It has the same reporter, id, domain and day as another. A report that's sent again under a new id counts again, because some receivers send several for one day that look alike.
+- **What makes a report a resend?** It has the same reporter, id and domain as another, and covers a day in common. A report that's sent again under a new id counts again, because some receivers send several for one day that look alike.
 - **Should an archive's size be limited?** SPEC.md gives no limit, so there's none unless the owner passes `--max-unpacked`. Without it, a hostile archive can use up the machine's memory.
 
 ## Rules that must always hold

@@ -106,6 +106,7 @@ pub fn Intake.add(edit self, file: Str, report: Report) {
   // A relevant report counts if it's new and there's room for it, and nothing else comes to count.
   claim if is_relevant(report, @domain, @period) {
     @ledger.entries.has(identity_of(report))
+      or (old @ledger).has_copy_of(report)
       or old @ledger.total + own_part(report, @domain).rows.sum(row => row.count) > Int.max_value()
   }
 

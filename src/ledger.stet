@@ -1,6 +1,6 @@
 // The reports that count. Each is here once, however often it was sent.
 import time { DayNumber }
-import ./report { Count, Report, Row }
+import ./report { Count, Days, Report, Row }
 
 // An id is only unique to its reporter, and some reporters use it again for another domain or day.
 pub data Identity { reporter: Text, id: Text, domain: Text, day: DayNumber }
@@ -17,6 +17,16 @@ pub fn identity_of(report: Report) -> Identity {
   }
 }
 
+data Label { reporter: Text, id: Text, domain: Text }
+
+fn label_of(report: Report) -> Label {
+  Label { reporter: report.reporter, id: report.id, domain: report.domain }
+}
+
+fn Label.on(self, day: DayNumber) -> Identity {
+  Identity { reporter: @reporter, id: @id, domain: @domain, day }
+}
+
 // They have the same reporter, id and domain, and cover a day in common.
 pub spec fn is_same_report(a: Report, b: Report) -> Bool {
   a.reporter == b.reporter
@@ -30,6 +40,7 @@ pub data Entry { file: Text, report: Report, bulk: Int }
 pub type Ledger {
   pub readonly entries: Map<Identity, Entry> = Map(),
   pub readonly total: Count = 0,
+  covered: Map<Label, List<Days>> = Map(),  // This finds the entries that may be a report's copies.
 }
   // Each report is kept under its own identity, so no two have the same one.
   claim every identity, entry in @entries { identity == identity_of(entry.report) }
@@ -44,6 +55,16 @@ pub type Ledger {
   claim every _, entry in @entries { entry.bulk == entry.report.rows.sum(bulk_of) }
   claim @total == @entries.values().sum(entry => entry.report.rows.sum(row => row.count))
 
+  claim every _, entry in @entries {
+    @covered.get(label_of(entry.report)) is some(spans) and spans.has(entry.report.days)
+  }
+
+  claim every label, spans in @covered {
+    every days in spans {
+      @entries.get(label.on(days.last)) is some(entry) and entry.report.days == days
+    }
+  }
+
 pub fn Ledger.new() -> Ledger { Ledger {} }
 
 // Returns whether the report is counted, as itself or as an earlier copy that says the same.
@@ -54,6 +75,23 @@ pub spec fn Ledger.holds(self, report: Report) -> Bool {
     and is_permutation(entry.report.rows, report.rows)
 }
 
+pub spec fn Ledger.has_copy_of(self, report: Report) -> Bool {
+  any _, entry in @entries { is_same_report(entry.report, report) }
+}
+
+fn Ledger.find_copy(self, report: Report) -> Identity? {
+  claim (result is not none) == @has_copy_of(report)
+  claim if result is some(found) {
+    @entries.get(found) is some(entry) and is_same_report(entry.report, report)
+  }
+
+  label = label_of(report)
+  spans = try @covered.get(label)
+  shared =
+    try spans.first_where(days => days.first <= report.days.last and report.days.first <= days.last)
+  label.on(shared.last)
+}
+
 pub type Outcome =
   | accepted
   | resent
@@ -61,7 +99,7 @@ pub type Outcome =
   | too_many_messages              // The total wouldn't fit in an Int.
 
 pub fn Ledger.add(edit self, file: Str, report: Report) -> Outcome {
-  claim (result is :resent | :conflicting(_)) == (old @entries).has(identity_of(report))
+  claim (result is :resent | :conflicting(_)) == (old self).has_copy_of(report)
   claim (result is :resent) == (old self).holds(report)
   claim @entries.size == old @entries.size + if result is :accepted { 1 } else { 0 }
   claim if result is :too_many_messages {
@@ -80,9 +118,9 @@ pub fn Ledger.add(edit self, file: Str, report: Report) -> Outcome {
     other == identity_of(report) or @entries.get(other) == (old @entries).get(other)
   }
 
-  identity = identity_of(report)
   bulk = report.rows.sum(bulk_of)
-  if @entries.get(identity) is some(first) {
+  if @find_copy(report) is some(found) {
+    first = @entries[found]
     proof permutation_sum(first.report.rows, report.rows, bulk_of)
     is_resent = first.bulk == bulk and says_the_same(first.report, report)
     return if is_resent { :resent } else { :conflicting(first.file) }
@@ -93,7 +131,8 @@ pub fn Ledger.add(edit self, file: Str, report: Report) -> Outcome {
     total = total.checked_add(row.count) else return :too_many_messages
   }
 
-  @entries[identity] = Entry { file, report, bulk }
+  @entries[identity_of(report)] = Entry { file, report, bulk }
+  @covered.get_or_insert(label_of(report), []).push(report.days)
   @total = total
   :accepted
 }
