@@ -1,9 +1,9 @@
 import ./ledger { Ledger }
 import ./samples { owner_list, passing, read_report, record, report_xml }
 
-fn traffic_of(rows: [Text]) -> Traffic {
+fn traffic_of(rows: [Text], policy: Str = "<p>none</p>") -> Traffic {
   var ledger = Ledger.new()
-  expect ledger.add("file", read_report(report_xml(5, rows))) == :accepted
+  expect ledger.add("file", read_report(report_xml(5, rows, policy: policy))) == :accepted
   Traffic.of(Owner.read(owner_list), ledger)
 }
 
@@ -33,6 +33,17 @@ test "each cause of a service's failures gets its remedy, the largest first" {
           Have the service sign with DKIM as example.com.
 
     """
+}
+
+fn fixes_for(row: Str, policy: Str) -> Text {
+  var page = Page.new(list_limit: 10)
+  write_services(edit page, Owner.read(owner_list), traffic_of([row], policy), :wait([]))
+  page.text
+}
+
+test "under strict alignment, a service is told to sign as its From domain" {
+  row = record("192.0.2.1", 1, dkim: "pass mailer.example", from: "news.example.com")
+  expect fixes_for(row, "<p>none</p><adkim>s</adkim>").contains("sign as news.example.com.")
 }
 
 fn explain(mechanism: Mechanism, finding: Finding) -> Text {
