@@ -46,6 +46,30 @@ test "under strict alignment, a service is told to sign as its From domain" {
   expect fixes_for(row, "<p>none</p><adkim>s</adkim>").contains("sign as news.example.com.")
 }
 
+// Returns each domain that the text offers after these words. "in" offers any subdomain too.
+fn offered(text: Str, words: Str) -> List<Text> {
+  rest = text.cut_text(words).1 else return []
+  [preposition, name, ..] = rest.words().list() else panic("a domain follows")
+  domain = name.trim_suffix(".")
+  if preposition == "in" { [domain, "bounces.{domain}"] } else { [domain] }
+}
+
+test "mail passes once the service uses a domain that its remedy offers" {
+  from = each("example.com", "news.example.com")
+  policy = "<p>none</p><adkim>{each("r", "s")}</adkim><aspf>{each("r", "s")}</aspf>"
+  dkim = each("", "pass mailer.example")
+  spf = each("", "pass mailer.example", "pass {from}")
+  text = fixes_for(record("192.0.2.1", 1, dkim, spf, "spf", from), policy)
+
+  signers = offered(text.replace(" with DKIM", ""), "Have the service sign")
+  bounces = offered(text, "a bounce address")
+  expect not signers.is_empty() and bounces.is_empty() == (spf == "pass {from}")
+
+  mended = signers.map(domain => record("192.0.2.1", 1, "pass {domain}", "", "dkim", from))
+    + bounces.map(domain => record("192.0.2.1", 1, "", "pass {domain}", "spf", from))
+  expect Tally.of(traffic_of(mended, policy).batches).failed == 0
+}
+
 fn explain(mechanism: Mechanism, finding: Finding) -> Text {
   "{describe(finding)}. {remedy(mechanism, finding, "a.test")}"
 }
