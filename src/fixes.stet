@@ -12,8 +12,8 @@ pub fn write_services(edit page: Page, owner: Owner, traffic: Traffic, advice: A
   for name in owner.services.sorted_by(name => not advice.blames(name)) {
     mail = traffic.mail_of(:service(name))
     tally = Tally.of(mail)
-    unsigned = mail.sum(batch => if passes_by_spf_alone(batch.findings) { batch.count } else { 0 })
-    if tally.failed == 0 and unsigned == 0 { continue }
+    unsigned = mail.filter(batch => passes_by_spf_alone(batch.findings))
+    if tally.failed == 0 and unsigned.is_empty() { continue }
 
     if not has_heading { page.heading("What to fix") }
     has_heading = true
@@ -22,11 +22,19 @@ pub fn write_services(edit page: Page, owner: Owner, traffic: Traffic, advice: A
       "  {name}: {tally.failed.with_commas()} of {messages(tally.messages)} failed, {standing}"
     )
     write_causes(edit page, owner, mail.filter(batch => not batch.findings.is_pass()))
-    if unsigned > 0 {
-      page.line("    {messages(unsigned)} passed by SPF alone, and would fail if forwarded")
-      page.line("      Have the service sign with DKIM as {owner.domain}.")
-    }
+    write_unsigned(edit page, owner, unsigned)
   }
+}
+
+fn write_unsigned(edit page: Page, owner: Owner, unsigned: [Batch]) {
+  signers = largest_first(unsigned.group_by(batch => batch.strict_from else owner.domain))
+  for signer in signers.first_items(page.list_limit) {
+    count = messages(Tally.of(signer.value).messages)
+    page.line("    {count} passed by SPF alone, and would fail if forwarded")
+    page.line("      Have the service sign with DKIM as {signer.key}.")
+  }
+
+  page.note_unlisted(signers.size, "    ")
 }
 
 fn passes_by_spf_alone(findings: Findings) -> Bool {
@@ -36,14 +44,15 @@ fn passes_by_spf_alone(findings: Findings) -> Bool {
 fn messages(count: Int) -> Text { counted(count, "message", "messages") }
 
 fn write_causes(edit page: Page, owner: Owner, failures: [Batch]) {
-  causes = largest_first(failures.group_by(batch => batch.findings))
+  causes = largest_first(failures.group_by(batch => (batch.findings, batch.strict_from)))
   for cause in causes.first_items(page.list_limit) {
     count = messages(Tally.of(cause.value).messages)
     page.line("    {count} from {sources(cause.value)}, last on {last_seen(cause.value)}")
-    page.line(
-      "      DKIM {describe(cause.key.dkim)}. {remedy(:dkim, cause.key.dkim, owner.domain)}"
-    )
-    page.line("      SPF {describe(cause.key.spf)}. {remedy(:spf, cause.key.spf, owner.domain)}")
+    (findings, strict_from) = cause.key
+    dkim_remedy = remedy(:dkim, findings.dkim, owner.domain, strict_from)
+    spf_remedy = remedy(:spf, findings.spf, owner.domain, strict_from)
+    page.line("      DKIM {describe(findings.dkim)}. {dkim_remedy}")
+    page.line("      SPF {describe(findings.spf)}. {spf_remedy}")
   }
 
   page.note_unlisted(causes.size, "    ")
@@ -112,16 +121,17 @@ fn describe(finding: Finding) -> Text {
 
 type Mechanism = dkim | spf
 
-fn remedy(mechanism: Mechanism, finding: Finding, domain: Str) -> Text {
+fn remedy(mechanism: Mechanism, finding: Finding, domain: Str, strict_from: Text?) -> Text {
+  place = if strict_from is some(from) { "at {from} itself" } else { "in {domain}" }
   match (mechanism, finding) {
     (_, :aligned) => "Nothing needs to change."
     (_, :foreign_from(_)) => "Check the From address, which isn't in {domain}."
     (_, :uncredited) => "Check that it's for the same domain as the From address."
     (:dkim, :inexact(_)) => "Sign as the From domain itself, or set adkim=r."
     (:dkim, :broken(_)) => "Check the key in your DNS, and that nothing edits signed mail."
-    (:dkim, :unrelated(_) | :absent) => "Have the service sign as {domain}."
+    (:dkim, :unrelated(_) | :absent) => "Have the service sign as {strict_from else domain}."
     (:spf, :inexact(_)) => "Use the From domain itself for bounces, or set aspf=r."
     (:spf, :broken(_)) => "Check that its SPF record is valid and lists the service."
-    (:spf, :unrelated(_) | :absent) => "Give the service a bounce address in {domain}."
+    (:spf, :unrelated(_) | :absent) => "Give the service a bounce address {place}."
   }
 }

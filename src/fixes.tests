@@ -71,7 +71,7 @@ test "mail passes once the service uses a domain that its remedy offers" {
 }
 
 fn explain(mechanism: Mechanism, finding: Finding) -> Text {
-  "{describe(finding)}. {remedy(mechanism, finding, "a.test")}"
+  "{describe(finding)}. {remedy(mechanism, finding, "a.test", none)}"
 }
 
 test explain {

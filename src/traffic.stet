@@ -10,7 +10,14 @@ import ./report { Count, Row }
 pub type Group = service(Text) | forwarding | unknown
 
 // One row of a report, once it's been judged.
-pub data Batch { day: DayNumber, source: Addr, count: Count, findings: Findings, group: Group }
+pub data Batch {
+  day: DayNumber,
+  source: Addr,
+  count: Count,
+  findings: Findings,
+  group: Group,
+  strict_from: Text?,  // The From domain, if DKIM or SPF has to be for exactly that.
+}
 
 pub fn Batch.failed(self) -> Count {
   if @findings.is_pass() { 0 } else { @count }
@@ -35,7 +42,8 @@ pub fn Batch.of(owner: Owner, day: DayNumber, row: Row) -> Batch {
     :unknown
   }
 
-  Batch { day, source: row.source, count: row.count, findings, group }
+  strict_from: Text? = if row.dkim.is_strict or row.spf.is_strict { row.header_from } else { none }
+  Batch { day, source: row.source, count: row.count, findings, group, strict_from }
 }
 
 // Forwarding keeps a signature and loses SPF. A broken signature isn't evidence, since anyone can
