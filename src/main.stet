@@ -53,6 +53,8 @@ spec fn was_read(options: Options, owner: Owner, intake: Intake) -> Bool {
   intake.domain == owner.domain
     and intake.period.since == options.since
     and (options.until is none or options.until == intake.period.until)
+    and (options.until is not none
+      or any Clock.now() returned now { intake.period.until == time.date(now) })
     and any read_owner(list) returned listed { list == options.list and identical(listed, owner) }
     and any folder.read_reports(reports, _, _, _) returned found {
       reports == options.reports.path() and identical(found, intake)

@@ -52,7 +52,9 @@ pub fn Report.read(feedback: Feedback) -> Report {
     result.domain == domains.normalize(feedback.published.domain)
   }
 
-  claim if succeeds { are_rows_of(result.rows, feedback.records) }
+  claim if succeeds {
+    are_rows_of(result.rows, feedback.records, feedback.published)
+  }
 
   published = feedback.published
   name = if feedback.org_name.is_empty() { feedback.email } else { feedback.org_name }
@@ -66,16 +68,22 @@ pub fn Report.read(feedback: Feedback) -> Report {
   }
 }
 
-// Each record that has any messages is one row, in order, with the same count, address and passes.
-pub spec fn are_rows_of(rows: [Row], records: [Record]) -> Bool {
+// Each record that has any messages is one row, in order, with the same count, address, From domain
+// and passes, and the published alignment.
+pub spec fn are_rows_of(rows: [Row], records: [Record], published: Published) -> Bool {
   with_mail = records.filter(record => record.count.to_int() != 0)
-  rows.size == with_mail.size and every i, row in rows { is_row_of(row, with_mail[i]) }
+  rows.size == with_mail.size and every i, row in rows { is_row_of(row, with_mail[i], published) }
 }
 
-spec fn is_row_of(row: Row, record: Record) -> Bool {
+spec fn is_row_of(row: Row, record: Record, published: Published) -> Bool {
   record.count.to_int() == row.count
     and addr.parse(record.source_ip) is some(source)
     and row.source == source.unmapped()
+    and row.header_from == domains.normalize(
+      if record.header_from.is_empty() { published.domain } else { record.header_from }
+    )
+    and row.dkim.is_strict == published.adkim.equals_no_case_ascii("s")
+    and row.spf.is_strict == published.aspf.equals_no_case_ascii("s")
     and is_evidence_of(row.dkim, record.dkim, record.evaluated_dkim)
     and is_evidence_of(row.spf, record.spf, record.evaluated_spf)
 }
@@ -144,7 +152,7 @@ fn read_policy(published: Published) -> Policy {
 }
 
 fn read_rows(records: [Record], published: Published) -> List<Row> {
-  claim if succeeds { are_rows_of(result, records) }
+  claim if succeeds { are_rows_of(result, records, published) }
 
   var rows = List<Row>()
   for record in records {

@@ -25,6 +25,7 @@ pub fn Batch.failed(self) -> Count {
 
 pub fn Batch.of(owner: Owner, day: DayNumber, row: Row) -> Batch {
   claim result.day == day and result.count == row.count and result.findings == examine(owner, row)
+  claim result.source == row.source
 
   // A known service's mail is always its own, so its failures can't be put down to forwarding.
   claim if owner.service_at(row.source) is some(name) { result.group == :service(name) }
