@@ -66,6 +66,18 @@ test "a failing report holds the advice back, however deep it is, unless it's hi
   })
 }
 
+// The fake disk denies even a look at a path, so its parent can't be listed.
+test "a folder that can't be listed in full never hides a failing report" with scenarios {
+  (parent, name) = each(("reports/2027/01", "c.xml"), ("reports/2027", "01"))
+  with_tool(() => {
+    write_file("reports/b.xml", report_xml(6, [passing("192.0.2.1", 1)]))
+    write_file("reports/2027/01/c.xml", report_xml(6, [record("192.0.2.1", 500)], id: "2"))
+    scenarios.main_host().edit_disk(disk => { disk.denied = ["{parent}/{name}"] })
+    expect digest_until(6)
+      == CommandResult { exit_code: 2, stderr: "mail-readiness: {parent}: access is denied\n" }
+  })
+}
+
 test "a subdomain's mail counts, even in a report on its parent" with scenarios {
   shop = "shop.example.com"
   good = record("192.0.2.1", 1000, dkim: "pass {shop}", credited: "dkim", from: shop)
