@@ -3,8 +3,13 @@
 ## Open questions
 - **What failure rate is allowed, and over what time?** SPEC.md gives neither. The owner sets the rate, and it's 1% otherwise. A service has to meet it over the whole period, and over its latest seven days too, so that a long good record can't hide a new fault.
 - **Which domains are related to the owner's?** There's no list of public suffixes here, so the owner names the domain, and a pass also needs the receiver's own verdict.
-- **What makes a report a resend?** It has the same reporter, id and domain as another, and covers a day in common. A report that's sent again under a new id counts again, because some receivers send several for one day that look alike.
-- **Should an archive's size be limited?** SPEC.md gives no limit, so there's none unless the owner passes `--max-unpacked`. Without it, a hostile archive can use up the machine's memory.
+- **What makes a report a resend?** It has the same reporter, id and domain as another, and covers a day in common. A report that's sent again under a new id counts again, because some receivers send several for one day that look alike, and its passes can bring a service within the allowance. Two for different hours of one day, with the same id and rows, count once. The alternative is to compare exact times and rows, whatever the id.
+- **Should an archive's size be limited?** SPEC.md gives no limit, so there's none unless the owner passes `--max-unpacked`. Without it, a hostile archive can use up the machine's memory: 3 MB of gzip unpacks to 3 GB, and ends the run. The alternative is a default limit.
+- **Should every report be believed?** Each is, so a forged one with many passes can hide a service's failures. The alternative is to hold each reporter's mail to the allowance by itself, which would let a forger hold the advice back but never release it.
+- **Should a report that ends after today hold the advice back?** It's set aside and doesn't, even if it shows failures and there's no `--until`. The alternative is to treat it as unreadable.
+- **How fresh must a service's mail be?** Any report from the last seven days will do, even an empty one, so the advice can rest on mail that's months old. The alternative is to wait for recent mail from a service.
+- **How many days does a weekly report give?** For `min_days` it gives one, but it fills the gaps on all seven, and one with a wrong start can hide every gap. The alternative is to count days the same way for both.
+- **How fine should the policy's steps be?** `np` isn't read, so `p=reject; np=none` is called as strict as can be. `p=none; sp=reject; pct=5` drops `pct` and raises `p` in one step. The alternative is a step for each tag.
 
 ## Rules that must always hold
 1. A report counts once, however often it was sent and whatever its file is called.
@@ -26,7 +31,7 @@
 - Mail from an unlisted address is likely forwarding if it passes by DKIM alone, or if the receiver says that it was forwarded, came through a mailing list or passed ARC. Otherwise it's from an unknown sender, even if it passes.
 - A service's latest week is the seven days that end with its own newest mail. A rate equal to the allowance is allowed. Printed rates are rounded up.
 - The advice is also to wait if there's no report for the last seven days, none on the domain itself, or no mail from any known service. Silent services, gaps, and failures by forwarders and unknown senders are shown, but hold nothing back.
-- The current policy is the one in the newest report on the domain itself. If that day's reports disagree, it's the weakest.
-- A step first drops `pct` and `t=y` from a policy that's enforced. After that it raises `p` and `sp` from none to quarantine, and then both to reject.
+- The current policy is the one in the newest report on the domain itself. If that day's reports disagree, it's the one with the weakest `p`, then `sp`, then `pct`.
+- A step first drops `pct` and `t=y` from a policy whose `p` is enforced. After that it raises `p` and `sp` from none to quarantine, and then both to reject.
 - Today's and yesterday's reports aren't missing yet. A reporter's own gaps are listed only if it covers at least three days, and half of those from its first report to its last.
 - A service is better or worse if its latest week differs from its earlier mail by a percentage point or more. Weeks in the table start on Monday.
