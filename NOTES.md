@@ -5,7 +5,7 @@
 - **Which domains are related to the owner's?** There's no list of public suffixes here, so the owner names the domain, and a pass also needs the receiver's own verdict.
 - **What makes a report a resend?** It has the same reporter, id and domain as another, and covers a day in common. A report that's sent again under a new id counts again, because some receivers send several for one day that look alike, and its passes can bring a service within the allowance. Two for different hours of one day, with the same id and rows, count once. The alternative is to compare exact times and rows, whatever the id.
 - **Should an archive's size be limited?** SPEC.md gives no limit, so there's none unless the owner passes `--max-unpacked`. Without it, a hostile archive can use up the machine's memory: 3 MB of gzip unpacks to 3 GB, and ends the run. The alternative is a default limit.
-- **Should every report be believed?** Each is, so a forged one with many passes can hide a service's failures. The alternative is to hold each reporter's mail to the allowance by itself, which would let a forger hold the advice back but never release it.
+- **Should every report be believed?** Each is, so a forged one with many passes can hide a service's failures. The alternative is to save only the reports whose own mail passed DMARC, before they reach the folder.
 - **Should a report that ends after today hold the advice back?** It's set aside and doesn't, even if it shows failures and there's no `--until`. The alternative is to treat it as unreadable.
 - **How fresh must a service's mail be?** Any report from the last seven days will do, even an empty one, so the advice can rest on mail that's months old. The alternative is to wait for recent mail from a service.
 - **How many days does a weekly report give?** For `min_days` it gives one, but it fills the gaps on all seven, and one with a wrong start can hide every gap. The alternative is to count days the same way for both.
