@@ -1,7 +1,7 @@
 // These tests run the real main, and the real Go code, on a simulated machine.
 import server/scenarios { CommandResult, run_command, start_command, write_file }
 import ./model { Outcome, Sender, World, outcome_of }
-import ./samples { owner_list, passing, record, report_xml }
+import ./samples { in_2026, owner_list, passing, record, report_xml }
 import ./worlds { draw_world, file_xml, list_json }
 
 // Runs a test's commands on a machine that has the sample list and one good report.
@@ -261,6 +261,137 @@ test "output that's lost exits with 3" with scenarios {
     process.close_output()
     expect process.wait_for_exit(1m) == 3
   })
+}
+
+// These are the owner's own cases, each with all that it prints.
+
+fn office_list(min_days: Int? = none, other_services: Str = "") -> Text {
+  days = if min_days is some(count) { "\"min_days\": {count}," } else { "" }
+  office = `{"name": "Office", "ranges": ["192.0.2.0/24"]}`
+  "\{\"domain\": \"example.com\", {days} \"services\": [{office}{other_services}]}"
+}
+
+// The reports are a.xml, b.xml and so on, and the advice is as of 2027-01-06.
+fn expect_digest(list: Str, reports: [Text], exit_code: Int, stdout: Str, options: Str = "") {
+  scenarios.run(main, autostart: false, files: [("list.json", list)], () => {
+    for at, xml in reports { write_file("reports/{Char(u8('a' + at))}.xml", xml) }
+    expect digest_until(6, options) == CommandResult { exit_code, stdout }
+  })
+}
+
+test "old mail and a recent empty report aren't enough" with scenarios {
+  reports = [
+    report_xml(in_2026(6, 20), [passing("192.0.2.10", 400)]),
+    report_xml(in_2026(6, 21), [passing("192.0.2.10", 300)]),
+    report_xml(5, []),
+  ]
+
+  expect_digest(office_list(2), reports, 1, """
+    example.com: 700 messages in 3 reports, 2026-06-20 to 2027-01-05
+
+    ADVICE AS OF 2027-01-06
+      Your policy is p=none; sp=none.
+      Don't tighten yet:
+      - None of your services sent mail in the last 7 days.
+      Bear in mind:
+      - Office has sent nothing since 2026-06-21.
+
+    SENDERS
+      Sender             Messages  Failed   Rate
+      Office                  700       0  0.00%
+      Likely forwarding         0       0      -
+      Unknown senders           0       0      -
+      Total                   700       0  0.00%
+
+    FAILURES BY WEEK
+      Week of     Messages  Your services  Forwarding  Unknown
+      2026-06-15       700              0           0        0
+
+    GAPS IN REPORTING
+      No reports at all for 197 days:
+        2026-06-22 to 2027-01-04
+
+    """)
+}
+
+test "a service's mail from seven days ago is old, and a stranger's doesn't stand in"
+    with scenarios {
+  reports = [
+    report_xml(in_2026(12, 30), [passing("192.0.2.10", 400)]),
+    report_xml(5, [record("198.18.0.9", 400)]),
+  ]
+
+  expect_digest(office_list(2), reports, 1, """
+    example.com: 800 messages in 2 reports, 2026-12-30 to 2027-01-05
+
+    ADVICE AS OF 2027-01-06
+      Your policy is p=none; sp=none.
+      Don't tighten yet:
+      - None of your services sent mail in the last 7 days.
+      Bear in mind:
+      - 400 messages from unknown senders failed. Check that none is yours.
+
+    SENDERS
+      Sender             Messages  Failed     Rate
+      Office                  400       0    0.00%
+      Likely forwarding         0       0        -
+      Unknown senders         400     400  100.00%
+      Total                   800     400   50.00%
+
+    UNKNOWN SENDERS
+      Network        Messages  Failed     Rate  Last seen   Main finding
+      198.18.0.0/24       400     400  100.00%  2027-01-05  DKIM has no pass, SPF has no pass
+
+    FAILURES BY WEEK
+      Week of     Messages  Your services  Forwarding        Unknown
+      2027-01-04       400              0           0  400 (100.00%)
+      2026-12-28       400              0           0              0
+
+    GAPS IN REPORTING
+      No reports at all for 5 days:
+        2026-12-31 to 2027-01-04
+
+    """)
+}
+
+test "a service that's been quiet for 30 days gets a caution, and holds nothing back"
+    with scenarios {
+  others = `, {"name": "News", "ranges": ["198.51.100.20"]}, {"name": "Billing", "ranges": ["203.0.113.5"]}`
+  reports = [
+    report_xml(in_2026(12, 7), [passing("198.51.100.20", 50)]),
+    report_xml(in_2026(12, 8), [passing("203.0.113.5", 20)]),
+    report_xml(in_2026(12, 31), [passing("192.0.2.10", 400)]),
+  ]
+
+  expect_digest(office_list(2, others), reports, 0, """
+    example.com: 470 messages in 3 reports, 2026-12-07 to 2026-12-31
+
+    ADVICE AS OF 2027-01-06
+      Your policy is p=none; sp=none.
+      Ready to tighten it to p=quarantine; sp=quarantine.
+      Bear in mind:
+      - News has sent nothing since 2026-12-07.
+
+    SENDERS
+      Sender             Messages  Failed   Rate
+      Office                  400       0  0.00%
+      News                     50       0  0.00%
+      Billing                  20       0  0.00%
+      Likely forwarding         0       0      -
+      Unknown senders           0       0      -
+      Total                   470       0  0.00%
+
+    FAILURES BY WEEK
+      Week of     Messages  Your services  Forwarding  Unknown
+      2026-12-28       400              0           0        0
+      2026-12-07        70              0           0        0
+
+    GAPS IN REPORTING
+      No reports at all for 26 days:
+        2027-01-01 to 2027-01-04
+        2026-12-09 to 2026-12-30
+
+    """)
 }
 
 // The rest of this file compares the whole command with the plain model in model.tests.

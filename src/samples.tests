@@ -8,6 +8,11 @@ pub fn january(day: Int) -> Int {
   time.Date { year: 2027, month: 1, day: 1 }.day_number() + day - 1
 }
 
+// Returns a date in 2026 as a day of January 2027, so 31 December is 0.
+pub fn in_2026(month: Int, day: Int) -> Int {
+  time.Date { year: 2026, month, day }.day_number() - january(0)
+}
+
 // `dkim` and `spf` are empty, or a result and its domain, as in "pass example.com". `credited`
 // names the mechanisms that the receiver counted as a DMARC pass.
 pub fn record(
