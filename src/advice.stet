@@ -37,6 +37,13 @@ pub fn advise(owner: Owner, intake: Intake, traffic: Traffic) -> Advice {
     every item in intake.set_aside { not (item.reason is :unreadable(_) | :conflicting(_)) }
   }
 
+  // Advice to go ahead never rests on old mail alone.
+  claim if result is not :wait(_) {
+    any batch in traffic.batches {
+      batch.group is :service(_) and intake.period.until.day_number() - batch.day < 7
+    }
+  }
+
   // Advice to go ahead starts from the policy in a newest report on the domain itself.
   claim if result is not :wait(_) {
     any _, entry in intake.ledger.entries {

@@ -425,6 +425,9 @@ fn expect_outcome(actual: CommandResult, expected: Outcome) {
   before_cautions = advice[..advice.find("Bear in mind:") else advice.size]
   expect before_cautions.count(line => line.starts_with("- ")) == expected.obstacles()
 
+  quiet = advice.filter(line => line.contains(" has sent nothing since "))
+  expect quiet.map(line => "{line.words().list()[1]}") == expected.quiet_services
+
   level = expected.level else return
   expect advice[0] == "Your policy is {level.tags}."
   expect advice[1] == match (expected.obstacles(), level.next) {
@@ -469,4 +472,8 @@ test "in that set, each reason to wait is sometimes the only one, and often ther
   expect alone.any(outcome => not outcome.has_recent_report)
   expect alone.any(outcome => outcome.level is none)
   expect alone.any(outcome => not outcome.has_known_mail)
+  expect alone.any(
+    outcome => outcome.has_recent_report and outcome.has_known_mail and not outcome.has_recent_mail
+  )
+  expect outcomes.any(outcome => outcome.obstacles() == 0 and outcome.quiet_services.size > 0)
 }

@@ -67,6 +67,8 @@ pub data Outcome {
   has_enough_days: Bool,
   has_recent_report: Bool,
   has_known_mail: Bool,
+  has_recent_mail: Bool,
+  quiet_services: List<Text>,  // These have sent mail, but not for 30 days.
 }
 
 pub fn Outcome.obstacles(self) -> Int {
@@ -76,6 +78,7 @@ pub fn Outcome.obstacles(self) -> Int {
     @has_recent_report,
     @level is not none,
     @has_known_mail,
+    @has_recent_mail or not @has_recent_report or not @has_known_mail,
   ]
   @senders.count(sender => sender.is_misconfigured) + needs.count(is_met => not is_met)
 }
@@ -155,7 +158,7 @@ pub fn outcome_of(world: World) -> Outcome {
     report = Sent { ..file.report, mail: our_mail }
     if file.damage is not none {
       problems += 1
-    } else if (is_ours or report.mail.size > 0) and (world.since else 0) <= report.day <= today {
+    } else if (is_ours or report.mail.size > 0) and (world.since else report.day) <= report.day <= today {
       match counted.find_where(earlier => is_same_report(earlier, report)) {
         some(first) => if contents(counted[first]) != contents(report) { problems += 1 }
         none => counted.push(report)
@@ -173,5 +176,10 @@ pub fn outcome_of(world: World) -> Outcome {
     has_enough_days: Set.of(counted.map(report => report.day)).size >= list.min_days,
     has_recent_report: counted.any(report => report.day >= today - 6),
     has_known_mail: mail.any(row => list.services().has(row.sender)),
+    has_recent_mail: mail.any(row => list.services().has(row.sender) and row.day >= today - 6),
+    quiet_services: list.services().filter(name => {
+      sent = mail.filter(row => row.sender == name)
+      sent.size > 0 and sent.all(row => row.day <= today - 30)
+    }),
   }
 }

@@ -75,7 +75,7 @@ fn draw_report(edit rng: Rng, list: OwnerList, usual_domain: Str) -> Sent {
     reporter: pick(edit rng, ["big.example", "small.example"]),
     id: rng.below(5),
     domain,
-    day: pick(edit rng, [3, 4, 4, 5, 5, 11, 11, 12]),
+    day: pick(edit rng, [-19, -19, -18, 3, 4, 5, 5, 5, 5, 10, 11, 11, 11, 12]),
     level: pick(edit rng, Level.all),
     is_dkim_strict: rng.below(3) == 0,
     is_spf_strict: rng.below(3) == 0,
