@@ -7,7 +7,6 @@
 - **Should an archive's size be limited?** SPEC.md gives no limit, so there's none unless the owner passes `--max-unpacked`. Without it, a hostile archive can use up the machine's memory: 3 MB of gzip unpacks to 3 GB, and ends the run. The alternative is a default limit.
 - **Should every report be believed?** Each is, so a forged one with many passes can hide a service's failures. The alternative is to save only the reports whose own mail passed DMARC, before they reach the folder.
 - **Should a report that ends after today hold the advice back?** It's set aside and doesn't, even if it shows failures and there's no `--until`. The alternative is to treat it as unreadable.
-- **How fresh must a service's mail be?** Any report from the last seven days will do, even an empty one, so the advice can rest on mail that's months old. The alternative is to wait for recent mail from a service.
 - **How many days does a weekly report give?** For `min_days` it gives one, but it fills the gaps on all seven, and one with a wrong start can hide every gap. The alternative is to count days the same way for both.
 - **How fine should the policy's steps be?** `np` isn't read, so `p=reject; np=none` is called as strict as can be. `p=none; sp=reject; pct=5` drops `pct` and raises `p` in one step. The alternative is a step for each tag.
 
@@ -17,6 +16,7 @@
 3. A pass for a domain that isn't mine never counts as my pass.
 4. I'm never told to tighten my policy while one of my known services fails more than I allow.
 5. A file that can't be read is never passed over in silence, and I'm not told to tighten until it's dealt with.
+6. I'm never told to go ahead unless one of my services sent mail in the last seven days.
 
 ## Other rules
 - If a resend differs from the first copy in its days, policy or rows, other than in their order, it's a conflict. The first by file name counts, and the advice is to wait until one is removed.
@@ -30,7 +30,7 @@
 - An IPv4 address or range that's written as IPv6, such as `::ffff:192.0.2.0/120`, is the same as its usual form. A list that gives one range to two services, in either form, is refused.
 - Mail from an unlisted address is likely forwarding if it passes by DKIM alone, or if the receiver says that it was forwarded, came through a mailing list or passed ARC. Otherwise it's from an unknown sender, even if it passes.
 - A service's latest week is the seven days that end with its own newest mail. A rate equal to the allowance is allowed. Printed rates are rounded up.
-- The advice is also to wait if there's no report for the last seven days, none on the domain itself, or no mail from any known service. Silent services, gaps, and failures by forwarders and unknown senders are shown, but hold nothing back.
+- The advice is also to wait if there's no report for the last seven days, none on the domain itself, or no mail from any known service in those seven days, which end with the advice's date. That last reason isn't given as well as "no recent report" or "no mail at all". Silent services, those whose newest mail is 30 or more days old, gaps, and failures by forwarders and unknown senders are shown, but hold nothing back.
 - The current policy is the one in the newest report on the domain itself. If that day's reports disagree, it's the one with the weakest `p`, then `sp`, then `pct`.
 - A step first drops `pct` and `t=y` from a policy whose `p` is enforced. After that it raises `p` and `sp` from none to quarantine, and then both to reject.
 - Today's and yesterday's reports aren't missing yet. A reporter's own gaps are listed only if it covers at least three days, and half of those from its first report to its last.

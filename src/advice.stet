@@ -15,6 +15,7 @@ pub type Obstacle =
   | no_recent_report
   | no_own_report
   | no_known_mail
+  | no_recent_mail
 
 pub type Advice = tighten(Policy) | already_strictest | wait(List<Obstacle>)
 
@@ -86,13 +87,14 @@ pub spec fn is_safe(owner: Owner, intake: Intake) -> Bool {
 }
 
 // There are reports for enough days, one from the last seven, one on the domain itself, and mail
-// from a known service.
+// from a known service in the last seven.
 pub spec fn has_evidence(owner: Owner, intake: Intake) -> Bool {
   days = intake.ledger.entries.values().map(entry => entry.report.days.last)
   Set.of(days).size >= owner.min_days
     and days.any(day => intake.period.until.day_number() - day < 7)
     and intake.ledger.entries.values().any(entry => entry.report.domain == intake.domain)
-    and counted_mail(owner, intake.ledger).any(batch => batch.group is :service(_))
+    and counted_mail(owner, intake.ledger)
+      .any(batch => batch.group is :service(_) and intake.period.until.day_number() - batch.day < 7)
 }
 
 // The failure rate is allowed over all of a service's mail, and over its latest week of mail.
@@ -147,9 +149,19 @@ fn evidence_obstacles(owner: Owner, intake: Intake, traffic: Traffic) -> List<Ob
   days = Set.of(report_days(intake))
   if days.size < owner.min_days { obstacles.push(:too_few_days(days.size)) }
   today = intake.period.until.day_number()
-  if not days.any(day => today - day < week) { obstacles.push(:no_recent_report) }
+  has_recent_report = days.any(day => today - day < week)
+  if not has_recent_report { obstacles.push(:no_recent_report) }
   if current_policy(intake) is none { obstacles.push(:no_own_report) }
-  if not traffic.batches.any(batch => batch.group is :service(_)) { obstacles.push(:no_known_mail) }
+
+  if not traffic.batches.any(batch => batch.group is :service(_)) {
+    obstacles.push(:no_known_mail)
+  } else if has_recent_report
+      and not traffic.batches.any(
+        batch => batch.group is :service(_) and today - batch.day < week
+      ) {
+    obstacles.push(:no_recent_mail)
+  }
+
   obstacles
 }
 

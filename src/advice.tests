@@ -59,6 +59,24 @@ test "thin, old or doubtful evidence is an obstacle" {
     == :wait([:uncounted_files(1)])
 }
 
+test "old mail is the last obstacle, and isn't named if there's no recent report or no mail" {
+  stale = office(23, 10, 0)
+  expect advice_on([stale, report_xml(30, [])]) == :wait([:no_recent_mail])
+  expect advice_on([office(24, 10, 0), report_xml(30, [])]) == to_quarantine()
+  expect advice_on([stale]) == :wait([:too_few_days(1), :no_recent_report])
+  expect advice_on([report_xml(30, [])]) == :wait([:too_few_days(1), :no_known_mail])
+
+  // A record of no messages isn't mail.
+  expect advice_on([stale, office(30, 0, 0)]) == :wait([:no_recent_mail])
+
+  shop = "shop.example.com"
+  subdomain = [
+    report_xml(23, [record("192.0.2.1", 1)], domain: shop),
+    report_xml(30, [], domain: shop),
+  ]
+  expect advice_on(subdomain) == :wait([:failing("Office"), :no_own_report, :no_recent_mail])
+}
+
 test "a report that's too large to add up is an obstacle" {
   huge = office(28, 0, Int.max_value())
   expect advice_on([office(29, 10, 0), office(30, 10, 0), huge]) == :wait([:uncounted_files(1)])

@@ -158,7 +158,8 @@ pub fn outcome_of(world: World) -> Outcome {
     report = Sent { ..file.report, mail: our_mail }
     if file.damage is not none {
       problems += 1
-    } else if (is_ours or report.mail.size > 0) and (world.since else report.day) <= report.day <= today {
+    } else if (is_ours or report.mail.size > 0)
+        and (world.since else report.day) <= report.day <= today {
       match counted.find_where(earlier => is_same_report(earlier, report)) {
         some(first) => if contents(counted[first]) != contents(report) { problems += 1 }
         none => counted.push(report)

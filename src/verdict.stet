@@ -1,9 +1,13 @@
 // Puts the advice into words.
+import time { Date }
 import ./advice { Advice, Obstacle, current_policy, latest_week, week }
 import ./intake { Intake }
 import ./layout { Page, counted, failure_rate }
 import ./owner { Owner }
 import ./traffic { Tally, Traffic }
+
+// A service whose newest mail is this old gets a caution.
+const quiet_days = 30
 
 pub fn write(edit page: Page, owner: Owner, intake: Intake, traffic: Traffic, advice: Advice) {
   page.heading("Advice as of {intake.period.until}")
@@ -22,7 +26,7 @@ pub fn write(edit page: Page, owner: Owner, intake: Intake, traffic: Traffic, ad
     }
   }
 
-  write_cautions(edit page, owner, traffic)
+  write_cautions(edit page, owner, traffic, intake.period.until)
 }
 
 fn describe(obstacle: Obstacle, owner: Owner, traffic: Traffic) -> Text {
@@ -40,15 +44,19 @@ fn describe(obstacle: Obstacle, owner: Owner, traffic: Traffic) -> Text {
     :no_recent_report => "There's no report for the last {week} days."
     :no_own_report => "There's no report on {owner.domain} itself, so its policy isn't known."
     :no_known_mail => "No mail came from any of your services. Check their address ranges."
+    :no_recent_mail => "None of your services sent mail in the last {week} days."
   }
 }
 
 // These don't hold a stricter policy back, but only the owner can tell whether they matter.
-fn write_cautions(edit page: Page, owner: Owner, traffic: Traffic) {
+fn write_cautions(edit page: Page, owner: Owner, traffic: Traffic, today: Date) {
   var cautions = List<Text>()
   for service in owner.services {
-    if traffic.mail_of(:service(service)).is_empty() {
-      cautions.push("{service} sent nothing that was reported, so it's untested.")
+    match traffic.mail_of(:service(service)).max_by(batch => batch.day) {
+      none => cautions.push("{service} sent nothing that was reported, so it's untested.")
+      some(newest) => if today.day_number() - newest.day >= quiet_days {
+        cautions.push("{service} has sent nothing since {Date.from_day_number(newest.day)}.")
+      }
     }
   }
 
