@@ -394,6 +394,68 @@ test "a service that's been quiet for 30 days gets a caution, and holds nothing 
     """)
 }
 
+test "a policy with np=none isn't as strict as it can be, even if one receiver omits it"
+    with scenarios {
+  reports = [
+    report_xml(5, [passing("192.0.2.10", 400)], policy: "<p>reject</p>"),
+    report_xml(
+      5,
+      [passing("192.0.2.10", 30)],
+      reporter: "small.example",
+      policy: "<p>reject</p><np>none</np>",
+    ),
+  ]
+
+  expect_digest(office_list(1), reports, 0, """
+    example.com: 430 messages in 2 reports, 2027-01-05
+
+    ADVICE AS OF 2027-01-06
+      Your policy is p=reject; sp=reject; np=none.
+      Ready to tighten it to p=reject; sp=reject; np=quarantine.
+
+    SENDERS
+      Sender             Messages  Failed   Rate
+      Office                  430       0  0.00%
+      Likely forwarding         0       0      -
+      Unknown senders           0       0      -
+      Total                   430       0  0.00%
+
+    FAILURES BY WEEK
+      Week of     Messages  Your services  Forwarding  Unknown
+      2027-01-04       430              0           0        0
+
+    GAPS IN REPORTING
+      None
+
+    """)
+}
+
+test "np is printed in the step whenever it's printed in the policy" with scenarios {
+  report = report_xml(5, [passing("192.0.2.10", 400)], policy: "<p>quarantine</p><np>reject</np>")
+  expect_digest(office_list(1), [report], 0, """
+    example.com: 400 messages in 1 report, 2027-01-05
+
+    ADVICE AS OF 2027-01-06
+      Your policy is p=quarantine; sp=quarantine; np=reject.
+      Ready to tighten it to p=reject; sp=reject; np=reject.
+
+    SENDERS
+      Sender             Messages  Failed   Rate
+      Office                  400       0  0.00%
+      Likely forwarding         0       0      -
+      Unknown senders           0       0      -
+      Total                   400       0  0.00%
+
+    FAILURES BY WEEK
+      Week of     Messages  Your services  Forwarding  Unknown
+      2027-01-04       400              0           0        0
+
+    GAPS IN REPORTING
+      None
+
+    """)
+}
+
 // The rest of this file compares the whole command with the plain model in model.tests.
 
 fn section(output: Str, heading: Str) -> List<Text> {
