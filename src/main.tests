@@ -195,6 +195,41 @@ test "a policy that already rejects is only checked" with scenarios {
   })
 }
 
+const actions: List<Text> = ["none", "quarantine", "reject"]
+
+// Returns how strict a receiver is with the domain, its subdomains, and those that don't exist.
+fn strictness(p: Str, sp: Str, np: Str) -> List<Int> {
+  subdomains = if sp.is_empty() { p } else { sp }
+  [p, subdomains, if np.is_empty() { subdomains } else { np }].map(
+    word => actions.find_where(action => action == word) else panic("that's an action")
+  )
+}
+
+fn tag_in(tags: Str, name: Str) -> Str {
+  rest = " {tags}".cut_text(" {name}=").1 else return ""
+  actions.first_where(action => rest.starts_with(action)) else panic("a tag has an action")
+}
+
+test "any policy that lets a failure through gets a step, which loosens nothing" with scenarios {
+  (p, sp, np) =
+    (actions[each(0..3)], (actions.get(each(0..4)) else ""), (actions.get(each(0..4)) else ""))
+  sampling = each("", "<pct>99</pct>", "<testing>y</testing>")
+  policy = "<p>{p}</p><sp>{sp}</sp><np>{np}</np>{sampling}"
+  before = strictness(p, sp, np)
+  with_tool(() => {
+    write_file("reports/b.xml", report_xml(6, [], policy: policy))
+    advice = section(digest_until(6).stdout, "ADVICE")[1]
+    if before == [2, 2, 2] and sampling.is_empty() {
+      expect advice.starts_with("It's as strict as it can be")
+    } else {
+      expect advice.starts_with("Ready to tighten")
+      after = strictness(tag_in(advice, "p"), tag_in(advice, "sp"), tag_in(advice, "np"))
+      for at in 0..3 { expect 0 <= after[at] - before[at] <= 1 }
+      expect after != before or not sampling.is_empty()
+    }
+  })
+}
+
 test "a subdomain's policy isn't taken for the domain's" with scenarios {
   shop = "shop.example.com"
   policy = each("<p>quarantine</p>", "<p>reject</p>")

@@ -167,8 +167,9 @@ fn mail_xml(mail: Mail, is_respelt: Bool) -> Text {
   ).replace("<auth_results>", "<auth_results>{results}")
 }
 
-fn policy_xml(report: Sent) -> Text {
+fn policy_xml(report: Sent, is_respelt: Bool) -> Text {
   var tags = report.level.tags.split_text("; ").map(tag => "{tag}")
+  if is_respelt and not report.level.tags.contains("np=") { tags.push(tags[1].replace("sp=", "np=")) }
   if report.is_dkim_strict { tags.push("adkim=s") }
   if report.is_spf_strict { tags.push("aspf=s") }
   tags
@@ -187,7 +188,7 @@ pub fn file_xml(file: File) -> Text {
     reporter: spelt(report.reporter, file.is_respelt),
     id: "{report.id}",
     domain: spelt(report.domain, file.is_respelt),
-    policy: policy_xml(report),
+    policy: policy_xml(report, file.is_respelt),
   )
 
   damage = file.damage else return xml
