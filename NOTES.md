@@ -8,7 +8,7 @@
 - **Should every report be believed?** Each is, so a forged one with many passes can hide a service's failures. The alternative is to save only the reports whose own mail passed DMARC, before they reach the folder.
 - **Should a report that ends after today hold the advice back?** It's set aside and doesn't, even if it shows failures and there's no `--until`. The alternative is to treat it as unreadable.
 - **How many days does a weekly report give?** For `min_days` it gives one, but it fills the gaps on all seven, and one with a wrong start can hide every gap. The alternative is to count days the same way for both.
-- **How fine should the policy's steps be?** `np` isn't read, so `p=reject; np=none` is called as strict as can be. `p=none; sp=reject; pct=5` drops `pct` and raises `p` in one step. The alternative is a step for each tag.
+- **How fine should the policy's steps be?** `p=none; sp=reject; pct=5` drops `pct` and raises `p` in one step. The alternative is a step for each tag.
 
 ## Rules that must always hold
 1. A report counts once, however often it was sent and whatever its file is called.
@@ -17,6 +17,7 @@
 4. I'm never told to tighten my policy while one of my known services fails more than I allow.
 5. A file that can't be read is never passed over in silence, and I'm not told to tighten until it's dealt with.
 6. I'm never told to go ahead unless one of my services sent mail in the last seven days.
+7. My policy is called as strict as it can be only if `p`, `sp` and `np` all reject everything that fails, and no step loosens any of them.
 
 ## Other rules
 - If a resend differs from the first copy in its days, policy or rows, other than in their order, it's a conflict. The first by file name counts, and the advice is to wait until one is removed.
@@ -31,7 +32,8 @@
 - Mail from an unlisted address is likely forwarding if it passes by DKIM alone, or if the receiver says that it was forwarded, came through a mailing list or passed ARC. Otherwise it's from an unknown sender, even if it passes.
 - A service's latest week is the seven days that end with its own newest mail. A rate equal to the allowance is allowed. Printed rates are rounded up.
 - The advice is also to wait if there's no report for the last seven days, none on the domain itself, or no mail from any known service in those seven days, which end with the advice's date. That last reason isn't given as well as "no recent report" or "no mail at all". Silent services, those whose newest mail is 30 or more days old, gaps, and failures by forwarders and unknown senders are shown, but hold nothing back.
-- The current policy is the one in the newest report on the domain itself. If that day's reports disagree, it's the one with the weakest `p`, then `sp`, then `pct`.
-- A step first drops `pct` and `t=y` from a policy whose `p` is enforced. After that it raises `p` and `sp` from none to quarantine, and then both to reject.
+- The current policy is the one in the newest report on the domain itself. If that day's reports disagree, it's the one with the weakest `p`, then `sp`, then `np`, then `pct`.
+- An `np` that's missing or blank is the same as `sp`, for conflicts too. It's printed, in both the policy and the step, only if the current `np` differs from the current `sp`.
+- A step first drops `pct` and `t=y` from a policy whose `p` is enforced. After that it raises any of `p`, `sp` and `np` that are none to quarantine, and then all to reject.
 - Today's and yesterday's reports aren't missing yet. A reporter's own gaps are listed only if it covers at least three days, and half of those from its first report to its last.
 - A service is better or worse if its latest week differs from its earlier mail by a percentage point or more. Weeks in the table start on Monday.

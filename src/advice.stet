@@ -54,6 +54,14 @@ pub fn advise(owner: Owner, intake: Intake, traffic: Traffic) -> Advice {
     }
   }
 
+  // Nothing is left to tighten only if all of that day's reports say that every failure is
+  // rejected.
+  claim if result is :already_strictest {
+    every _, entry in intake.ledger.entries {
+      if is_newest_own(intake, entry.report) { entry.report.policy.rejects_every_failure() }
+    }
+  }
+
   // The services that are blamed are exactly those that exceed it.
   claim if result is :wait(obstacles) {
     every name in owner.services {
@@ -193,6 +201,12 @@ pub fn current_policy(intake: Intake) -> Policy? {
   policy
 }
 
-fn weakness(policy: Policy) -> (Int, Int, Int, Bool) {
-  (-Int(policy.domain), -Int(policy.subdomains), -policy.percent, policy.is_testing)
+fn weakness(policy: Policy) -> (Int, Int, Int, Int, Bool) {
+  (
+    -Int(policy.domain),
+    -Int(policy.subdomains),
+    -Int(policy.nonexistent),
+    -policy.percent,
+    policy.is_testing,
+  )
 }

@@ -15,9 +15,7 @@ fn office(day: Int, passed: Int, failed: Int, policy: Str = "<p>none</p>") -> Te
   report_xml(day, [passing("192.0.2.1", passed), record("192.0.2.1", failed)], policy: policy)
 }
 
-fn to_quarantine() -> Advice {
-  :tighten(Policy { domain: :quarantine, subdomains: :quarantine })
-}
+fn to_quarantine() -> Advice { :tighten(Policy.uniform(:quarantine)) }
 
 test "a service may fail exactly as much as is allowed, and no more" {
   scale = each(1, 1_000_000_000_000_000)

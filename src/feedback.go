@@ -23,6 +23,7 @@ type xmlFeedback struct {
 		Domain  string `xml:"domain"`
 		P       string `xml:"p"`
 		Sp      string `xml:"sp"`
+		Np      string `xml:"np"`
 		Pct     string `xml:"pct"`
 		Testing string `xml:"testing"`
 		Adkim   string `xml:"adkim"`
@@ -237,6 +238,7 @@ func (parsed xmlFeedback) convert() Feedback {
 			Domain:  trim(parsed.Published.Domain),
 			P:       trim(parsed.Published.P),
 			Sp:      trim(parsed.Published.Sp),
+			Np:      trim(parsed.Published.Np),
 			Pct:     trim(parsed.Published.Pct),
 			Testing: trim(parsed.Published.Testing),
 			Adkim:   trim(parsed.Published.Adkim),

@@ -20,6 +20,7 @@ pub data Published {
   domain: Text,
   p: Text,
   sp: Text,
+  np: Text,
   pct: Text,
   testing: Text,
   adkim: Text,

@@ -11,7 +11,7 @@ const every_part = """
     </report_metadata>
     <policy_published>
       <domain>example.com</domain><adkim>s</adkim><aspf>r</aspf>
-      <p>quarantine</p><sp>none</sp><pct>50</pct><testing>n</testing>
+      <p>quarantine</p><sp>none</sp><np> reject </np><pct>50</pct><testing>n</testing>
     </policy_published>
     <record>
       <row>
@@ -43,6 +43,7 @@ test "every part of a report is read" {
       domain: "example.com",
       p: "quarantine",
       sp: "none",
+      np: "reject",
       pct: "50",
       testing: "n",
       adkim: "s",
@@ -102,7 +103,7 @@ const single_elements = """
   feedback report_metadata policy_published
   report_metadata org_name email report_id date_range
   date_range begin end
-  policy_published domain adkim aspf p sp pct testing
+  policy_published domain adkim aspf p sp np pct testing
   record row identifiers auth_results
   row source_ip count policy_evaluated
   policy_evaluated dkim spf

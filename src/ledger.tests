@@ -14,6 +14,7 @@ test "a resent report is dropped, even with its rows in another order" {
     report_xml(5, two_rows()),
     report_xml(5, two_rows().reversed()),
     report_xml(5, two_rows(), reporter: "BIG.example", domain: "Example.com."),
+    report_xml(5, two_rows(), policy: "<p>none</p><np>none</np>"),
   )
 
   expect ledger.add("again.xml", read_report(xml)) == :resent
@@ -26,6 +27,7 @@ test "a report that was sent again with other contents is a conflict, and the fi
     report_xml(5, two_rows()[..1]),
     report_xml(5, two_rows() + two_rows()),
     report_xml(5, two_rows(), policy: "<p>reject</p>"),
+    report_xml(5, two_rows(), policy: "<p>none</p><np>reject</np>"),
   )
 
   expect ledger.add("again.xml", read_report(xml)) == :conflicting("first.xml")

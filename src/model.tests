@@ -18,18 +18,18 @@ pub data OwnerList {
 }
 
 // From the weakest to the strictest.
-pub table Level | tags: Str | next: Str? {
-  off | "p=none; sp=none" | "p=quarantine; sp=quarantine"
-  off_but_np | "p=none; sp=none; np=reject" | "p=quarantine; sp=quarantine; np=reject"
-  open_np | "p=quarantine; sp=quarantine; np=none" | "p=quarantine; sp=quarantine; np=quarantine"
-  sampled | "p=quarantine; sp=quarantine; pct=50" | "p=quarantine; sp=quarantine"
-  quarantine | "p=quarantine; sp=quarantine" | "p=reject; sp=reject"
-  sampled_np | "p=quarantine; sp=quarantine; np=reject; pct=50" | "p=quarantine; sp=quarantine; np=reject"
-  lenient | "p=reject; sp=none" | "p=reject; sp=quarantine"
-  lenient_sp | "p=reject; sp=none; np=reject" | "p=reject; sp=quarantine; np=reject"
-  lenient_np | "p=reject; sp=reject; np=none" | "p=reject; sp=reject; np=quarantine"
-  nearly | "p=reject; sp=reject; np=quarantine" | "p=reject; sp=reject; np=reject"
-  reject | "p=reject; sp=reject" | none
+pub table Level | tags: Str                                        | next: Str? {
+  off           | "p=none; sp=none"                                | "p=quarantine; sp=quarantine"
+  off_but_np    | "p=none; sp=none; np=reject"                     | "p=quarantine; sp=quarantine; np=reject"
+  open_np       | "p=quarantine; sp=quarantine; np=none"           | "p=quarantine; sp=quarantine; np=quarantine"
+  sampled       | "p=quarantine; sp=quarantine; pct=50"            | "p=quarantine; sp=quarantine"
+  quarantine    | "p=quarantine; sp=quarantine"                    | "p=reject; sp=reject"
+  sampled_np    | "p=quarantine; sp=quarantine; np=reject; pct=50" | "p=quarantine; sp=quarantine; np=reject"
+  lenient       | "p=reject; sp=none"                              | "p=reject; sp=quarantine"
+  lenient_sp    | "p=reject; sp=none; np=reject"                   | "p=reject; sp=quarantine; np=reject"
+  lenient_np    | "p=reject; sp=reject; np=none"                   | "p=reject; sp=reject; np=quarantine"
+  nearly        | "p=reject; sp=reject; np=quarantine"             | "p=reject; sp=reject; np=reject"
+  reject        | "p=reject; sp=reject"                            | none
 }
 
 pub data Attempt { domain: Text, is_pass: Bool }

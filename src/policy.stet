@@ -12,21 +12,34 @@ pub type Coverage = Int where 0 <= it <= 100
 pub data Policy {
   domain: Action,
   subdomains: Action,
+  nonexistent: Action,       // np, for subdomains that aren't in the DNS.
   percent: Coverage = 100,   // The share of failing mail that the actions apply to.
   is_testing: Bool = false,  // t=y, which replaces pct=0 in the newer standard.
 }
 
-// Returns the policy as it's written in the DNS.
-pub fn Policy.tags(self) -> Text {
+// Returns the policy that takes one action on everything that fails.
+pub fn Policy.uniform(action: Action) -> Policy {
+  Policy { domain: action, subdomains: action, nonexistent: action }
+}
+
+// Returns the policy as it's written in the DNS. It's the owner's current policy, or a step from
+// it. If the current one has an np of its own, a step has to name np even where it's the same as
+// sp.
+pub fn Policy.tags(self, current: Policy) -> Text {
   var tags = "p={@domain.word}; sp={@subdomains.word}"
+  if current.nonexistent != current.subdomains { tags.add("; np={@nonexistent.word}") }
   if @percent < 100 { tags.add("; pct={@percent}") }
   if @is_testing { tags.add("; t=y") }
   tags
 }
 
+pub spec fn Policy.rejects_every_failure(self) -> Bool {
+  self == Policy { domain: :reject, subdomains: :reject, nonexistent: :reject }
+}
+
 // Returns the next step toward rejecting every failure, or none if there's none left.
 pub fn Policy.stricter(self) -> Policy? {
-  claim (result is none) == (self == Policy { domain: :reject, subdomains: :reject })
+  claim (result is none) == @rejects_every_failure()
 
   // A step changes something, loosens nothing, and never goes from "none" straight to "reject".
   claim if result is some(next) {
@@ -35,19 +48,29 @@ pub fn Policy.stricter(self) -> Policy? {
       and not next.is_testing
       and 0 <= Int(next.domain) - Int(@domain) <= 1
       and 0 <= Int(next.subdomains) - Int(@subdomains) <= 1
+      and 0 <= Int(next.nonexistent) - Int(@nonexistent) <= 1
+  }
+
+  // An np that follows sp goes on doing so, and so the step needn't name it.
+  claim if result is some(next) and @nonexistent == @subdomains {
+    next.nonexistent == next.subdomains
   }
 
   applies_to_some = @percent < 100 or @is_testing
   if applies_to_some and @domain != :monitor {
-    return Policy { domain: @domain, subdomains: @subdomains }
+    return Policy { ..self, percent: 100, is_testing: false }
   }
 
-  if @domain == :monitor or @subdomains == :monitor {
-    return Policy { domain: @domain.enforced(), subdomains: @subdomains.enforced() }
+  if @domain == :monitor or @subdomains == :monitor or @nonexistent == :monitor {
+    return Policy {
+      domain: @domain.enforced(),
+      subdomains: @subdomains.enforced(),
+      nonexistent: @nonexistent.enforced(),
+    }
   }
 
-  if @domain == :reject and @subdomains == :reject { return none }
-  Policy { domain: :reject, subdomains: :reject }
+  strictest = Policy.uniform(:reject)
+  if self == strictest { none } else { strictest }
 }
 
 fn Action.enforced(self) -> Action {
@@ -55,18 +78,32 @@ fn Action.enforced(self) -> Action {
 }
 
 test "the steps from no policy to the strictest" {
+  off = Policy.uniform(:monitor)
+  strictest = Policy.uniform(:reject)
   (from, to) = each(
-    (Policy { domain: :monitor, subdomains: :monitor, percent: 5 }, "p=quarantine; sp=quarantine"),
-    (Policy { domain: :quarantine, subdomains: :monitor, percent: 5 }, "p=quarantine; sp=none"),
-    (Policy { domain: :quarantine, subdomains: :quarantine }, "p=reject; sp=reject"),
-    (Policy { domain: :reject, subdomains: :monitor }, "p=reject; sp=quarantine"),
-    (Policy { domain: :reject, subdomains: :reject, is_testing: true }, "p=reject; sp=reject"),
+    (Policy { ..off, percent: 5 }, "p=quarantine; sp=quarantine"),
+    (Policy { ..off, domain: :quarantine, percent: 5 }, "p=quarantine; sp=none"),
+    (Policy.uniform(:quarantine), "p=reject; sp=reject"),
+    (Policy { ..off, domain: :reject }, "p=reject; sp=quarantine"),
+    (Policy { ..strictest, is_testing: true }, "p=reject; sp=reject"),
+    (Policy { ..strictest, nonexistent: :monitor, percent: 5 }, "p=reject; sp=reject; np=none"),
+    (Policy { ..strictest, nonexistent: :monitor }, "p=reject; sp=reject; np=quarantine"),
+    (Policy { ..strictest, nonexistent: :quarantine }, "p=reject; sp=reject; np=reject"),
   )
 
-  expect from.stricter() is some(next) and next.tags() == to
+  expect from.stricter() is some(next) and next.tags(from) == to
 }
 
-expect Policy { domain: :reject, subdomains: :monitor }.tags() == "p=reject; sp=none"
+test "a policy's tags are in order, without those that have their defaults" {
+  strictest = Policy.uniform(:reject)
+  (policy, tags) = each(
+    (Policy { ..Policy.uniform(:monitor), domain: :reject }, "p=reject; sp=none"),
+    (Policy { ..strictest, percent: 5, is_testing: true }, "p=reject; sp=reject; pct=5; t=y"),
+    (
+      Policy { ..strictest, nonexistent: :monitor, percent: 5 },
+      "p=reject; sp=reject; np=none; pct=5",
+    ),
+  )
 
-expect Policy { domain: :reject, subdomains: :reject, percent: 5, is_testing: true }.tags()
-  == "p=reject; sp=reject; pct=5; t=y"
+  expect policy.tags(policy) == tags
+}

@@ -56,6 +56,8 @@ pub fn Report.read(feedback: Feedback) -> Report {
     are_rows_of(result.rows, feedback.records, feedback.published)
   }
 
+  claim if succeeds { is_policy_of(result.policy, feedback.published) }
+
   published = feedback.published
   name = if feedback.org_name.is_empty() { feedback.email } else { feedback.org_name }
   Report {
@@ -96,6 +98,21 @@ spec fn is_evidence_of(evidence: Evidence, results: [AuthResult], evaluated: Str
       check.domain == domains.normalize(results[i].domain)
         and check.is_pass == results[i].outcome.equals_no_case_ascii("pass")
     }
+}
+
+// A missing sp is the same as p, and a missing np is the same as sp.
+spec fn is_policy_of(policy: Policy, published: Published) -> Bool {
+  sp = if published.sp.is_empty() { published.p } else { published.sp }
+  np = if published.np.is_empty() { sp } else { published.np }
+  published.p.equals_no_case_ascii(policy.domain.word)
+    and sp.equals_no_case_ascii(policy.subdomains.word)
+    and np.equals_no_case_ascii(policy.nonexistent.word)
+    and (if published.pct.is_empty() {
+      policy.percent == 100
+    } else {
+      published.pct.to_int() == policy.percent
+    })
+    and policy.is_testing == published.testing.equals_no_case_ascii("y")
 }
 
 fn required(element: Str, value: Str) -> Text {
@@ -143,9 +160,11 @@ fn read_percent(value: Str) -> Coverage {
 // A tag that's left out has its default from the standard.
 fn read_policy(published: Published) -> Policy {
   domain = read_action("p", published.p)
+  subdomains = if published.sp.is_empty() { domain } else { read_action("sp", published.sp) }
   Policy {
     domain,
-    subdomains: if published.sp.is_empty() { domain } else { read_action("sp", published.sp) },
+    subdomains,
+    nonexistent: if published.np.is_empty() { subdomains } else { read_action("np", published.np) },
     percent: if published.pct.is_empty() { 100 } else { read_percent(published.pct) },
     is_testing: published.testing.equals_no_case_ascii("y"),
   }

@@ -14,7 +14,7 @@ test "values are read in one spelling, with the standard's defaults" {
     id: "1",
     domain: "example.com",
     days: Days { first: january(5), last: january(5) },
-    policy: Policy { domain: :reject, subdomains: :reject },
+    policy: Policy.uniform(:reject),
     rows: [
       Row {
         source: :v4(0xc000_0201),
@@ -31,8 +31,15 @@ test "values are read in one spelling, with the standard's defaults" {
 }
 
 test "each tag of a policy is read" {
-  xml = report_xml(5, [], policy: "<p>reject</p><sp>none</sp><pct>5</pct><testing>y</testing>")
-  expect read_report(xml).policy.tags() == "p=reject; sp=none; pct=5; t=y"
+  tags = "<p>reject</p><sp>none</sp><np>Quarantine</np><pct>5</pct><testing>y</testing>"
+  policy = read_report(report_xml(5, [], policy: tags)).policy
+  expect policy.tags(policy) == "p=reject; sp=none; np=quarantine; pct=5; t=y"
+}
+
+test "an np that's missing or blank is the same as sp" {
+  np = each("", "<np/>", "<np> </np>")
+  xml = report_xml(5, [], policy: "<p>reject</p><sp>quarantine</sp>{np}")
+  expect read_report(xml).policy.nonexistent == :quarantine
 }
 
 test "a reporter with no name goes by its address" {
@@ -58,6 +65,7 @@ test "an unusable value refuses the report" {
     ("<end>17", "<end>x17", `<end> can't be "x1799193599"`),
     ("</p>", "</p><pct>all</pct>", `<pct> can't be "all"`),
     ("<p>none", "<p>drop", `<p> can't be "drop"`),
+    ("</p>", "</p><np>drop</np>", `<np> can't be "drop"`),
     ("</p>", "</p><pct>101</pct>", `<pct> can't be "101"`),
   )
 

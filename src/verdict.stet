@@ -12,10 +12,13 @@ const quiet_days = 30
 pub fn write(edit page: Page, owner: Owner, intake: Intake, traffic: Traffic, advice: Advice) {
   page.heading("Advice as of {intake.period.until}")
   policy = current_policy(intake)
-  if policy is some(current) { page.line("  Your policy is {current.tags()}.") }
+  if policy is some(current) { page.line("  Your policy is {current.tags(current)}.") }
 
   match advice {
-    :tighten(next) => page.line("  Ready to tighten it to {next.tags()}.")
+    :tighten(next) => {
+      current = policy else panic("a step starts from the current policy")
+      page.line("  Ready to tighten it to {next.tags(current)}.")
+    }
     :already_strictest => page.line("  It's as strict as it can be, and your services are healthy.")
     :wait(obstacles) => {
       is_strictest = policy is some(current) and current.stricter() is none

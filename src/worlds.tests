@@ -169,7 +169,10 @@ fn mail_xml(mail: Mail, is_respelt: Bool) -> Text {
 
 fn policy_xml(report: Sent, is_respelt: Bool) -> Text {
   var tags = report.level.tags.split_text("; ").map(tag => "{tag}")
-  if is_respelt and not report.level.tags.contains("np=") { tags.push(tags[1].replace("sp=", "np=")) }
+  if is_respelt and not report.level.tags.contains("np=") {
+    tags.push(tags[1].replace("sp=", "np="))
+  }
+
   if report.is_dkim_strict { tags.push("adkim=s") }
   if report.is_spf_strict { tags.push("aspf=s") }
   tags
