@@ -1,7 +1,7 @@
 // These tests run the real main, and the real Go code, on a simulated machine.
 import server/scenarios { CommandResult, run_command, start_command, write_file }
 import ./model { Outcome, Sender, World, outcome_of }
-import ./samples { in_2026, owner_list, passing, record, report_xml }
+import ./samples { in_2026, january, owner_list, passing, record, report_xml }
 import ./worlds { draw_world, file_xml, list_json }
 
 // Runs a test's commands on a machine that has the sample list and one good report.
@@ -489,6 +489,88 @@ test "np is printed in the step whenever it's printed in the policy" with scenar
       None
 
     """)
+}
+
+test "two weekly reports give fourteen days" with scenarios {
+  policy = "<p>none</p><np>none</np>"
+  reports = [
+    report_xml(in_2026(12, 29), [passing("192.0.2.10", 400)], policy: policy, length: 7),
+    report_xml(5, [passing("192.0.2.10", 300)], policy: policy, length: 7),
+  ]
+
+  expect_digest(office_list(), reports, 0, """
+    example.com: 700 messages in 2 reports, 2026-12-29 to 2027-01-05
+
+    ADVICE AS OF 2027-01-06
+      Your policy is p=none; sp=none.
+      Ready to tighten it to p=quarantine; sp=quarantine.
+
+    SENDERS
+      Sender             Messages  Failed   Rate
+      Office                  700       0  0.00%
+      Likely forwarding         0       0      -
+      Unknown senders           0       0      -
+      Total                   700       0  0.00%
+
+    FAILURES BY WEEK
+      Week of     Messages  Your services  Forwarding  Unknown
+      2027-01-04       300              0           0        0
+      2026-12-28       400              0           0        0
+
+    FAILURE RATE BY SERVICE
+      Service  Earlier  Latest week
+      Office     0.00%        0.00%  steady
+
+    GAPS IN REPORTING
+      None
+
+    """)
+}
+
+test "a report that starts in 1970 gives seven days, and none before --since counts"
+    with scenarios {
+  reports = [
+    report_xml(in_2026(12, 22), [passing("192.0.2.10", 300)], reporter: "small.example", length: 7),
+    report_xml(5, [passing("192.0.2.10", 400)], length: january(5) + 1),
+  ]
+
+  expect_digest(
+    office_list(),
+    reports,
+    1,
+    """
+      example.com: 700 messages in 2 reports, 2026-12-22 to 2027-01-05
+
+      ADVICE AS OF 2027-01-06
+        Your policy is p=none; sp=none.
+        Don't tighten yet:
+        - There are reports for 10 days, and you ask for 14.
+
+      SENDERS
+        Sender             Messages  Failed   Rate
+        Office                  700       0  0.00%
+        Likely forwarding         0       0      -
+        Unknown senders           0       0      -
+        Total                   700       0  0.00%
+
+      FAILURES BY WEEK
+        Week of     Messages  Your services  Forwarding  Unknown
+        2027-01-04       400              0           0        0
+        2026-12-21       300              0           0        0
+
+      FAILURE RATE BY SERVICE
+        Service  Earlier  Latest week
+        Office     0.00%        0.00%  steady
+
+      GAPS IN REPORTING
+        No reports at all for 7 days:
+          2026-12-23 to 2026-12-29
+        Nothing from small.example for 6 days:
+          2026-12-30 to 2027-01-04
+
+      """,
+    "--since 2026-12-20",
+  )
 }
 
 // The rest of this file compares the whole command with the plain model in model.tests.

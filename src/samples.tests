@@ -51,7 +51,7 @@ pub fn passing(source: Str, count: Int) -> Text {
   record(source, count, dkim: "pass example.com", spf: "pass example.com", credited: "dkim spf")
 }
 
-// A report on one day of January 2027.
+// A report that covers `length` days, of which the last is a day of January 2027.
 pub fn report_xml(
   day: Int,
   records: [Text],
@@ -59,13 +59,14 @@ pub fn report_xml(
   id: Str = "1",
   domain: Str = "example.com",
   policy: Str = "<p>none</p>",
+  length: Int = 1,
 ) -> Text {
-  begin = january(day) * 86_400
+  begin = (january(day) + 1 - length) * 86_400
   """
     <feedback>
       <report_metadata>
         <org_name>{reporter}</org_name><report_id>{id}</report_id>
-        <date_range><begin>{begin}</begin><end>{begin + 86_399}</end></date_range>
+        <date_range><begin>{begin}</begin><end>{begin + length * 86_400 - 1}</end></date_range>
       </report_metadata>
       <policy_published><domain>{domain}</domain>{policy}</policy_published>
       {records.join("")}
