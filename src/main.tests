@@ -604,6 +604,14 @@ fn expect_outcome(actual: CommandResult, expected: Outcome) {
   before_cautions = advice[..advice.find("Bear in mind:") else advice.size]
   expect before_cautions.count(line => line.starts_with("- ")) == expected.obstacles()
 
+  if not expected.has_enough_days {
+    expect advice.any(line => line.starts_with("- There are reports for {expected.days} day"))
+  }
+
+  gaps =
+    section(actual.stdout, "GAPS").filter_map(line => line.strip_prefix("No reports at all for "))
+  expect (gaps.first()?.cut(' ').0 else "0") == "{expected.silent_days}"
+
   quiet = advice.filter(line => line.contains(" has sent nothing since "))
   expect quiet.map(line => "{line.words().list()[1]}") == expected.quiet_services
 

@@ -49,6 +49,7 @@ pub data Sent {
   id: Int,
   domain: Text,
   day: Int,
+  length: Int,  // It covers this many days, which end with `day`.
   level: Level,
   is_dkim_strict: Bool,
   is_spf_strict: Bool,
@@ -71,6 +72,8 @@ pub data Outcome {
   problems: Int,
   level: Level?,
   senders: List<Sender>,
+  days: Int,
+  silent_days: Int,  // No report gives these, though one is due.
   has_enough_days: Bool,
   has_recent_report: Bool,
   has_known_mail: Bool,
@@ -124,13 +127,23 @@ fn judge(list: OwnerList, report: Sent, mail: Mail) -> Judged {
 }
 
 fn is_same_report(a: Sent, b: Sent) -> Bool {
-  a.reporter == b.reporter and a.id == b.id and a.domain == b.domain and a.day == b.day
+  a.reporter == b.reporter and a.id == b.id and a.domain == b.domain
+    and (a.covers(b.day) or b.covers(a.day))
 }
 
+fn Sent.covers(self, day: Int) -> Bool { 0 <= @day - day < @length }
+
+fn Sent.gives(self, day: Int) -> Bool { @covers(day) and day >= @day - 6 }
+
+// No report ends as early as this.
+const long_ago = -100
+
+fn days_from(first: Int, last: Int) -> List<Int> { List.filled_by(max(last - first + 1, 0), at => first + at) }
+
 // Alignment is only compared if there's mail for it to apply to.
-fn contents(report: Sent) -> (Level, List<Text>) {
+fn contents(report: Sent) -> (Int, Int, Level, List<Text>) {
   rows = report.mail.map(mail => "{mail} {report.is_dkim_strict} {report.is_spf_strict}")
-  (report.level, rows.sorted())
+  (report.day, report.length, report.level, rows.sorted())
 }
 
 fn is_over(list: OwnerList, mail: [Judged]) -> Bool {
@@ -176,12 +189,16 @@ pub fn outcome_of(world: World) -> Outcome {
 
   mail = counted.flat_map(report => report.mail.map(row => judge(list, report, row)))
   names = list.services() + ["Likely forwarding", "Unknown senders", "Total"]
+  days = days_from(world.since else long_ago, today).filter(day => counted.any(report => report.gives(day)))
+  due = days_from(world.since else days.first() else today, today - 2)
   Outcome {
     reports: counted.size,
     problems,
     level: current_level(list, counted),
     senders: names.map(name => sender(list, name, mail)),
-    has_enough_days: Set.of(counted.map(report => report.day)).size >= list.min_days,
+    days: days.size,
+    silent_days: due.count(day => not days.has(day)),
+    has_enough_days: days.size >= list.min_days,
     has_recent_report: counted.any(report => report.day >= today - 6),
     has_known_mail: mail.any(row => list.services().has(row.sender)),
     has_recent_mail: mail.any(row => list.services().has(row.sender) and row.day >= today - 6),

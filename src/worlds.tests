@@ -43,7 +43,7 @@ fn draw_list(edit rng: Rng) -> OwnerList {
     domain: pick(edit rng, domains[..2]),
     organization: if rng.below(2) == 0 { "example.com" } else { none },
     allowed_percent: pick(edit rng, [0, 2, 2, 50, 100]),
-    min_days: pick(edit rng, [1, 1, 2, 2, 3]),
+    min_days: pick(edit rng, [1, 1, 1, 2, 2, 3, 8]),
     blocks,
   }
 }
@@ -73,9 +73,10 @@ fn draw_report(edit rng: Rng, list: OwnerList, usual_domain: Str) -> Sent {
   domain = draw_domain(edit rng, usual_domain)
   Sent {
     reporter: pick(edit rng, ["big.example", "small.example"]),
-    id: rng.below(5),
+    id: rng.below(12),
     domain,
     day: pick(edit rng, [-19, -19, -18, 3, 4, 5, 5, 5, 5, 10, 11, 11, 11, 12]),
+    length: if rng.below(4) == 0 { pick(edit rng, [2, 6, 7, 7, 8, 20_000]) } else { 1 },
     level: pick(edit rng, Level.all),
     is_dkim_strict: rng.below(3) == 0,
     is_spf_strict: rng.below(3) == 0,
@@ -85,13 +86,14 @@ fn draw_report(edit rng: Rng, list: OwnerList, usual_domain: Str) -> Sent {
 
 // Returns a resend, a conflict, or another report that only looks like this one.
 fn draw_copy(edit rng: Rng, first: Sent) -> Sent {
-  match rng.below(10) {
+  match rng.below(11) {
     0 => Sent { ..first, level: pick(edit rng, Level.all) }
     1 => Sent { ..first, mail: first.mail + copy first.mail.first_items(1) }
     2 => Sent { ..first, reporter: "other.example" }
     3 => Sent { ..first, id: first.id + 1 }
     4 => Sent { ..first, day: first.day + 1 }
     5 => Sent { ..first, domain: "eu.shop.example.com" }
+    6 => Sent { ..first, day: first.day - 8, length: 1 }  // A long report covers this, but doesn't give it.
     else => Sent { ..first, mail: first.mail.reversed() }
   }
 }
@@ -100,8 +102,8 @@ pub fn draw_world(seed: Int) -> World {
   var rng = random.new(seed), files = List<File>()
   list = draw_list(edit rng)
   usual_domain: Text = if rng.below(12) == 0 { "eu.shop.example.com" } else { list.domain }
-  for _ in 0..rng.below(11) {
-    is_copy = files.size > 0 and rng.below(3) == 0
+  for _ in 0..rng.below(6) + rng.below(6) {
+    is_copy = files.size > 0 and rng.below(4) == 0
     earlier = if is_copy { some(pick(edit rng, files).report) } else { none }
     files.push(File {
       report: if earlier is some(first) {
@@ -192,6 +194,7 @@ pub fn file_xml(file: File) -> Text {
     id: "{report.id}",
     domain: spelt(report.domain, file.is_respelt),
     policy: policy_xml(report, file.is_respelt),
+    length: report.length,
   )
 
   damage = file.damage else return xml
