@@ -7,7 +7,6 @@
 - **Should an archive's size be limited?** SPEC.md gives no limit, so there's none unless the owner passes `--max-unpacked`. Without it, a hostile archive can use up the machine's memory: 3 MB of gzip unpacks to 3 GB, and ends the run. The alternative is a default limit.
 - **Should every report be believed?** Each is, so a forged one with many passes can hide a service's failures. The alternative is to save only the reports whose own mail passed DMARC, before they reach the folder.
 - **Should a report that ends after today hold the advice back?** It's set aside and doesn't, even if it shows failures and there's no `--until`. The alternative is to treat it as unreadable.
-- **How many days does a weekly report give?** For `min_days` it gives one, but it fills the gaps on all seven, and one with a wrong start can hide every gap. The alternative is to count days the same way for both.
 - **How fine should the policy's steps be?** `p=none; sp=reject; pct=5` drops `pct` and raises `p` in one step. The alternative is a step for each tag.
 
 ## Rules that must always hold
@@ -18,6 +17,7 @@
 5. A file that can't be read is never passed over in silence, and I'm not told to tighten until it's dealt with.
 6. I'm never told to go ahead unless one of my services sent mail in the last seven days.
 7. My policy is called as strict as it can be only if `p`, `sp` and `np` all reject everything that fails, and no step loosens any of them.
+8. No report gives more than seven days toward `min_days`, or fills more than seven days of a gap.
 
 ## Other rules
 - If a resend differs from the first copy in its days, policy or rows, other than in their order, it's a conflict. The first by file name counts, and the advice is to wait until one is removed.
@@ -28,6 +28,7 @@
 - XML may be in UTF-8, ASCII, Latin-1 or Windows-1252. A report with no `org_name` goes by its `email`, and a blank From domain is the report's domain.
 - Reports on the domain's subdomains count. Of a report on any other domain, such as its parent, only the mail from the owner's domain counts. One that has none, or is outside the period, is set aside and holds nothing back.
 - A report covers each day whose noon, in UTC, it includes, or else the day on which it begins. Its messages count on the last of those days.
+- For `min_days` and the gaps, a report gives at most the last seven days that it covers. Resends and conflicts go by all of them. Without `--since`, gaps start from the first day that's given.
 - An IPv4 address or range that's written as IPv6, such as `::ffff:192.0.2.0/120`, is the same as its usual form. A list that gives one range to two services, in either form, is refused.
 - Mail from an unlisted address is likely forwarding if it passes by DKIM alone, or if the receiver says that it was forwarded, came through a mailing list or passed ARC. Otherwise it's from an unknown sender, even if it passes.
 - A service's latest week is the seven days that end with its own newest mail. A rate equal to the allowance is allowed. Printed rates are rounded up.

@@ -1,6 +1,6 @@
 // Decides whether the owner should tighten the policy, and what stands in the way.
 import time { DayNumber }
-import ./intake { Intake }
+import ./intake { Intake, Period }
 import ./owner { Allowance, Owner }
 import ./policy { Policy }
 import ./report { Report }
@@ -44,6 +44,9 @@ pub fn advise(owner: Owner, intake: Intake, traffic: Traffic) -> Advice {
       batch.group is :service(_) and intake.period.until.day_number() - batch.day < 7
     }
   }
+
+  // No report stands in for more than a week of the days that the owner asks for.
+  claim if result is not :wait(_) { owner.min_days <= 7 * intake.ledger.entries.size }
 
   // Advice to go ahead starts from the policy in a newest report on the domain itself.
   claim if result is not :wait(_) {
@@ -98,7 +101,7 @@ pub spec fn is_safe(owner: Owner, intake: Intake) -> Bool {
 // from a known service in the last seven.
 pub spec fn has_evidence(owner: Owner, intake: Intake) -> Bool {
   days = intake.ledger.entries.values().map(entry => entry.report.days.last)
-  Set.of(days).size >= owner.min_days
+  days_with_reports(intake).size >= owner.min_days
     and days.any(day => intake.period.until.day_number() - day < 7)
     and intake.ledger.entries.values().any(entry => entry.report.domain == intake.domain)
     and counted_mail(owner, intake.ledger)
@@ -148,16 +151,17 @@ pub fn latest_week(mail: [Batch]) -> List<Batch> {
 fn evidence_obstacles(owner: Owner, intake: Intake, traffic: Traffic) -> List<Obstacle> {
   proved require traffic.batches == counted_mail(owner, intake.ledger)
   claim result.is_empty() == (not intake.has_problem() and has_evidence(owner, intake))
+  claim if result.is_empty() { owner.min_days <= 7 * intake.ledger.entries.size }
   claim every obstacle in result { obstacle is not :failing(_) }
 
   var obstacles = List<Obstacle>()
   problems = intake.set_aside.count(item => item.reason.is_problem())
   if problems > 0 { obstacles.push(:uncounted_files(problems)) }
 
-  days = Set.of(report_days(intake))
+  days = days_with_reports(intake)
   if days.size < owner.min_days { obstacles.push(:too_few_days(days.size)) }
   today = intake.period.until.day_number()
-  has_recent_report = days.any(day => today - day < week)
+  has_recent_report = report_days(intake).any(day => today - day < week)
   if not has_recent_report { obstacles.push(:no_recent_report) }
   if current_policy(intake) is none { obstacles.push(:no_own_report) }
 
@@ -171,6 +175,36 @@ fn evidence_obstacles(owner: Owner, intake: Intake, traffic: Traffic) -> List<Ob
   }
 
   obstacles
+}
+
+// Returns the days that count toward min_days.
+fn days_with_reports(intake: Intake) -> Set<DayNumber> {
+  claim every day: DayNumber {
+    result.has(day)
+      == any _, entry in intake.ledger.entries { counts_for(entry.report, intake.period, day) }
+  }
+
+  claim result.size <= 7 * intake.ledger.entries.size
+
+  var days = Set<DayNumber>()
+  for _, entry in intake.ledger.entries { add_days(edit days, entry.report, intake.period) }
+  days
+}
+
+fn add_days(edit days: Set<DayNumber>, report: Report, period: Period) {
+  claim every day: DayNumber {
+    days.has(day) == ((old days).has(day) or counts_for(report, period, day))
+  }
+
+  claim days.size <= old days.size + 7
+
+  given = report.given_days()
+  first = max(given.first, period.since?.day_number() else given.first)
+  for day in first..=given.last { days.add(day) }
+}
+
+spec fn counts_for(report: Report, period: Period, day: Int) -> Bool {
+  report.gives(day) and not (period.since is some(since) and day < since.day_number())
 }
 
 pub fn report_days(intake: Intake) -> List<DayNumber> {

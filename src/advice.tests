@@ -1,5 +1,4 @@
 import time { Date }
-import ./intake { Period }
 import ./samples { january, owner_list, passing, read_report, record, report_xml }
 
 // The sample list allows 2% to fail, and asks for reports on two days.

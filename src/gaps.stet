@@ -13,7 +13,7 @@ const min_regular_days = 3
 pub fn write(edit page: Page, intake: Intake) {
   var by_reporter = Map<Text, List<Days>>()
   for _, entry in intake.ledger.entries {
-    by_reporter.get_or_insert(entry.report.reporter, []).push(entry.report.days)
+    by_reporter.get_or_insert(entry.report.reporter, []).push(entry.report.given_days())
   }
 
   all = by_reporter.values().join([])

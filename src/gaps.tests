@@ -19,7 +19,7 @@ test "gaps are exactly the days that no report covers" (
   for i in 1..gaps.size { expect gaps[i - 1].last + 1 < gaps[i].first }
 }
 
-fn gaps_in(reporters: [(Text, List<Int>)], since: Int?, until: Int) -> Text {
+fn gaps_in(reporters: [(Text, List<Int>)], since: Int?, until: Int, length: Int = 1) -> Text {
   var intake = Intake.new("example.com", Period {
     since: since.map(day => Date.from_day_number(january(day))),
     until: Date.from_day_number(january(until)),
@@ -27,7 +27,7 @@ fn gaps_in(reporters: [(Text, List<Int>)], since: Int?, until: Int) -> Text {
 
   for (reporter, days) in reporters {
     for day in days {
-      intake.add("file", read_report(report_xml(day, [], reporter: reporter)))
+      intake.add("file", read_report(report_xml(day, [], reporter: reporter, length: length)))
     }
   }
 
@@ -54,6 +54,18 @@ test "silent days and a regular reporter's gaps are listed, but not an occasiona
         2027-01-05
 
     """
+}
+
+test "a long report fills only its last seven days, for everyone and for its own reporter" {
+  expect gaps_in([("slow", [10])], none, 12, length: 20_000).ends_with("  None\n")
+  expect gaps_in([("slow", [10, 19]), ("other", [12])], none, 21, length: 8).ends_with("""
+    GAPS IN REPORTING
+      Nothing from other for 7 days:
+        2027-01-13 to 2027-01-19
+      Nothing from slow for 2 days:
+        2027-01-11 to 2027-01-12
+
+    """)
 }
 
 test "today's and yesterday's reports aren't missing yet" {

@@ -127,7 +127,9 @@ fn judge(list: OwnerList, report: Sent, mail: Mail) -> Judged {
 }
 
 fn is_same_report(a: Sent, b: Sent) -> Bool {
-  a.reporter == b.reporter and a.id == b.id and a.domain == b.domain
+  a.reporter == b.reporter
+    and a.id == b.id
+    and a.domain == b.domain
     and (a.covers(b.day) or b.covers(a.day))
 }
 
@@ -138,7 +140,9 @@ fn Sent.gives(self, day: Int) -> Bool { @covers(day) and day >= @day - 6 }
 // No report ends as early as this.
 const long_ago = -100
 
-fn days_from(first: Int, last: Int) -> List<Int> { List.filled_by(max(last - first + 1, 0), at => first + at) }
+fn days_from(first: Int, last: Int) -> List<Int> {
+  List.filled_by(max(last - first + 1, 0), at => first + at)
+}
 
 // Alignment is only compared if there's mail for it to apply to.
 fn contents(report: Sent) -> (Int, Int, Level, List<Text>) {
@@ -189,7 +193,8 @@ pub fn outcome_of(world: World) -> Outcome {
 
   mail = counted.flat_map(report => report.mail.map(row => judge(list, report, row)))
   names = list.services() + ["Likely forwarding", "Unknown senders", "Total"]
-  days = days_from(world.since else long_ago, today).filter(day => counted.any(report => report.gives(day)))
+  days = days_from(world.since else long_ago, today)
+    .filter(day => counted.any(report => report.gives(day)))
   due = days_from(world.since else days.first() else today, today - 2)
   Outcome {
     reports: counted.size,

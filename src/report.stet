@@ -40,6 +40,21 @@ pub data Report {
   rows: List<Row>,
 }
 
+const max_given_days = 7
+
+// Returns the days that count toward min_days and fill gaps. A wrong start can't stretch them.
+pub fn Report.given_days(self) -> Days {
+  claim every day: DayNumber { (result.first <= day <= result.last) == @gives(day) }
+  claim result.last - result.first < 7
+
+  Days { first: max(@days.first, @days.last - max_given_days + 1), last: @days.last }
+}
+
+// The day is among the last seven that the report covers.
+pub spec fn Report.gives(self, day: Int) -> Bool {
+  @days.first <= day <= @days.last and @days.last - day < 7
+}
+
 pub data Invalid { element: Text, value: Text }
 
 pub fn Invalid.message(self) -> Text {

@@ -93,7 +93,8 @@ fn draw_copy(edit rng: Rng, first: Sent) -> Sent {
     3 => Sent { ..first, id: first.id + 1 }
     4 => Sent { ..first, day: first.day + 1 }
     5 => Sent { ..first, domain: "eu.shop.example.com" }
-    6 => Sent { ..first, day: first.day - 8, length: 1 }  // A long report covers this, but doesn't give it.
+    // A long report covers this, but doesn't give it.
+    6 => Sent { ..first, day: first.day - 8, length: 1 }
     else => Sent { ..first, mail: first.mail.reversed() }
   }
 }
