@@ -22,5 +22,11 @@ expect_text "bomb.gz can't be read: it unpacks to more than"
 expect_text "link.xml can't be read"
 expect_text ".xml can't be read: <org_name> is missing"
 
+head -c 600000000 /dev/zero | gzip -1 > reports/bomb.gz
+code=0
+"$PROGRAM" list.json reports > out || code=$?
+test "$code" = 1
+expect_text "bomb.gz can't be read: it unpacks to more than --max-unpacked allows"
+
 "$PROGRAM" --help > out
 expect_text usage
