@@ -1,10 +1,10 @@
 # Notes
 
 ## Open questions
+- **Should the XML within 50 MB be limited too?** The owner gave no limit on its shape, so there's none. A 97 KB gzip of five million empty records is within `--max-unpacked`, and takes 6 GB before it's refused. Elements that are nested 16 million deep take 3.5 GB. The alternative is a lower default, or limits on a report's elements and their depth.
 - **What failure rate is allowed, and over what time?** SPEC.md gives neither. The owner sets the rate, and it's 1% otherwise. A service has to meet it over the whole period, and over its latest seven days too, so that a long good record can't hide a new fault.
 - **Which domains are related to the owner's?** There's no list of public suffixes here, so the owner names the domain, and a pass also needs the receiver's own verdict.
 - **What makes a report a resend?** It has the same reporter, id and domain as another, and covers a day in common. A report that's sent again under a new id counts again, because some receivers send several for one day that look alike, and its passes can bring a service within the allowance. Two for different hours of one day, with the same id and rows, count once. The alternative is to compare exact times and rows, whatever the id.
-- **Should an archive's size be limited?** SPEC.md gives no limit, so there's none unless the owner passes `--max-unpacked`. Without it, a hostile archive can use up the machine's memory: 3 MB of gzip unpacks to 3 GB, and ends the run. The alternative is a default limit.
 - **Should every report be believed?** Each is, so a forged one with many passes can hide a service's failures. The alternative is to save only the reports whose own mail passed DMARC, before they reach the folder.
 - **Should a report that ends after today hold the advice back?** It's set aside and doesn't, even if it shows failures and there's no `--until`. The alternative is to treat it as unreadable.
 - **How fine should the policy's steps be?** `p=none; sp=reject; pct=5` drops `pct` and raises `p` in one step. The alternative is a step for each tag.
@@ -24,6 +24,7 @@
 - A report with any unusable value is refused whole, as is one that would take the total past 2^63 - 1. Its domain has to be a well-formed name in ASCII, whoever's it is. A record of 0 messages is ignored.
 - A report is also refused whole if an element that's read appears twice where one belongs, is spelt with capitals, or has markup in its value, or if a `record`, `row` or `source_ip` is out of its place, or if there's text around the report or between its records. Other unknown elements are skipped.
 - A file or folder is hidden if its name starts with a dot. In a zip, only the entry's own name matters.
+- The limit on unpacking is on all the files that are read from one archive together, and a megabyte is 1,000,000 bytes.
 - Pipes, links that lead out of the folder, and a zip that's joined to another file, or whose entries hold more than it does, are unreadable files. A folder that can't be listed ends the run with 2.
 - XML may be in UTF-8, ASCII, Latin-1 or Windows-1252. A report with no `org_name` goes by its `email`, and a blank From domain is the report's domain.
 - Reports on the domain's subdomains count. Of a report on any other domain, such as its parent, only the mail from the owner's domain counts. One that has none, or is outside the period, is set aside and holds nothing back.

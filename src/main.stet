@@ -26,7 +26,7 @@ data Options {
   since: Date?,  // leave out reports before this day
   until: Date?,  // leave out reports after this day, and advise as of it (default: today)
   all: Bool,  // list everything, and not just the first ten of each kind
-  max_unpacked: Megabytes?,  // refuse an archive that unpacks to more than this
+  max_unpacked: Megabytes = 50,  // refuse an archive that unpacks to more than this
 }
 
 Options is cli.Cli {
@@ -82,7 +82,7 @@ fn run(options: Options) -> (Text, Advice) {
   }
 
   owner = read_owner(options.list)
-  max_unpacked_bytes = options.max_unpacked.map(count => count * megabyte) else Size.largest()
+  max_unpacked_bytes = options.max_unpacked * megabyte
   intake = folder.read_reports(
     options.reports.path(),
     max_unpacked_bytes,

@@ -1,5 +1,5 @@
 #!/usr/bin/env python3
-# Anyone can mail a report, so with --max-unpacked a small file mustn't hold the program up.
+# Anyone can mail a report, so a small file mustn't hold the program up.
 # Each file here has one part that's very long or repeated, beside another that might make the
 # program go over it again. It runs in an empty folder.
 import gzip, io, os, resource, struct, subprocess, zipfile
@@ -83,7 +83,7 @@ def limit_time():
 def is_digested(content):
     with open("reports/file", "wb") as file:
         file.write(content)
-    command = [os.environ["PROGRAM"], "list.json", "reports", "--max-unpacked", "10"]
+    command = [os.environ["PROGRAM"], "list.json", "reports"]
     return subprocess.run(command, preexec_fn=limit_time, capture_output=True).returncode == 1
 
 

@@ -46,6 +46,8 @@ write_report("giant", 100, 30_000 * scale)
 
 start = time.monotonic()
 command = [os.environ["PROGRAM"], "list.json", "reports", "--until", "2027-01-01", "--all"]
+if scale > 1:
+    command += ["--max-unpacked", str(50 * scale)]
 run = subprocess.run(command, capture_output=True, text=True)
 print(f"{103_000 * scale} records took {time.monotonic() - start:.1f} s")
 
