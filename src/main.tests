@@ -111,6 +111,18 @@ test "a report whose domain is garbled isn't taken for someone else's" with scen
   })
 }
 
+test "honest reports aren't blamed for a stranger's count" with scenarios {
+  count = Int.max_value() - 5
+  with_tool(() => {
+    write_file(
+      "reports/0.xml",
+      report_xml(5, [record("203.0.113.1", count)], reporter: "odd.example"),
+    )
+    expect section(digest_until(6).stdout, "NOT COUNTED")
+      == ["0.xml can't be read: <count> can't be \"{count}\""]
+  })
+}
+
 const attachments = embed "../test/attachments/"
 
 test "a report counts once, whichever ways it was packed" with scenarios {
@@ -571,6 +583,40 @@ test "a report that starts in 1970 gives seven days, and none before --since cou
       """,
     "--since 2026-12-20",
   )
+}
+
+test "a count over a billion refuses its own report" with scenarios {
+  reports = [
+    report_xml(5, [record("198.18.0.9", 1_000_000_001)], reporter: "odd.example"),
+    report_xml(5, [passing("192.0.2.10", 1_000_000_000)]),
+  ]
+
+  expect_digest(office_list(1), reports, 1, """
+    example.com: 1,000,000,000 messages in 1 report, 2027-01-05
+
+    ADVICE AS OF 2027-01-06
+      Your policy is p=none; sp=none.
+      Don't tighten yet:
+      - 1 file couldn't be counted, and may hide failures.
+
+    SENDERS
+      Sender                  Messages  Failed   Rate
+      Office             1,000,000,000       0  0.00%
+      Likely forwarding              0       0      -
+      Unknown senders                0       0      -
+      Total              1,000,000,000       0  0.00%
+
+    FAILURES BY WEEK
+      Week of          Messages  Your services  Forwarding  Unknown
+      2027-01-04  1,000,000,000              0           0        0
+
+    GAPS IN REPORTING
+      None
+
+    NOT COUNTED
+      a.xml can't be read: <count> can't be "1000000001"
+
+    """)
 }
 
 // The rest of this file compares the whole command with the plain model in model.tests.
