@@ -7,6 +7,7 @@ import ./feedback { AuthResult, Feedback, Published, Reason, Record }
 import ./policy { Action, Coverage, Policy }
 
 pub type Count = Int where it >= 0
+pub type RowCount = Int where 1 <= it <= 1_000_000_000
 
 // Both days are included, and are in UTC.
 pub data Days { first: DayNumber, last: DayNumber } where first <= last
@@ -24,7 +25,7 @@ pub data Evidence {
 // Messages that came from one address and had the same results.
 pub data Row {
   source: Addr,
-  count: Count,
+  count: RowCount,
   header_from: Text,
   dkim: Evidence,
   spf: Evidence,

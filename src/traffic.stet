@@ -5,7 +5,7 @@ import time { DayNumber }
 import ./alignment { Findings, examine }
 import ./ledger { Entry, Ledger }
 import ./owner { Owner }
-import ./report { Count, Row }
+import ./report { Count, Row, RowCount }
 
 pub type Group = service(Text) | forwarding | unknown
 
@@ -13,7 +13,7 @@ pub type Group = service(Text) | forwarding | unknown
 pub data Batch {
   day: DayNumber,
   source: Addr,
-  count: Count,
+  count: RowCount,
   findings: Findings,
   group: Group,
   strict_from: Text?,  // The From domain, if DKIM or SPF has to be for exactly that.
