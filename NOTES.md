@@ -21,7 +21,7 @@
 
 ## Other rules
 - If a resend differs from the first copy in its days, policy or rows, other than in their order, it's a conflict. The first by file name counts, and the advice is to wait until one is removed.
-- A report with any unusable value is refused whole, as is one that would take the total past 2^63 - 1. Its domain has to be a well-formed name in ASCII, whoever's it is. A record of 0 messages is ignored.
+- A report with any unusable value is refused whole, and a record's count over 1,000,000,000 is unusable. A report that would take the total past 2^63 - 1 is refused too. A report's domain has to be a well-formed name in ASCII, whoever's it is. A record of 0 messages is ignored.
 - A report is also refused whole if an element that's read appears twice where one belongs, is spelt with capitals, or has markup in its value, or if a `record`, `row` or `source_ip` is out of its place, or if there's text around the report or between its records. Other unknown elements are skipped.
 - A file or folder is hidden if its name starts with a dot. In a zip, only the entry's own name matters.
 - The limit on unpacking is on all the files that are read from one archive together, and a megabyte is 1,000,000 bytes.

@@ -17,10 +17,16 @@ fn office(day: Int, passed: Int, failed: Int, policy: Str = "<p>none</p>") -> Te
 fn to_quarantine() -> Advice { :tighten(Policy.uniform(:quarantine)) }
 
 test "a service may fail exactly as much as is allowed, and no more" {
-  scale = each(1, 1_000_000_000_000_000)
+  scale = each(1, 10_000_000)
   good = office(29, 98 * scale, 0)
   expect advice_on([good, office(30, 0, 2 * scale)]) == to_quarantine()
   expect advice_on([good, office(30, 0, 2 * scale + 1)]) == :wait([:failing("Office")])
+}
+
+test "that holds for totals far above any one record's count" {
+  scale = 1_000_000_000_000_000
+  expect not exceeds(Tally { messages: 100 * scale, failed: 2 * scale }, 2)
+  expect exceeds(Tally { messages: 100 * scale + 1, failed: 2 * scale + 1 }, 2)
 }
 
 test "a large healthy service doesn't hide a small broken one" {
@@ -72,11 +78,6 @@ test "old mail is the last obstacle, and isn't named if there's no recent report
     report_xml(30, [], domain: shop),
   ]
   expect advice_on(subdomain) == :wait([:failing("Office"), :no_own_report, :no_recent_mail])
-}
-
-test "a report that's too large to add up is an obstacle" {
-  huge = office(28, 0, Int.max_value())
-  expect advice_on([office(29, 10, 0), office(30, 10, 0), huge]) == :wait([:uncounted_files(1)])
 }
 
 test "the step starts from the newest policy of the domain itself" {

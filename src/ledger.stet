@@ -106,6 +106,11 @@ pub fn Ledger.add(edit self, file: Str, report: Report) -> Outcome {
     old @total + report.rows.sum(row => row.count) > Int.max_value()
   }
 
+  // A few rows can't use up the room for other reports. That takes more than nine billion.
+  claim if result is :too_many_messages {
+    (old @entries).values().sum(entry => entry.report.rows.size) + report.rows.size > 9_000_000_000
+  }
+
   claim if result is :accepted {
     @entries.get(identity_of(report)) is some(entry)
       and entry.report == report
@@ -126,6 +131,7 @@ pub fn Ledger.add(edit self, file: Str, report: Report) -> Outcome {
     return if is_resent { :resent } else { :conflicting(first.file) }
   }
 
+  proof messages_by_rows(@entries.values())
   var total = @total
   for row in report.rows {
     total = total.checked_add(row.count) else return :too_many_messages
@@ -135,6 +141,13 @@ pub fn Ledger.add(edit self, file: Str, report: Report) -> Outcome {
   @covered.get_or_insert(label_of(report), []).push(report.days)
   @total = total
   :accepted
+}
+
+proof fn messages_by_rows(entries: [Entry]) {
+  claim entries.sum(entry => entry.report.rows.sum(row => row.count))
+    <= 1_000_000_000 * entries.sum(entry => entry.report.rows.size)
+
+  if entries.size > 0 { messages_by_rows(entries[..entries.size - 1]) }
 }
 
 // Measures the work of comparing a row. Reports of different bulk aren't compared, or a stranger

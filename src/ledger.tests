@@ -58,8 +58,8 @@ test "another reporter, id, domain or day makes another report" {
 }
 
 test "a report that would overflow the total is refused" {
-  var ledger = ledger_with_one_report()
-  huge = read_report(report_xml(6, [passing("192.0.2.1", Int.max_value() - 6)]))
-  expect ledger.add("huge.xml", huge) == :too_many_messages
-  expect ledger.total == 7 and ledger.entries.size == 1
+  // This total stands in for the billions of rows that it would take.
+  var ledger = Ledger { ..ledger_with_one_report(), total: Int.max_value() - 6 }
+  expect ledger.add("more.xml", read_report(report_xml(6, two_rows()))) == :too_many_messages
+  expect ledger.total == Int.max_value() - 6 and ledger.entries.size == 1
 }

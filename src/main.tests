@@ -118,7 +118,9 @@ test "honest reports aren't blamed for a stranger's count" with scenarios {
       "reports/0.xml",
       report_xml(5, [record("203.0.113.1", count)], reporter: "odd.example"),
     )
-    expect section(digest_until(6).stdout, "NOT COUNTED")
+    outcome = digest_until(6)
+    expect outcome.exit_code == 1 and outcome.stdout.contains("1 file couldn't be counted")
+    expect section(outcome.stdout, "NOT COUNTED")
       == ["0.xml can't be read: <count> can't be \"{count}\""]
   })
 }

@@ -193,11 +193,11 @@ fn read_rows(records: [Record], published: Published) -> List<Row> {
   for record in records {
     invalid_count = Invalid { element: "count", value: record.count }
     number = record.count.to_int() else fail invalid_count
-    count = Count.of(number) else fail invalid_count
 
     // On a day with no mail, some receivers send one record that's blank but for a count of 0.
-    if count == 0 { continue }
+    if number == 0 { continue }
 
+    count = RowCount.of(number) else fail invalid_count
     source = addr.parse(record.source_ip)
       else fail Invalid { element: "source_ip", value: record.source_ip }
 

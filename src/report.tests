@@ -54,6 +54,7 @@ test "a record of no messages is left out" {
 test "an unusable value refuses the report" {
   (good, bad, message) = each(
     (">7<", ">-7<", `<count> can't be "-7"`),
+    (">7<", ">1000000001<", `<count> can't be "1000000001"`),
     (">7<", ">9223372036854775808<", `<count> can't be "9223372036854775808"`),
     (">7<", "><", "<count> is missing"),
     ("192.0.2.1", "192.0.2", `<source_ip> can't be "192.0.2"`),
