@@ -2,12 +2,6 @@
 
 ## Open questions
 - **Should the XML within 50 MB be limited too?** The owner gave no limit on its shape, so there's none. A 97 KB gzip of five million empty records is within `--max-unpacked`, and takes 6 GB before it's refused. Elements that are nested 16 million deep take 3.5 GB. The alternative is a lower default, or limits on a report's elements and their depth.
-- **What failure rate is allowed, and over what time?** SPEC.md gives neither. The owner sets the rate, and it's 1% otherwise. A service has to meet it over the whole period, and over its latest seven days too, so that a long good record can't hide a new fault.
-- **Which domains are related to the owner's?** There's no list of public suffixes here, so the owner names the domain, and a pass also needs the receiver's own verdict.
-- **What makes a report a resend?** It has the same reporter, id and domain as another, and covers a day in common. A report that's sent again under a new id counts again, because some receivers send several for one day that look alike, and its passes can bring a service within the allowance. Two for different hours of one day, with the same id and rows, count once. The alternative is to compare exact times and rows, whatever the id.
-- **Should every report be believed?** Each is, so a forged one with many passes can hide a service's failures. The alternative is to save only the reports whose own mail passed DMARC, before they reach the folder.
-- **Should a report that ends after today hold the advice back?** It's set aside and doesn't, even if it shows failures and there's no `--until`. The alternative is to treat it as unreadable.
-- **How fine should the policy's steps be?** `p=none; sp=reject; pct=5` drops `pct` and raises `p` in one step. The alternative is a step for each tag.
 
 ## Rules that must always hold
 1. A report counts once, however often it was sent and whatever its file is called.
@@ -20,6 +14,11 @@
 8. No report gives more than seven days toward `min_days`, or fills more than seven days of a gap.
 
 ## Other rules
+- The allowance is 1% unless the owner sets it. A service has to meet it over the whole period, and in its latest week too.
+- There's no list of public suffixes. The owner names the domain, and a pass also needs the receiver's own verdict.
+- A report is a resend if it has the same reporter, id and domain as another, and covers a day in common. A report under a new id is a new report.
+- Every usable report is believed.
+- A report that ends after the advice's date is set aside, and holds nothing back.
 - If a resend differs from the first copy in its days, policy or rows, other than in their order, it's a conflict. The first by file name counts, and the advice is to wait until one is removed.
 - A report with any unusable value is refused whole, and a record's count over 1,000,000,000 is unusable. A report that would take the total past 2^63 - 1 is refused too. A report's domain has to be a well-formed name in ASCII, whoever's it is. A record of 0 messages is ignored.
 - A report is also refused whole if an element that's read appears twice where one belongs, is spelt with capitals, or has markup in its value, or if a `record`, `row` or `source_ip` is out of its place, or if there's text around the report or between its records. Other unknown elements are skipped.
@@ -36,6 +35,6 @@
 - The advice is also to wait if there's no report for the last seven days, none on the domain itself, or no mail from any known service in those seven days, which end with the advice's date. That last reason isn't given as well as "no recent report" or "no mail at all". Silent services, those whose newest mail is 30 or more days old, gaps, and failures by forwarders and unknown senders are shown, but hold nothing back.
 - The current policy is the one in the newest report on the domain itself. If that day's reports disagree, it's the one with the weakest `p`, then `sp`, then `np`, then `pct`.
 - An `np` that's missing or blank is the same as `sp`, for conflicts too. It's printed, in both the policy and the step, only if the current `np` differs from the current `sp`.
-- A step first drops `pct` and `t=y` from a policy whose `p` is enforced. After that it raises any of `p`, `sp` and `np` that are none to quarantine, and then all to reject.
+- A step first drops `pct` and `t=y` from a policy whose `p` is enforced. After that it raises any of `p`, `sp` and `np` that are none to quarantine, and then all to reject. If `p` is none, one step may both drop `pct` and raise `p`.
 - Today's and yesterday's reports aren't missing yet. A reporter's own gaps are listed only if it covers at least three days, and half of those from its first report to its last.
 - A service is better or worse if its latest week differs from its earlier mail by a percentage point or more. Weeks in the table start on Monday.
