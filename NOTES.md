@@ -1,7 +1,7 @@
 # Notes
 
 ## Open questions
-- **Should the XML within 50 MB be limited too?** The owner gave no limit on its shape, so there's none. A 97 KB gzip of five million empty records is within `--max-unpacked`, and takes 6 GB before it's refused. Elements that are nested 16 million deep take 3.5 GB. The alternative is a lower default, or limits on a report's elements and their depth.
+- **Should the XML within 50 MB be limited too?** The owner gave no limit on its shape, so there's none. A 97 KB gzip of five million empty records is within `--max-unpacked`, and takes about 6.5 GB before it's refused. Elements that are nested 16 million deep take 3.5 GB. The alternative is a lower default, or limits on a report's elements and their depth.
 
 ## Rules that must always hold
 1. A report counts once, however often it was sent and whatever its file is called.
@@ -32,7 +32,8 @@
 - An IPv4 address or range that's written as IPv6, such as `::ffff:192.0.2.0/120`, is the same as its usual form. A list that gives one range to two services, in either form, is refused.
 - Mail from an unlisted address is likely forwarding if it passes by DKIM alone, or if the receiver says that it was forwarded, came through a mailing list or passed ARC. Otherwise it's from an unknown sender, even if it passes.
 - A service's latest week is the seven days that end with its own newest mail. A rate equal to the allowance is allowed. Printed rates are rounded up.
-- The advice is also to wait if there's no report for the last seven days, none on the domain itself, or no mail from any known service in those seven days, which end with the advice's date. That last reason isn't given as well as "no recent report" or "no mail at all". Silent services, those whose newest mail is 30 or more days old, gaps, and failures by forwarders and unknown senders are shown, but hold nothing back.
+- The advice is also to wait if there's no report for the last seven days, none on the domain itself, or no mail from any known service in those seven days, which end with the advice's date. "None of your services sent mail in the last 7 days" comes last, and is left out if there's no recent report, or no mail from any service at all.
+- Silent services, those whose newest mail is 30 or more days before the advice's date, gaps, and failures by forwarders and unknown senders are shown, but hold nothing back.
 - The current policy is the one in the newest report on the domain itself. If that day's reports disagree, it's the one with the weakest `p`, then `sp`, then `np`, then `pct`.
 - An `np` that's missing or blank is the same as `sp`, for conflicts too. It's printed, in both the policy and the step, only if the current `np` differs from the current `sp`.
 - A step first drops `pct` and `t=y` from a policy whose `p` is enforced. After that it raises any of `p`, `sp` and `np` that are none to quarantine, and then all to reject. If `p` is none, one step may both drop `pct` and raise `p`.

@@ -165,12 +165,11 @@ fn evidence_obstacles(owner: Owner, intake: Intake, traffic: Traffic) -> List<Ob
   if not has_recent_report { obstacles.push(:no_recent_report) }
   if current_policy(intake) is none { obstacles.push(:no_own_report) }
 
+  has_recent_mail =
+    traffic.batches.any(batch => batch.group is :service(_) and today - batch.day < week)
   if not traffic.batches.any(batch => batch.group is :service(_)) {
     obstacles.push(:no_known_mail)
-  } else if has_recent_report
-      and not traffic.batches.any(
-        batch => batch.group is :service(_) and today - batch.day < week
-      ) {
+  } else if has_recent_report and not has_recent_mail {
     obstacles.push(:no_recent_mail)
   }
 

@@ -22,9 +22,8 @@ pub fn Policy.uniform(action: Action) -> Policy {
   Policy { domain: action, subdomains: action, nonexistent: action }
 }
 
-// Returns the policy as it's written in the DNS. It's the owner's current policy, or a step from
-// it. If the current one has an np of its own, a step has to name np even where it's the same as
-// sp.
+// Returns the current policy, or a step from it, as it's written in the DNS. If the current one has
+// an np of its own, a step has to name np even where it comes out the same as sp.
 pub fn Policy.tags(self, current: Policy) -> Text {
   var tags = "p={@domain.word}; sp={@subdomains.word}"
   if current.nonexistent != current.subdomains { tags.add("; np={@nonexistent.word}") }
