@@ -1,7 +1,7 @@
 # Notes
 
 ## Open questions
-- **Should the XML within 50 MB be limited too?** The owner gave no limit on its shape, so there's none. A 97 KB gzip of five million empty records is within `--max-unpacked`, and takes about 6.5 GB before it's refused. Elements that are nested 16 million deep take 3.5 GB. The alternative is a lower default, or limits on a report's elements and their depth.
+None.
 
 ## Rules that must always hold
 1. A report counts once, however often it was sent and whatever its file is called.
@@ -12,6 +12,9 @@
 6. I'm never told to go ahead unless one of my services sent mail in the last seven days.
 7. My policy is called as strict as it can be only if `p`, `sp` and `np` all reject everything that fails, and no step loosens any of them.
 8. No report gives more than seven days toward `min_days`, or fills more than seven days of a gap.
+9. Mail from an unlisted address is a service's only on a passing check that matches what I listed for it.
+10. Listing a domain or selector never turns a failure into a pass, or changes the total.
+11. I'm never told to go ahead while mail from the last seven days names a service and is newer than all its own.
 
 ## Other rules
 - The allowance is 1% unless the owner sets it. A service has to meet it over the whole period, and in its latest week too.
@@ -23,14 +26,18 @@
 - A report with any unusable value is refused whole, and a record's count over 1,000,000,000 is unusable. A report that would take the total past 2^63 - 1 is refused too. A report's domain has to be a well-formed name in ASCII, whoever's it is. A record of 0 messages is ignored.
 - A report is also refused whole if an element that's read appears twice where one belongs, is spelt with capitals, or has markup in its value, or if a `record`, `row` or `source_ip` is out of its place, or if there's text around the report or between its records. Other unknown elements are skipped.
 - A file or folder is hidden if its name starts with a dot. In a zip, only the entry's own name matters.
-- The limit on unpacking is on all the files that are read from one archive together, and a megabyte is 1,000,000 bytes.
+- The limit on unpacking is on all the files that are read from one archive together, and a megabyte is 1,000,000 bytes. XML has no limit on its shape.
 - Pipes, links that lead out of the folder, and a zip that's joined to another file, or whose entries hold more than it does, are unreadable files. A folder that can't be listed ends the run with 2.
 - XML may be in UTF-8, ASCII, Latin-1 or Windows-1252. A report with no `org_name` goes by its `email`, and a blank From domain is the report's domain.
 - Reports on the domain's subdomains count. Of a report on any other domain, such as its parent, only the mail from the owner's domain counts. One that has none, or is outside the period, is set aside and holds nothing back.
 - A report covers each day whose noon, in UTC, it includes, or else the day on which it begins. Its messages count on the last of those days.
 - For `min_days` and the gaps, a report gives at most the last seven days that it covers. Resends and conflicts go by all of them. Without `--since`, gaps start from the first day that's given.
 - An IPv4 address or range that's written as IPv6, such as `::ffff:192.0.2.0/120`, is the same as its usual form. A list that gives one range to two services, in either form, is refused.
-- Mail from an unlisted address is likely forwarding if it passes by DKIM alone, or if the receiver says that it was forwarded, came through a mailing list or passed ARC. Otherwise it's from an unknown sender, even if it passes.
+- A list that gives one domain or selector to two services, in any spelling, is refused. One service may repeat its own.
+- A signature's selector may be missing or blank. It counts for conflicts, but the case of its ASCII letters doesn't. A `selector` in an SPF result is an unknown element. A listed selector isn't trimmed, so one with a space around it matches nothing.
+- Mail from an unlisted address is likely forwarding if the receiver says that it was forwarded, came through a mailing list or passed ARC, whatever it's signed as. Other mail that's no service's is likely forwarding if it passes by DKIM alone. Otherwise it's from an unknown sender, even if it passes.
+- An unknown sender's failed mail names one service at most: the one that would have had it if all its checks had passed. The cautions about that follow those on silent and quiet services, and the reasons to wait follow the failing services. Both go in the list's order.
+- SENDERS YOU COULD LIST covers mail that's neither a service's nor marked as forwarded, which the network tables show too. A record counts once at most: under a selector that would claim it, or else the whole domain of a passing signature, or else that of a passing SPF check. Names that the list would refuse as malformed or the owner's are skipped, and of several the first in byte order is taken. The table is sorted by most failures, then most messages, then its first column in byte order.
 - A service's latest week is the seven days that end with its own newest mail. A rate equal to the allowance is allowed. Printed rates are rounded up.
 - The advice is also to wait if there's no report for the last seven days, none on the domain itself, or no mail from any known service in those seven days, which end with the advice's date. "None of your services sent mail in the last 7 days" comes last, and is left out if there's no recent report, or no mail from any service at all.
 - Silent services, those whose newest mail is 30 or more days before the advice's date, gaps, and failures by forwarders and unknown senders are shown, but hold nothing back.
