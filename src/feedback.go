@@ -42,13 +42,20 @@ type xmlRecord struct {
 		Comment string `xml:"comment"`
 	} `xml:"row>policy_evaluated>reason"`
 	HeaderFrom string          `xml:"identifiers>header_from"`
-	Dkim       []xmlAuthResult `xml:"auth_results>dkim"`
+	Dkim       []xmlSignature  `xml:"auth_results>dkim"`
 	Spf        []xmlAuthResult `xml:"auth_results>spf"`
 }
 
 type xmlAuthResult struct {
 	Domain string `xml:"domain"`
 	Result string `xml:"result"`
+}
+
+// Only a signature has a selector. In an SPF result, that's an unknown element.
+type xmlSignature struct {
+	Domain   string `xml:"domain"`
+	Selector string `xml:"selector"`
+	Result   string `xml:"result"`
 }
 
 var trim = strings.TrimSpace
@@ -258,7 +265,7 @@ func (parsed xmlRecord) convert() Record {
 		HeaderFrom:    trim(parsed.HeaderFrom),
 		EvaluatedDkim: trim(parsed.EvaluatedDkim),
 		EvaluatedSpf:  trim(parsed.EvaluatedSpf),
-		Dkim:          convertResults(parsed.Dkim),
+		Dkim:          convertSignatures(parsed.Dkim),
 		Spf:           convertResults(parsed.Spf),
 	}
 	for _, reason := range parsed.Reasons {
@@ -270,6 +277,17 @@ func (parsed xmlRecord) convert() Record {
 func convertResults(parsed []xmlAuthResult) (results []AuthResult) {
 	for _, result := range parsed {
 		results = append(results, AuthResult{Domain: trim(result.Domain), Outcome: trim(result.Result)})
+	}
+	return results
+}
+
+func convertSignatures(parsed []xmlSignature) (results []AuthResult) {
+	for _, signature := range parsed {
+		results = append(results, AuthResult{
+			Domain:   trim(signature.Domain),
+			Selector: trim(signature.Selector),
+			Outcome:  trim(signature.Result),
+		})
 	}
 	return results
 }

@@ -40,7 +40,9 @@ pub data Record {
 
 // Why the receiver didn't apply the policy.
 pub data Reason { kind: Text, comment: Text }
-pub data AuthResult { domain: Text, outcome: Text }
+
+// Only a DKIM signature has a selector.
+pub data AuthResult { domain: Text, selector: Text = "", outcome: Text }
 
 pub port Xml {
   parse(document: [u8]) readonly -> Feedback fails glue.LibraryError

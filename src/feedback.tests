@@ -25,7 +25,7 @@ const every_part = """
       <identifiers><header_from>example.com</header_from></identifiers>
       <auth_results>
         <dkim><domain>example.com</domain><selector>s1</selector><result>pass</result></dkim>
-        <dkim><domain>list.example</domain><result>fail</result></dkim>
+        <dkim><domain>list.example</domain><selector> </selector><result>fail</result></dkim>
         <spf><domain>list.example</domain><result>softfail</result></spf>
       </auth_results>
     </record>
@@ -58,7 +58,7 @@ test "every part of a report is read" {
         evaluated_spf: "fail",
         reasons: [Reason { kind: "local_policy", comment: "arc=pass" }],
         dkim: [
-          AuthResult { domain: "example.com", outcome: "pass" },
+          AuthResult { domain: "example.com", selector: "s1", outcome: "pass" },
           AuthResult { domain: "list.example", outcome: "fail" },
         ],
         spf: [AuthResult { domain: "list.example", outcome: "softfail" }],
@@ -109,7 +109,7 @@ const single_elements = """
   policy_evaluated dkim spf
   reason type comment
   identifiers header_from
-  dkim domain result
+  dkim domain selector result
   spf domain result
   """
 
@@ -149,6 +149,13 @@ test "records that are misspelt or misplaced aren't taken for no mail" {
 test "markup can't hide part of a value" {
   document = every_part.replace("<domain>example.com", "<domain><b>not</b>example.com")
   expect refusal_of(document) == "<b> can't be in <domain>"
+}
+
+test "a selector is a value in a signature, and an unknown element in an SPF result" {
+  expect refusal_of(every_part.replace(">s1<", "><b>x</b>s1<")) == "<b> can't be in <selector>"
+
+  selectors = "<selector>a</selector><selector><b/></selector><Selector/>"
+  expect Xml.parse(with_child("spf", selectors)) == Xml.parse(every_part)
 }
 
 test "elements that aren't read may be anywhere else, any number of times" {

@@ -154,7 +154,7 @@ proof fn messages_by_rows(entries: [Entry]) {
 // could have one long report gone over again for each of many short ones.
 fn bulk_of(row: Row) -> Int {
   var bulk: Int = 1 + row.header_from.size  // As in a checksum, it does no harm if this wraps.
-  for check in row.dkim.checks { bulk = bulk +% (1 + check.domain.size) }
+  for check in row.dkim.checks { bulk = bulk +% (1 + check.domain.size + check.selector.size) }
   for check in row.spf.checks { bulk = bulk +% (1 + check.domain.size) }
   bulk
 }

@@ -621,6 +621,40 @@ test "a count over a billion refuses its own report" with scenarios {
     """)
 }
 
+test "a resend may change a selector's case, but not the selector" with scenarios {
+  reports = ["s1", "S1", "s2"].map(selector => report_xml(5, [
+    record("192.0.2.10", 400, "pass example.com {selector}", "pass example.com", "dkim spf"),
+  ]))
+
+  expect_digest(office_list(1), reports, 1, """
+    example.com: 400 messages in 1 report, 2027-01-05
+
+    ADVICE AS OF 2027-01-06
+      Your policy is p=none; sp=none.
+      Don't tighten yet:
+      - 1 file couldn't be counted, and may hide failures.
+
+    SENDERS
+      Sender             Messages  Failed   Rate
+      Office                  400       0  0.00%
+      Likely forwarding         0       0      -
+      Unknown senders           0       0      -
+      Total                   400       0  0.00%
+
+    FAILURES BY WEEK
+      Week of     Messages  Your services  Forwarding  Unknown
+      2027-01-04       400              0           0        0
+
+    GAPS IN REPORTING
+      None
+
+    NOT COUNTED
+      c.xml is the same report as a.xml, but differs
+      1 resent report
+
+    """)
+}
+
 // The rest of this file compares the whole command with the plain model in model.tests.
 
 fn section(output: Str, heading: Str) -> List<Text> {

@@ -13,7 +13,11 @@ pub type RowCount = Int where 1 <= it <= 1_000_000_000
 pub data Days { first: DayNumber, last: DayNumber } where first <= last
 
 // One DKIM signature or SPF lookup, which may be for any domain.
-pub data Check { domain: Text, is_pass: Bool }
+pub data Check {
+  domain: Text,
+  selector: Text = "",  // This is in lower case, and empty unless a signature gave one.
+  is_pass: Bool,
+}
 
 // What a receiver says about one mechanism, DKIM or SPF.
 pub data Evidence {
@@ -112,6 +116,7 @@ spec fn is_evidence_of(evidence: Evidence, results: [AuthResult], evaluated: Str
     and evidence.checks.size == results.size
     and every i, check in evidence.checks {
       check.domain == domains.normalize(results[i].domain)
+        and check.selector == results[i].selector.lower_ascii()
         and check.is_pass == results[i].outcome.equals_no_case_ascii("pass")
     }
 }
@@ -223,6 +228,7 @@ fn read_evidence(results: [AuthResult], evaluated: Str, alignment: Str) -> Evide
   Evidence {
     checks: results.map(found => Check {
       domain: domains.normalize(found.domain),
+      selector: found.selector.lower_ascii(),
       is_pass: found.outcome.equals_no_case_ascii("pass"),
     }),
     is_credited: evaluated.equals_no_case_ascii("pass"),

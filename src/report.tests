@@ -4,7 +4,7 @@ test "values are read in one spelling, with the standard's defaults" {
   row = record(
     "::ffff:192.0.2.1",
     7,
-    dkim: "Pass Example.COM.",
+    dkim: "Pass Example.COM. CRM1",
     credited: "dkim",
     from: "EXAMPLE.com",
   )
@@ -21,7 +21,7 @@ test "values are read in one spelling, with the standard's defaults" {
         count: 7,
         header_from: "example.com",
         dkim: Evidence {
-          checks: [Check { domain: "example.com", is_pass: true }],
+          checks: [Check { domain: "example.com", selector: "crm1", is_pass: true }],
           is_credited: true,
         },
         spf: Evidence { is_strict: true },

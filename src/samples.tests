@@ -13,8 +13,8 @@ pub fn in_2026(month: Int, day: Int) -> Int {
   time.Date { year: 2026, month, day }.day_number() - january(0)
 }
 
-// `dkim` and `spf` are empty, or a result and its domain, as in "pass example.com". `credited`
-// names the mechanisms that the receiver counted as a DMARC pass.
+// `dkim` and `spf` are empty, or a result and its domain, as in "pass example.com", which a
+// selector may follow. `credited` names the mechanisms that the receiver counted as a DMARC pass.
 pub fn record(
   source: Str,
   count: Int,
@@ -43,8 +43,10 @@ fn verdict(mechanism: Str, credited: Str) -> Text {
 }
 
 pub fn auth_result(mechanism: Str, words: Str) -> Text {
-  (outcome, some(domain)) = words.cut(' ') else return ""
-  "<{mechanism}><domain>{domain}</domain><result>{outcome}</result></{mechanism}>"
+  (outcome, some(rest)) = words.cut(' ') else return ""
+  (domain, name) = rest.cut(' ')
+  selector = if name is some(given) { "<selector>{given}</selector>" } else { "" }
+  "<{mechanism}><domain>{domain}</domain>{selector}<result>{outcome}</result></{mechanism}>"
 }
 
 pub fn passing(source: Str, count: Int) -> Text {

@@ -68,8 +68,11 @@ def files():
 
     distinct_records = b"".join(record(count) for count in range(size // 40))
     conflicts = [report(record())] * 8000
+    unsigned = [report(record(rest=b"<auth_results><dkim/></auth_results>"))] * 8000
     yield "a long report and many conflicts", zipped([report(distinct_records)] + conflicts)
     yield "a long record and many conflicts", zipped([report(record(rest=checks))] + conflicts)
+    signature = b"<auth_results><dkim><selector>%s</selector></dkim></auth_results>" % (long_name * 30)
+    yield "a long selector and many conflicts", zipped([report(record(rest=signature))] + unsigned)
     yield "gzip members and padding", repeated(gzip.compress(b"")) + repeated(b" ") * 2
     yield "zip entries and padding", zipped([b""] * 10_000) + repeated(b" ")
     yield "zip entries that overlap", overlapping_zip()
