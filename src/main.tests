@@ -655,6 +655,26 @@ test "a resend may change a selector's case, but not the selector" with scenario
     """)
 }
 
+test "a list is refused if it gives a service a parent domain, or two services one selector"
+    with scenarios {
+  parent = office_list(1, `, {"name": "Shop", "domains": ["example.com"]}`)
+    .replace(`"domain": "`, `"domain": "shop.`)
+  twice = `, {"name": "CRM", "selectors": ["crm1"]}, {"name": "Sales", "selectors": ["CRM1"]}`
+  (list, message) = each(
+    (
+      parent,
+      "domain example.com can't be listed for Shop, since it's your domain or a parent of it",
+    ),
+    (office_list(1, twice), "selector crm1 is listed for both CRM and Sales"),
+  )
+
+  with_tool(() => {
+    write_file("list.json", list)
+    expect digest_until(6)
+      == CommandResult { exit_code: 2, stderr: "mail-readiness: list.json: {message}\n" }
+  })
+}
+
 // The rest of this file compares the whole command with the plain model in model.tests.
 
 fn section(output: Str, heading: Str) -> List<Text> {

@@ -9,10 +9,40 @@ pub type Allowance = Percent where 0 <= it <= 100, "must be from 0 to 100"
 
 type DomainName = Text where is_domain_name(it), "must be a name such as example.com"
 type ServiceName = Text where not it.is_blank(), "can't be blank"
+type Selector = Text where not it.is_blank(), "can't be blank"
 type RangeList = List<Range> where it.size > 0, "can't be empty"
+type DomainList = List<DomainName> where it.size > 0, "can't be empty"
+type SelectorList = List<Selector> where it.size > 0, "can't be empty"
 type DayCount = Int where it >= 1
 
-data Service { name: ServiceName, ranges: RangeList }
+// A name that a service's mail shows in its checks, wherever it's sent from. It's spelt as a
+// report's are once they're read.
+pub type Alias = selector(Text) | domain(Text)
+
+pub fn Alias.title(self) -> Text {
+  match self {
+    :selector(selector) => "selector {selector}"
+    :domain(domain) => "domain {domain}"
+  }
+}
+
+data Service {
+  name: ServiceName,
+  ranges: RangeList?,
+  domains: DomainList?,
+  selectors: SelectorList?,
+}
+  where ranges is not none or domains is not none or selectors is not none,
+    "needs ranges, domains or selectors"
+
+fn Service.listed_ranges(self) -> [Range] { @ranges else [] }
+
+fn Service.aliases(self) -> List<Alias> {
+  listed_domains: [DomainName] = @domains else []
+  selectors: [Selector] = @selectors else []
+  listed_domains.map(domain => Alias.domain(domains.normalize(domain)))
+    + selectors.map(selector => Alias.selector(selector.lower_ascii()))
+}
 
 data ListFile {
   domain: DomainName,
@@ -31,7 +61,9 @@ pub type Owner {
   pub readonly min_days: DayCount,
   pub readonly services: List<Text>,
   pub readonly ranges: Ranges,
+  pub readonly aliases: Map<Alias, Text>,  // This gives the service that each is listed for.
 }
+  claim every _, name in @aliases { @services.has(name) }
   claim every _, name in @ranges.services { @services.has(name) }
   claim every name in @services { @services.count_of(name) == 1 }
 
@@ -62,6 +94,15 @@ fn Owner.of(file: ListFile) -> Owner {
     every range, name in result.ranges.services { is_listed(file.services, range, name) }
   }
 
+  claim if succeeds { are_aliases_of(result.aliases, file.services) }
+  claim if succeeds {
+    every alias, _ in result.aliases { not alias.covers(result.domain) }
+  }
+
+  claim if succeeds {
+    result.services == file.services.map(service => service.name)
+  }
+
   domain = domains.normalize(file.domain)
   organization = domains.normalize(file.organization else file.domain)
   if not domains.is_within(domain, organization) {
@@ -82,9 +123,9 @@ fn Owner.of(file: ListFile) -> Owner {
 
     services.push(name)
 
-    for at, range in service.ranges {
+    for at, range in service.listed_ranges() {
       invariant has_ranges_of(ranges, file.services[..done])
-      invariant every earlier in service.ranges[..at] {
+      invariant every earlier in service.listed_ranges()[..at] {
         ranges.services.get(unmapped(earlier)) == name
       }
 
@@ -105,18 +146,60 @@ fn Owner.of(file: ListFile) -> Owner {
     min_days: file.min_days,
     services,
     ranges,
+    aliases: read_aliases(file.services, domain),
   }
+}
+
+fn read_aliases(services: [Service], own_domain: Str) -> Map<Alias, Text> {
+  claim if succeeds { are_aliases_of(result, services) }
+  claim if succeeds {
+    every alias, _ in result { not alias.covers(own_domain) }
+  }
+
+  var aliases = Map<Alias, Text>()
+  for service in services {
+    for alias in service.aliases() {
+      if alias.covers(own_domain) {
+        fail InvalidList {
+          message: "{alias.title()} can't be listed for {service.name}, since it's your domain or a parent of it",
+        }
+      }
+
+      if aliases.put(alias, service.name) is some(other) and other != service.name {
+        fail InvalidList {
+          message: "{alias.title()} is listed for both {other} and {service.name}",
+        }
+      }
+    }
+  }
+
+  aliases
+}
+
+// An alias that covers the owner's domain would give one service all of the owner's mail.
+pub fn Alias.covers(self, domain: Str) -> Bool {
+  self is :domain(listed) and domains.is_within(domain, listed)
+}
+
+// Each listed domain and selector is kept for its own service, and there are no others.
+spec fn are_aliases_of(aliases: Map<Alias, Text>, listed: [Service]) -> Bool {
+  (every service in listed {
+    every alias in service.aliases() { aliases.get(alias) == service.name }
+  })
+    and every alias, name in aliases {
+      any service in listed { service.name == name and service.aliases().has(alias) }
+    }
 }
 
 spec fn has_ranges_of(ranges: Ranges, listed: [Service]) -> Bool {
   every service in listed {
-    every range in service.ranges { ranges.services.get(unmapped(range)) == service.name }
+    every range in service.listed_ranges() { ranges.services.get(unmapped(range)) == service.name }
   }
 }
 
 spec fn is_listed(listed: [Service], range: Net, name: Str) -> Bool {
   any service in listed {
-    service.name == name and any written in service.ranges { unmapped(written) == range }
+    service.name == name and any written in service.listed_ranges() { unmapped(written) == range }
   }
 }
 

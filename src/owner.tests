@@ -1,4 +1,4 @@
-import ./samples { owner_list }
+import ./samples { owner_list, signers_list }
 
 test "a list needs only its domain and services" {
   owner = Owner.read(`{"domain": "Example.COM.", "services": []}`)
@@ -57,5 +57,37 @@ test "a mistake in the list is refused, and named" {
   )
 
   outcome = Owner.read(owner_list.replace(good, bad)).domain catch e { e.message }
+  expect outcome.contains(message)
+}
+
+test "domains and selectors are kept in one spelling, and a service may repeat its own" {
+  more = `["CRM1", "crm1", "helpdesk.example"], "domains": ["em1.example.com", "ample.com"]`
+  expect Owner.read(signers_list.replace(`["crm1"]`, more)).aliases == Map.of_pairs([
+    (Alias.domain("helpdesk.example"), "Helpdesk"),
+    (Alias.domain("em1.example.com"), "CRM"),
+    (Alias.domain("ample.com"), "CRM"),
+    (Alias.selector("crm1"), "CRM"),
+    (Alias.selector("helpdesk.example"), "CRM"),
+  ])
+}
+
+test "a mistake in a service's domains or selectors is refused, and named" {
+  helpdesk = `"domains": ["Helpdesk.Example."]`
+  crm = `"selectors": ["crm1"]`
+  (good, bad, message) = each(
+    (`, "selectors": ["crm1"]`, "", "needs ranges, domains or selectors"),
+    (crm, `"selectors": []`, "can't be empty"),
+    (crm, `"selectors": ["crm1"], "domains": []`, "can't be empty"),
+    (crm, `"selectors": ["crm1"], "ranges": []`, "can't be empty"),
+    (crm, `"selectors": [" "]`, "can't be blank"),
+    (crm, `"domains": ["crm"]`, "must be a name such as example.com"),
+    (crm, `"domains": ["*.crm.example"]`, "must be a name such as example.com"),
+    (crm, `"domains": ["Example.COM."]`, "domain example.com can't be listed for CRM"),
+    ("example.com", "my.helpdesk.example", "domain helpdesk.example can't be listed for Helpdesk"),
+    (crm, helpdesk, "domain helpdesk.example is listed for both Helpdesk and CRM"),
+    (helpdesk, `"selectors": ["CRM1"]`, "selector crm1 is listed for both Helpdesk and CRM"),
+  )
+
+  outcome = Owner.read(signers_list.replace(good, bad)).domain catch e { e.message }
   expect outcome.contains(message)
 }

@@ -90,3 +90,16 @@ pub const owner_list = `
     ]
   }
   `
+
+// Only Office is known by its addresses.
+pub const signers_list = `
+  {
+    "domain": "example.com",
+    "min_days": 1,
+    "services": [
+      {"name": "Office", "ranges": ["192.0.2.0/24"]},
+      {"name": "Helpdesk", "domains": ["Helpdesk.Example."]},
+      {"name": "CRM", "selectors": ["crm1"]}
+    ]
+  }
+  `
