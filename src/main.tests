@@ -675,6 +675,55 @@ test "a list is refused if it gives a service a parent domain, or two services o
   })
 }
 
+test "an address outranks a selector, then a signature, then SPF, then labels, then the order"
+    with scenarios {
+  others = `
+    ,
+    {"name": "Cloud", "domains": ["cloud.example"]},
+    {"name": "Helpdesk", "domains": ["Helpdesk.Example."]},
+    {"name": "Billing", "domains": ["billing.cloud.example", "em1.example.com"], "selectors": ["bill"]},
+    {"name": "CRM", "selectors": ["crm1"]}
+    `
+  own = "pass example.com"
+  report = report_xml(5, [
+    record("192.0.2.10", 1, "{own} crm1", "", "dkim"),
+    record("10.0.1.7", 2, "pass cloud.example, pass mail.example.com crm1", "", "dkim"),
+    record("10.0.2.7", 4, "{own}, pass helpdesk.example", "pass billing.cloud.example", "dkim"),
+    record("10.0.3.7", 8, "{own}, pass cloud.example, pass eu.billing.cloud.example", "", "dkim"),
+    record("10.0.4.7", 16, "{own}, pass a.b.helpdesk.example, pass cloud.example", "", "dkim"),
+    record("10.0.5.7", 32, "{own}, fail example.com crm1", "pass em1.example.com", "dkim spf"),
+    record("10.0.6.7", 64, "{own}, pass cloud.example crm1", "", "dkim"),
+    record("10.0.7.7", 128, "{own} crm1, {own} bill", "", "dkim"),
+  ])
+
+  expect_digest(office_list(1, others), [report], 0, """
+    example.com: 255 messages in 1 report, 2027-01-05
+
+    ADVICE AS OF 2027-01-06
+      Your policy is p=none; sp=none.
+      Ready to tighten it to p=quarantine; sp=quarantine.
+
+    SENDERS
+      Sender             Messages  Failed   Rate
+      Office                    1       0  0.00%
+      Cloud                    80       0  0.00%
+      Helpdesk                  4       0  0.00%
+      Billing                 168       0  0.00%
+      CRM                       2       0  0.00%
+      Likely forwarding         0       0      -
+      Unknown senders           0       0      -
+      Total                   255       0  0.00%
+
+    FAILURES BY WEEK
+      Week of     Messages  Your services  Forwarding  Unknown
+      2027-01-04       255              0           0        0
+
+    GAPS IN REPORTING
+      None
+
+    """)
+}
+
 // The rest of this file compares the whole command with the plain model in model.tests.
 
 fn section(output: Str, heading: Str) -> List<Text> {

@@ -14,7 +14,8 @@ pub fn in_2026(month: Int, day: Int) -> Int {
 }
 
 // `dkim` and `spf` are empty, or a result and its domain, as in "pass example.com", which a
-// selector may follow. `credited` names the mechanisms that the receiver counted as a DMARC pass.
+// selector may follow. Commas separate several. `credited` names the mechanisms that the receiver
+// counted as a DMARC pass.
 pub fn record(
   source: Str,
   count: Int,
@@ -33,13 +34,17 @@ pub fn record(
         </policy_evaluated>
       </row>
       <identifiers><header_from>{from}</header_from></identifiers>
-      <auth_results>{auth_result("dkim", dkim)}{auth_result("spf", spf)}</auth_results>
+      <auth_results>{auth_results("dkim", dkim)}{auth_results("spf", spf)}</auth_results>
     </record>
     """
 }
 
 fn verdict(mechanism: Str, credited: Str) -> Text {
   "<{mechanism}>{if credited.contains(mechanism) { "pass" } else { "fail" }}</{mechanism}>"
+}
+
+fn auth_results(mechanism: Str, checks: Str) -> Text {
+  checks.split_text(", ").map(words => auth_result(mechanism, words)).join("")
 }
 
 pub fn auth_result(mechanism: Str, words: Str) -> Text {

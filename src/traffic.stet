@@ -2,6 +2,7 @@
 // senders.
 import addr { Addr }
 import time { DayNumber }
+import ./aliases { is_shown, service_by_alias }
 import ./alignment { Findings, examine }
 import ./ledger { Entry, Ledger }
 import ./owner { Owner }
@@ -27,9 +28,23 @@ pub fn Batch.of(owner: Owner, day: DayNumber, row: Row) -> Batch {
   claim result.day == day and result.count == row.count and result.findings == examine(owner, row)
   claim result.source == row.source
 
-  // A known service's mail is always its own, so its failures can't be put down to forwarding.
+  // Mail from a listed address is always its service's, and can't be put down to forwarding.
   claim if owner.service_at(row.source) is some(name) { result.group == :service(name) }
-  claim if result.group is :service(name) { owner.service_at(row.source) == name }
+
+  // Other mail is a service's only on a passing check that matches what's listed for it.
+  claim if result.group is :service(name) and owner.service_at(row.source) is none {
+    any alias, holder in owner.aliases { holder == name and is_shown(owner, row, alias) }
+  }
+
+  claim if owner.service_at(row.source) is none {
+    if row.is_marked_forwarded {
+      result.group == :forwarding
+    } else if service_by_alias(owner, row) is some(name) {
+      result.group == :service(name)
+    } else {
+      result.group is not :service(_)
+    }
+  }
 
   // No mail is put in a group that the digest doesn't list, and the advice doesn't look at.
   claim if result.group is :service(name) { owner.services.has(name) }
@@ -37,7 +52,11 @@ pub fn Batch.of(owner: Owner, day: DayNumber, row: Row) -> Batch {
   findings = examine(owner, row)
   group: Group = if owner.service_at(row.source) is some(name) {
     :service(name)
-  } else if looks_forwarded(row, findings) {
+  } else if row.is_marked_forwarded {
+    :forwarding
+  } else if service_by_alias(owner, row) is some(name) {
+    :service(name)
+  } else if looks_forwarded(findings) {
     :forwarding
   } else {
     :unknown
@@ -49,8 +68,15 @@ pub fn Batch.of(owner: Owner, day: DayNumber, row: Row) -> Batch {
 
 // Forwarding keeps a signature and loses SPF. A broken signature isn't evidence, since anyone can
 // add one.
-fn looks_forwarded(row: Row, findings: Findings) -> Bool {
-  row.is_marked_forwarded or (findings.dkim is :aligned and findings.spf is not :aligned)
+fn looks_forwarded(findings: Findings) -> Bool {
+  findings.dkim is :aligned and findings.spf is not :aligned
+}
+
+// Listing a service changes whose mail a row is, but never how much there is or whether it passes.
+pub proof fn listing_changes_no_count(before: Owner, after: Owner, day: DayNumber, row: Row) {
+  require before.domain == after.domain and before.organization == after.organization
+  claim Batch.of(before, day, row).count == Batch.of(after, day, row).count
+  claim Batch.of(before, day, row).failed() == Batch.of(after, day, row).failed()
 }
 
 pub fn batches_of(owner: Owner, entry: Entry) -> List<Batch> {

@@ -1,7 +1,7 @@
-import ./samples { owner_list, passing, read_report, record, report_xml }
+import ./samples { owner_list, passing, read_report, record, report_xml, signers_list }
 
-fn group_of(row: Str) -> Group {
-  Batch.of(Owner.read(owner_list), 0, read_report(report_xml(5, [row])).rows[0]).group
+fn group_of(row: Str, list: Str = owner_list) -> Group {
+  Batch.of(Owner.read(list), 0, read_report(report_xml(5, [row])).rows[0]).group
 }
 
 test "a listed address is its service's, however forwarded its mail looks" {
@@ -20,4 +20,13 @@ test "anything else is from an unknown sender, even if it passes" {
   expect group_of(passing("203.0.113.1", 1)) == :unknown
   expect group_of(record("203.0.113.1", 1, dkim: "fail example.com")) == :unknown
   expect group_of(record("203.0.113.1", 1, dkim: "pass evil.test", credited: "dkim")) == :unknown
+}
+
+test "a listed name claims mail, unless its address is listed or the receiver says it's forwarded" {
+  signature = "pass example.com crm1"
+  expect group_of(record("203.0.113.1", 1, signature, credited: "dkim"), signers_list)
+    == :service("CRM")
+  expect group_of(record("192.0.2.1", 1, signature), signers_list) == :service("Office")
+  expect group_of(record("203.0.113.1", 1, signature, reason: "forwarded"), signers_list)
+    == :forwarding
 }

@@ -1,0 +1,84 @@
+// Knows a service by the names in its mail's checks, wherever that mail was sent from. A check
+// needs no credit from the receiver, since this only decides whose mail it is.
+import ./alignment { shows_pass_within }
+import ./domains { is_within }
+import ./owner { Alias, Owner }
+import ./report { Evidence, Row }
+
+// The ways in which mail can show an alias. An earlier one outranks a later one.
+type Sign = selector | signature | bounce_address
+
+// Returns the service whose listed domain or selector the row shows best.
+pub fn service_by_alias(owner: Owner, row: Row) -> Text? {
+  claim (result is none) == every alias, _ in owner.aliases { not is_shown(owner, row, alias) }
+  claim if result is some(name) {
+    any alias, holder in owner.aliases { holder == name and is_best(owner, row, alias, name) }
+  }
+
+  shown = owner.aliases.filter_map((alias, name) => {
+    sign = try best_sign(owner, row, alias)
+    position = owner.services.find(name) else panic("an alias is a listed service's")
+    some((Int(sign), -depth(alias), position))
+  })
+
+  (_, _, first) = try shown.min()
+  owner.services[first]
+}
+
+fn best_sign(owner: Owner, row: Row, alias: Alias) -> Sign? {
+  claim (result is not none) == is_shown(owner, row, alias)
+  claim if result is some(sign) { Int(sign) == rank(row, alias) }
+
+  match alias {
+    :selector(selector) => {
+      is_signed = row.dkim.checks.any(
+        check => check.is_pass
+          and check.selector == selector
+          and is_within(check.domain, owner.organization)
+      )
+      if is_signed { :selector } else { none }
+    }
+    :domain(domain) if has_pass_within(row.dkim, domain) => :signature
+    :domain(domain) if has_pass_within(row.spf, domain) => :bounce_address
+    :domain(_) => none
+  }
+}
+
+fn has_pass_within(evidence: Evidence, domain: Str) -> Bool {
+  evidence.checks.any(check => check.is_pass and is_within(check.domain, domain))
+}
+
+// Selectors all have the same depth, so only the list's order separates them.
+fn depth(alias: Alias) -> Size {
+  if alias is :domain(domain) { domain.bytes.count(byte => byte == '.') } else { 0 }
+}
+
+// The row has a passing check that matches the alias.
+pub spec fn is_shown(owner: Owner, row: Row, alias: Alias) -> Bool {
+  match alias {
+    :selector(selector) => any check in row.dkim.checks {
+      check.is_pass and check.selector == selector and is_within(check.domain, owner.organization)
+    }
+    :domain(domain) => shows_pass_within(row.dkim, domain) or shows_pass_within(row.spf, domain)
+  }
+}
+
+// Of the aliases that a row shows, selectors come first, then signed domains, then the rest.
+spec fn rank(row: Row, alias: Alias) -> Int {
+  :domain(domain) = alias else return 0
+  if shows_pass_within(row.dkim, domain) { 1 } else { 2 }
+}
+
+spec fn labels(alias: Alias) -> Int {
+  if alias is :domain(domain) { 1 + domain.bytes.count(byte => byte == '.') } else { 1 }
+}
+
+// The row shows the alias, and none that it shows has a better rank, or that rank and more labels,
+// or ties with it for a service that's listed earlier.
+spec fn is_best(owner: Owner, row: Row, alias: Alias, name: Text) -> Bool {
+  is_shown(owner, row, alias) and every other, rival in owner.aliases {
+    not is_shown(owner, row, other)
+      or (rank(row, alias), -labels(alias), owner.services.find(name) else 0)
+        <= (rank(row, other), -labels(other), owner.services.find(rival) else 0)
+  }
+}
