@@ -9,12 +9,16 @@ pub data Address { is_v6: Bool, number: Int }
 // It has `size` addresses, from `first` on.
 pub data Block { service: Text, first: Address, size: Int }
 
+// A domain or a selector that's listed for a service.
+pub data Name { service: Text, is_selector: Bool, text: Text }
+
 pub data OwnerList {
   domain: Text,
   organization: Text?,
   allowed_percent: Int,
   min_days: Int,
   blocks: List<Block>,
+  names: List<Name>,
 }
 
 // From the weakest to the strictest.
@@ -32,7 +36,7 @@ pub table Level | tags: Str                                        | next: Str? 
   reject        | "p=reject; sp=reject"                            | none
 }
 
-pub data Attempt { domain: Text, is_pass: Bool }
+pub data Attempt { domain: Text, selector: Text, is_pass: Bool }
 pub data Mechanism { attempts: List<Attempt>, is_credited: Bool }
 
 pub data Mail {
@@ -93,7 +97,9 @@ pub fn Outcome.obstacles(self) -> Int {
   @senders.count(sender => sender.is_misconfigured) + needs.count(is_met => not is_met)
 }
 
-pub fn OwnerList.services(self) -> List<Text> { Set.of(@blocks.map(block => block.service)).keys() }
+pub fn OwnerList.services(self) -> List<Text> {
+  Set.of(@blocks.map(block => block.service) + @names.map(name => name.service)).keys()
+}
 
 fn is_under(name: Str, parent: Str) -> Bool { ".{name}".ends_with(".{parent}") }
 
@@ -105,6 +111,32 @@ fn passes(list: OwnerList, from: Str, mechanism: Mechanism, is_strict: Bool) -> 
     and mechanism.is_credited
     and own.any(attempt => attempt.is_pass and (attempt.domain == from or not is_strict))
 }
+
+// Returns the listed names that these checks show, by the first rule that finds any.
+fn names_in(list: OwnerList, dkim: [Attempt], spf: [Attempt]) -> List<Name> {
+  own = dkim.filter(attempt => is_under(attempt.domain, list.organization else list.domain))
+  selectors = list.names.filter(
+    name => name.is_selector and own.any(attempt => attempt.selector == name.text)
+  )
+  if selectors.size > 0 { return selectors }
+
+  for attempts in [dkim, spf] {
+    found = list.names.filter(
+      name => not name.is_selector and attempts.any(attempt => is_under(attempt.domain, name.text))
+    )
+    most = found.map(name => name.text.split('.').count()).max() else continue
+    return found.filter(name => name.text.split('.').count() == most)
+  }
+
+  []
+}
+
+fn service_in(list: OwnerList, dkim: [Attempt], spf: [Attempt]) -> Text? {
+  names = names_in(list, dkim, spf)
+  list.services().first_where(service => names.any(name => name.service == service))
+}
+
+fn Mechanism.passed(self) -> List<Attempt> { @attempts.filter(attempt => attempt.is_pass) }
 
 data Judged { sender: Text, day: Int, count: Int, failed: Int }
 
@@ -118,8 +150,14 @@ fn judge(list: OwnerList, report: Sent, mail: Mail) -> Judged {
 
   is_forwarded = mail.is_marked_forwarded or (by_dkim and not by_spf)
   unlisted: Text = if is_forwarded { "Likely forwarding" } else { "Unknown senders" }
+  signer = if mail.is_marked_forwarded {
+    none
+  } else {
+    service_in(list, mail.dkim.passed(), mail.spf.passed())
+  }
+
   Judged {
-    sender: holders.min_by(block => block.size)?.service else unlisted,
+    sender: holders.min_by(block => block.size)?.service else signer else unlisted,
     day: report.day,
     count: mail.count,
     failed: if by_dkim or by_spf { 0 } else { mail.count },

@@ -4,7 +4,7 @@
 // back, and would hide a mistake in any other reason to wait.
 import random { Rng }
 import ./model {
-  Address, Attempt, Block, Damage, File, Level, Mail, Mechanism, OwnerList, Sent, World,
+  Address, Attempt, Block, Damage, File, Level, Mail, Mechanism, Name, OwnerList, Sent, World,
 }
 import ./samples { auth_result, record, report_xml }
 
@@ -17,6 +17,19 @@ const domains: List<Text> = [
   "example.com.evil.test",
 ]
 
+// A list may give any of these to a service. Some are below others, and some are the owner's.
+const providers: List<Text> = [
+  "cloud.example",
+  "billing.cloud.example",
+  "eu.billing.cloud.example",
+  "helpdesk.example",
+  "notexample.com",
+  "mail.example.com",
+  "eu.shop.example.com",
+]
+
+const selectors: List<Text> = ["crm1", "crm10", "bill", "cloud.example"]
+
 fn pick<T: Copy>(edit rng: Rng, choices: [T]) -> T { choices[rng.below(choices.size)] }
 
 fn is_rare(edit rng: Rng) -> Bool { rng.below(6) == 0 }
@@ -27,6 +40,18 @@ fn draw_domain(edit rng: Rng, usual: Str) -> Text {
 
 fn draw_address(edit rng: Rng) -> Address {
   Address { is_v6: is_rare(edit rng), number: rng.below(16) }
+}
+
+fn draw_names(edit rng: Rng) -> List<Name> {
+  var names = List<Name>()
+  for _ in 0..pick(edit rng, [0, 1, 3, 5, 8]) {
+    is_selector = rng.below(3) == 0
+    text = if is_selector { pick(edit rng, selectors) } else { pick(edit rng, providers) }
+    if names.any(name => name.is_selector == is_selector and name.text == text) { continue }
+    names.push(Name { service: pick(edit rng, ["Office", "Helpdesk", "CRM"]), is_selector, text })
+  }
+
+  names
 }
 
 fn draw_list(edit rng: Rng) -> OwnerList {
@@ -45,13 +70,27 @@ fn draw_list(edit rng: Rng) -> OwnerList {
     allowed_percent: pick(edit rng, [0, 2, 2, 50, 100]),
     min_days: pick(edit rng, [1, 1, 1, 2, 2, 3, 8]),
     blocks,
+    names: draw_names(edit rng),
   }
 }
 
-fn draw_mechanism(edit rng: Rng, from: Str) -> Mechanism {
+fn draw_attempt(edit rng: Rng, usual_domain: Str, is_signature: Bool) -> Attempt {
+  Attempt {
+    domain: draw_domain(edit rng, usual_domain),
+    selector: if is_signature and rng.below(2) == 0 { pick(edit rng, selectors) } else { "" },
+    is_pass: not is_rare(edit rng),
+  }
+}
+
+fn draw_mechanism(edit rng: Rng, from: Str, is_signature: Bool) -> Mechanism {
   var attempts = List<Attempt>()
   for _ in 0..pick(edit rng, [0, 1, 1, 1, 1, 1, 2, 2]) {
-    attempts.push(Attempt { domain: draw_domain(edit rng, from), is_pass: not is_rare(edit rng) })
+    attempts.push(draw_attempt(edit rng, from, is_signature))
+  }
+
+  for _ in 0..pick(edit rng, [0, 0, 1, 3]) {
+    provider = pick(edit rng, providers + ["a.b.helpdesk.example", "example", "a..cloud.example"])
+    attempts.push(draw_attempt(edit rng, provider, is_signature))
   }
 
   Mechanism { attempts, is_credited: not is_rare(edit rng) }
@@ -63,8 +102,8 @@ fn draw_mail(edit rng: Rng, list: OwnerList, domain: Str) -> Mail {
     source: draw_address(edit rng),
     count: pick(edit rng, [1, 1, 49, 49, 5000]),  // 49 passes and 1 failure meet 2% exactly.
     from,
-    dkim: draw_mechanism(edit rng, from),
-    spf: draw_mechanism(edit rng, from),
+    dkim: draw_mechanism(edit rng, from, is_signature: true),
+    spf: draw_mechanism(edit rng, from, is_signature: false),
     is_marked_forwarded: is_rare(edit rng),
   }
 }
@@ -131,12 +170,24 @@ fn block_json(block: Block) -> Text {
   "\"{address_text(block.first)}/{bits - host_bits}\""
 }
 
-pub fn list_json(list: OwnerList) -> Text {
-  services = list.services().map(name => {
-    ranges = list.blocks.filter(block => block.service == name).map(block_json)
-    "\{\"name\": \"{name}\", \"ranges\": [{ranges.join(", ")}]}"
-  })
+// A list that's empty has to be left out.
+fn field_json(field: Str, items: [Text]) -> Text {
+  if items.is_empty() { "" } else { ", \"{field}\": [{items.join(", ")}]" }
+}
 
+fn service_json(list: OwnerList, service: Str) -> Text {
+  ranges = list.blocks.filter(block => block.service == service).map(block_json)
+  names = list.names.filter(name => name.service == service)
+  fields = field_json("ranges", ranges)
+    + field_json("domains", names.filter(name => not name.is_selector).map(name_json))
+    + field_json("selectors", names.filter(name => name.is_selector).map(name_json))
+  "\{\"name\": \"{service}\"{fields}}"
+}
+
+fn name_json(name: Name) -> Text { "\"{spelt(name.text, is_respelt: name.service == "CRM")}\"" }
+
+pub fn list_json(list: OwnerList) -> Text {
+  services = list.services().map(service => service_json(list, service))
   organization = if list.organization is some(name) { "\"organization\": \"{name}\"," } else { "" }
   """
     \{"domain": "{list.domain}", {organization} "min_days": {list.min_days},
@@ -152,7 +203,8 @@ fn results_xml(name: Str, mechanism: Mechanism, is_respelt: Bool) -> Text {
   mechanism.attempts
     .map(attempt => {
       outcome = if attempt.is_pass { "pass" } else { "fail" }
-      auth_result(name, spelt("{outcome} {attempt.domain}", is_respelt))
+      words = "{outcome} {attempt.domain} {attempt.selector}"
+      auth_result(name, spelt(words.trim(), is_respelt))
     })
     .join("")
 }
