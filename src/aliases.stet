@@ -3,7 +3,7 @@
 import ./alignment { shows_pass_within }
 import ./domains { is_within }
 import ./owner { Alias, Owner }
-import ./report { Evidence, Row }
+import ./report { Check, Evidence, Row }
 
 // The ways in which mail can show an alias. An earlier one outranks a later one.
 type Sign = selector | signature | bounce_address
@@ -23,6 +23,24 @@ pub fn service_by_alias(owner: Owner, row: Row) -> Text? {
 
   (_, _, first) = try shown.min()
   owner.services[first]
+}
+
+// Returns the row as it would be if all its checks had passed.
+pub fn with_passes(row: Row) -> Row {
+  claim are_passes_for(result.dkim.checks, row.dkim.checks)
+  claim are_passes_for(result.spf.checks, row.spf.checks)
+
+  Row { ..row, dkim: all_passing(row.dkim), spf: all_passing(row.spf) }
+}
+
+fn all_passing(evidence: Evidence) -> Evidence {
+  Evidence { ..evidence, checks: evidence.checks.map(check => Check { ..check, is_pass: true }) }
+}
+
+spec fn are_passes_for(passes: [Check], checks: [Check]) -> Bool {
+  passes.size == checks.size and every i, check in checks {
+    passes[i].is_pass and passes[i].domain == check.domain and passes[i].selector == check.selector
+  }
 }
 
 fn best_sign(owner: Owner, row: Row, alias: Alias) -> Sign? {

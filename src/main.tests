@@ -1,7 +1,7 @@
 // These tests run the real main, and the real Go code, on a simulated machine.
 import server/scenarios { CommandResult, run_command, start_command, write_file }
 import ./model { Outcome, Sender, World, outcome_of }
-import ./samples { in_2026, january, owner_list, passing, record, report_xml }
+import ./samples { in_2026, january, owner_list, passing, record, report_xml, signers_list }
 import ./worlds { draw_world, file_xml, list_json }
 
 // Runs a test's commands on a machine that has the sample list and one good report.
@@ -724,6 +724,65 @@ test "an address outranks a selector, then a signature, then SPF, then labels, t
     """)
 }
 
+test "mail that names a service only gets a caution, if it's old or no newer than the service's own"
+    with scenarios {
+  reports = [
+    report_xml(in_2026(12, 30), [record("10.0.1.7", 1, spf: "softfail bounce.helpdesk.example")]),
+    report_xml(4, [
+      passing("192.0.2.10", 400),
+      record("10.0.2.7", 60, "pass example.com crm1", credited: "dkim"),
+      record("10.0.3.7", 40, "fail example.com crm1"),
+    ]),
+    report_xml(5, [
+      record("10.0.4.7", 5, "fail other.example crm1"),
+      record("10.0.5.7", 2, "fail example.com crm1", reason: "mailing_list"),
+    ]),
+  ]
+
+  expect_digest(signers_list, reports, 0, """
+    example.com: 508 messages in 3 reports, 2026-12-30 to 2027-01-05
+
+    ADVICE AS OF 2027-01-06
+      Your policy is p=none; sp=none.
+      Ready to tighten it to p=quarantine; sp=quarantine.
+      Bear in mind:
+      - Helpdesk sent nothing that was reported, so it's untested.
+      - Helpdesk is named, without proof, by 1 failed message.
+      - CRM is named, without proof, by 40 failed messages.
+      - 2 messages failed after likely forwarding.
+      - 46 messages from unknown senders failed. Check that none is yours.
+
+    SENDERS
+      Sender             Messages  Failed     Rate
+      Office                  400       0    0.00%
+      Helpdesk                  0       0        -
+      CRM                      60       0    0.00%
+      Likely forwarding         2       2  100.00%
+      Unknown senders          46      46  100.00%
+      Total                   508      48    9.45%
+
+    LIKELY FORWARDING
+      Network      Messages  Failed     Rate  Last seen   Main finding
+      10.0.5.0/24         2       2  100.00%  2027-01-05  DKIM fails for example.com, SPF has no pass
+
+    UNKNOWN SENDERS
+      Network      Messages  Failed     Rate  Last seen   Main finding
+      10.0.3.0/24        40      40  100.00%  2027-01-04  DKIM fails for example.com, SPF has no pass
+      10.0.4.0/24         5       5  100.00%  2027-01-05  DKIM has no pass, SPF has no pass
+      10.0.1.0/24         1       1  100.00%  2026-12-30  DKIM has no pass, SPF has no pass
+
+    FAILURES BY WEEK
+      Week of     Messages  Your services   Forwarding       Unknown
+      2027-01-04       507              0  2 (100.00%)  45 (100.00%)
+      2026-12-28         1              0            0   1 (100.00%)
+
+    GAPS IN REPORTING
+      No reports at all for 4 days:
+        2026-12-31 to 2027-01-03
+
+    """)
+}
+
 // The rest of this file compares the whole command with the plain model in model.tests.
 
 fn section(output: Str, heading: Str) -> List<Text> {
@@ -765,6 +824,12 @@ fn expect_outcome(actual: CommandResult, expected: Outcome) {
 
   quiet = advice.filter(line => line.contains(" has sent nothing since "))
   expect quiet.map(line => "{line.words().list()[1]}") == expected.quiet_services
+
+  named = advice
+    .filter(line => line.contains(" is named, without proof, by "))
+    .map(line => line.words().list())
+  expect named.map(words => "{words[1]} {words[7].replace(",", "")}")
+    == expected.named.map(((service, messages)) => "{service} {messages}")
 
   level = expected.level else return
   expect advice[0] == "Your policy is {level.tags}."
@@ -814,4 +879,5 @@ test "in that set, each reason to wait is sometimes the only one, and often ther
     outcome => outcome.has_recent_report and outcome.has_known_mail and not outcome.has_recent_mail
   )
   expect outcomes.any(outcome => outcome.obstacles() == 0 and outcome.quiet_services.size > 0)
+  expect outcomes.any(outcome => outcome.obstacles() == 0 and outcome.named.size > 0)
 }

@@ -83,6 +83,7 @@ pub data Outcome {
   has_known_mail: Bool,
   has_recent_mail: Bool,
   quiet_services: List<Text>,  // These have sent mail, but not for 30 days.
+  named: List<(Text, Int)>,    // Each service that failed mail names, with how many messages do.
 }
 
 pub fn Outcome.obstacles(self) -> Int {
@@ -138,7 +139,7 @@ fn service_in(list: OwnerList, dkim: [Attempt], spf: [Attempt]) -> Text? {
 
 fn Mechanism.passed(self) -> List<Attempt> { @attempts.filter(attempt => attempt.is_pass) }
 
-data Judged { sender: Text, day: Int, count: Int, failed: Int }
+data Judged { sender: Text, day: Int, count: Int, failed: Int, named: Text? }
 
 fn judge(list: OwnerList, report: Sent, mail: Mail) -> Judged {
   by_dkim = passes(list, mail.from, mail.dkim, report.is_dkim_strict)
@@ -156,11 +157,14 @@ fn judge(list: OwnerList, report: Sent, mail: Mail) -> Judged {
     service_in(list, mail.dkim.passed(), mail.spf.passed())
   }
 
+  whose: Text = holders.min_by(block => block.size)?.service else signer else unlisted
+  can_name = whose == "Unknown senders" and not by_dkim and not by_spf
   Judged {
-    sender: holders.min_by(block => block.size)?.service else signer else unlisted,
+    sender: whose,
     day: report.day,
     count: mail.count,
     failed: if by_dkim or by_spf { 0 } else { mail.count },
+    named: if can_name { service_in(list, mail.dkim.attempts, mail.spf.attempts) } else { none },
   }
 }
 
@@ -249,5 +253,8 @@ pub fn outcome_of(world: World) -> Outcome {
       sent = mail.filter(row => row.sender == name)
       sent.size > 0 and sent.all(row => row.day <= today - 30)
     }),
+    named: list.services()
+      .map(name => (name, mail.filter(row => row.named == name).sum(row => row.count)))
+      .filter(((_, messages)) => messages > 0),
   }
 }

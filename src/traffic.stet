@@ -2,7 +2,7 @@
 // senders.
 import addr { Addr }
 import time { DayNumber }
-import ./aliases { is_shown, service_by_alias }
+import ./aliases { is_shown, service_by_alias, with_passes }
 import ./alignment { Findings, examine }
 import ./ledger { Entry, Ledger }
 import ./owner { Owner }
@@ -18,6 +18,7 @@ pub data Batch {
   findings: Findings,
   group: Group,
   strict_from: Text?,  // The From domain, if DKIM or SPF has to be for exactly that.
+  named: Text?,  // The service that an unknown sender's failed mail names, which anyone can forge.
 }
 
 pub fn Batch.failed(self) -> Count {
@@ -49,6 +50,16 @@ pub fn Batch.of(owner: Owner, day: DayNumber, row: Row) -> Batch {
   // No mail is put in a group that the digest doesn't list, and the advice doesn't look at.
   claim if result.group is :service(name) { owner.services.has(name) }
 
+  // An unknown sender's failed mail names the service that would have had it if its checks passed.
+  claim result.named
+    == if result.group is :unknown and not result.findings.is_pass() {
+      service_by_alias(owner, with_passes(row))
+    } else {
+      none
+    }
+
+  claim if result.named is some(name) { owner.services.has(name) }
+
   findings = examine(owner, row)
   group: Group = if owner.service_at(row.source) is some(name) {
     :service(name)
@@ -63,7 +74,9 @@ pub fn Batch.of(owner: Owner, day: DayNumber, row: Row) -> Batch {
   }
 
   strict_from: Text? = if row.dkim.is_strict or row.spf.is_strict { row.header_from } else { none }
-  Batch { day, source: row.source, count: row.count, findings, group, strict_from }
+  is_unproven = group is :unknown and not findings.is_pass()
+  named = if is_unproven { service_by_alias(owner, with_passes(row)) } else { none }
+  Batch { day, source: row.source, count: row.count, findings, group, strict_from, named }
 }
 
 // Forwarding keeps a signature and loses SPF. A broken signature isn't evidence, since anyone can
@@ -89,7 +102,12 @@ pub fn batches_of(owner: Owner, entry: Entry) -> List<Batch> {
   entry.report.rows.map(row => Batch.of(owner, entry.report.days.last, row))
 }
 
-pub type Traffic { pub readonly batches: List<Batch>, pub readonly groups: Map<Group, List<Batch>> }
+pub type Traffic {
+  pub readonly batches: List<Batch>,
+  pub readonly groups: Map<Group, List<Batch>>,
+  naming: List<Batch>,  // These are kept apart, so that they're quick to search for each service.
+}
+  claim @naming == @batches.filter(batch => batch.named is not none)
   claim every batch in @batches { @groups.has(batch.group) }
   claim every group, members in @groups {
     members == @batches.filter(batch => batch.group == group)
@@ -112,7 +130,8 @@ pub fn Traffic.of(owner: Owner, ledger: Ledger) -> Traffic {
 
   groups = batches.group_by(batch => batch.group)
   proof sum_by_groups(batches, batch => batch.group, groups, batch => batch.count)
-  Traffic { batches, groups }
+  naming = batches.filter(batch => batch.named is not none)
+  Traffic { batches, groups, naming }
 }
 
 proof fn no_message_is_lost(owner: Owner, entries: [Entry]) {
@@ -126,6 +145,13 @@ pub fn Traffic.mail_of(self, group: Group) -> [Batch] {
   claim result == @batches.filter(batch => batch.group == group)
 
   @groups.get(group) else []
+}
+
+pub fn Traffic.mail_naming(self, service: Str) -> List<Batch> {
+  claim every batch in result { batch.named == service and @batches.has(batch) }
+  claim every batch in @batches { batch.named != service or result.has(batch) }
+
+  @naming.filter(batch => batch.named == service)
 }
 
 pub data Tally { messages: Count, failed: Count }

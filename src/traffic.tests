@@ -1,8 +1,10 @@
 import ./samples { owner_list, passing, read_report, record, report_xml, signers_list }
 
-fn group_of(row: Str, list: Str = owner_list) -> Group {
-  Batch.of(Owner.read(list), 0, read_report(report_xml(5, [row])).rows[0]).group
+fn batch_of(row: Str, list: Str) -> Batch {
+  Batch.of(Owner.read(list), 0, read_report(report_xml(5, [row])).rows[0])
 }
+
+fn group_of(row: Str, list: Str = owner_list) -> Group { batch_of(row, list).group }
 
 test "a listed address is its service's, however forwarded its mail looks" {
   expect group_of(record("192.0.2.1", 1, reason: "forwarded")) == :service("Office")
@@ -29,4 +31,24 @@ test "a listed name claims mail, unless its address is listed or the receiver sa
   expect group_of(record("192.0.2.1", 1, signature), signers_list) == :service("Office")
   expect group_of(record("203.0.113.1", 1, signature, reason: "forwarded"), signers_list)
     == :forwarding
+}
+
+test "only an unknown sender's failed mail names a service, and it names just the best" {
+  broken = "fail helpdesk.example, fail example.com crm1"
+  (row, group, named) = each(
+    (record("203.0.113.1", 1, broken), Group.unknown, "CRM"),
+    (record("203.0.113.1", 1, spf: "temperror helpdesk.example"), Group.unknown, "Helpdesk"),
+    (record("203.0.113.1", 1, "fail other.example crm1"), Group.unknown, "nobody"),
+    (record("203.0.113.1", 1, broken, "pass example.com", "spf"), Group.unknown, "nobody"),
+    (record("203.0.113.1", 1, broken, reason: "forwarded"), Group.forwarding, "nobody"),
+    (
+      record("203.0.113.1", 1, broken, "pass helpdesk.example"),
+      Group.service("Helpdesk"),
+      "nobody",
+    ),
+    (record("192.0.2.1", 1, broken), Group.service("Office"), "nobody"),
+  )
+
+  batch = batch_of(row, signers_list)
+  expect batch.group == group and (batch.named else "nobody") == named
 }

@@ -63,6 +63,13 @@ fn write_cautions(edit page: Page, owner: Owner, traffic: Traffic, today: Date) 
     }
   }
 
+  for service in owner.services {
+    failed = Tally.of(traffic.mail_naming(service)).failed
+    if failed == 0 { continue }
+    messages = counted(failed, "failed message", "failed messages")
+    cautions.push("{service} is named, without proof, by {messages}.")
+  }
+
   forwarded = Tally.of(traffic.mail_of(:forwarding)).failed
   if forwarded > 0 {
     cautions.push("{counted(forwarded, "message", "messages")} failed after likely forwarding.")
