@@ -10,6 +10,7 @@ pub const week = 7
 
 pub type Obstacle =
   | failing(service: Text)
+  | unverified(service: Text)
   | uncounted_files(count: Int)
   | too_few_days(count: Int)
   | no_recent_report
@@ -45,6 +46,15 @@ pub fn advise(owner: Owner, intake: Intake, traffic: Traffic) -> Advice {
     }
   }
 
+  // Nor is it given while recent mail names a service, and is newer than all of that service's own.
+  claim if result is not :wait(_) {
+    every batch in traffic.batches {
+      if batch.named is some(name) and intake.period.until.day_number() - batch.day < 7 {
+        any own in traffic.batches { own.group == :service(name) and own.day >= batch.day }
+      }
+    }
+  }
+
   // No report stands in for more than a week of the days that the owner asks for.
   claim if result is not :wait(_) { owner.min_days <= 7 * intake.ledger.entries.size }
 
@@ -76,6 +86,8 @@ pub fn advise(owner: Owner, intake: Intake, traffic: Traffic) -> Advice {
   }
 
   var obstacles = failing_services(owner, traffic).map(name => Obstacle.failing(name))
+  unverified = unverified_services(owner, traffic, intake.period.until.day_number())
+  obstacles.append(unverified.map(name => Obstacle.unverified(name)))
   obstacles.append(evidence_obstacles(owner, intake, traffic))
   if not obstacles.is_empty() { return :wait(obstacles) }
 
@@ -89,11 +101,21 @@ spec fn is_newest_own(intake: Intake, report: Report) -> Bool {
   }
 }
 
-// No file is in doubt, and each service is healthy in the reports that count.
+// No file is in doubt, and each service is healthy and verified in the reports that count.
 pub spec fn is_safe(owner: Owner, intake: Intake) -> Bool {
   mail = counted_mail(owner, intake.ledger)
   not intake.has_problem() and every name in owner.services {
     is_healthy(mail.filter(batch => batch.group == :service(name)), owner.allowance)
+      and is_verified(mail, name, intake.period.until.day_number())
+  }
+}
+
+// No mail from the last seven days both names the service and is newer than all of its own.
+spec fn is_verified(mail: [Batch], service: Text, today: Int) -> Bool {
+  every batch in mail {
+    batch.named != service
+      or today - batch.day >= 7
+      or any own in mail { own.group == :service(service) and own.day >= batch.day }
   }
 }
 
@@ -145,6 +167,23 @@ pub fn latest_week(mail: [Batch]) -> List<Batch> {
 
   latest = mail.max_by(batch => batch.day) else return []
   mail.filter(batch => latest.day - batch.day < week)
+}
+
+fn unverified_services(owner: Owner, traffic: Traffic, today: DayNumber) -> List<Text> {
+  claim every name in result { owner.services.has(name) }
+  claim every name in owner.services {
+    result.has(name) != is_verified(traffic.batches, name, today)
+  }
+
+  owner.services.filter(name => is_unverified(traffic, name, today))
+}
+
+// If a service's key breaks, its mail turns unknown, and the mail that's left looks healthy.
+fn is_unverified(traffic: Traffic, service: Text, today: DayNumber) -> Bool {
+  claim result == not is_verified(traffic.batches, service, today)
+
+  newest = traffic.mail_naming(service).map(batch => batch.day).max() else return false
+  today - newest < week and traffic.mail_of(:service(service)).all(own => own.day < newest)
 }
 
 // Returns the reasons why the reports can't show that tightening is safe.

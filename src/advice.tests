@@ -1,9 +1,9 @@
 import time { Date }
-import ./samples { january, owner_list, passing, read_report, record, report_xml }
+import ./samples { january, owner_list, passing, read_report, record, report_xml, signers_list }
 
 // The sample list allows 2% to fail, and asks for reports on two days.
-fn advice_on(reports: [Text], today: Int = 30) -> Advice {
-  owner = Owner.read(owner_list)
+fn advice_on(reports: [Text], today: Int = 30, list: Str = owner_list) -> Advice {
+  owner = Owner.read(list)
   period = Period { since: none, until: Date.from_day_number(january(today)) }
   var intake = Intake.new(owner.domain, period)
   for xml in reports { intake.add("file", read_report(xml)) }
@@ -85,4 +85,28 @@ test "the step starts from the newest policy of the domain itself" {
   expect advice_on([rejecting, office(28, 10, 0)]) == :already_strictest
   expect advice_on([rejecting, report_xml(30, [], domain: "a.example.com")]) == :already_strictest
   expect advice_on([rejecting, report_xml(29, [], id: "2"), office(28, 10, 0)]) == to_quarantine()
+}
+
+fn crm(day: Int, outcome: Str) -> Text {
+  report_xml(day, [record("203.0.113.1", 5, "{outcome} example.com crm1", "", "dkim")], id: outcome)
+}
+
+test "mail that names a service is an obstacle only if it's recent, and later than all its own" {
+  waiting = Advice.wait([:unverified("CRM")])
+  (reports, advice) = each(
+    ([crm(24, "fail"), crm(1, "fail")], waiting),
+    ([crm(23, "fail"), crm(1, "fail")], to_quarantine()),
+    ([crm(29, "fail"), crm(28, "pass")], waiting),
+    ([crm(29, "fail"), crm(29, "pass")], to_quarantine()),
+    ([crm(29, "fail"), crm(30, "pass")], to_quarantine()),
+  )
+
+  expect advice_on([office(30, 10, 0)] + reports, list: signers_list) == advice
+}
+
+test "unverified services come after the failing ones, in the list's order, and before the rest" {
+  helpdesk = report_xml(29, [record("203.0.113.1", 1, "fail helpdesk.example")])
+  reports = [crm(30, "fail"), helpdesk, office(1, 0, 1)]
+  expect advice_on(reports, list: signers_list)
+    == :wait([:failing("Office"), :unverified("Helpdesk"), :unverified("CRM"), :no_recent_mail])
 }

@@ -831,6 +831,9 @@ fn expect_outcome(actual: CommandResult, expected: Outcome) {
   expect named.map(words => "{words[1]} {words[7].replace(",", "")}")
     == expected.named.map(((service, messages)) => "{service} {messages}")
 
+  unverified = advice.filter_map(line => line.strip_prefix("- The newest mail that names "))
+  expect unverified.map(rest => "{rest.cut(' ').0}") == expected.unverified_services
+
   level = expected.level else return
   expect advice[0] == "Your policy is {level.tags}."
   expect advice[1] == match (expected.obstacles(), level.next) {
@@ -870,6 +873,7 @@ test "in that set, each reason to wait is sometimes the only one, and often ther
 
   alone = outcomes.filter(outcome => outcome.obstacles() == 1)
   expect alone.any(outcome => outcome.senders.any(sender => sender.is_misconfigured))
+  expect alone.any(outcome => outcome.unverified_services.size > 0)
   expect alone.any(outcome => outcome.problems > 0)
   expect alone.any(outcome => not outcome.has_enough_days)
   expect alone.any(outcome => not outcome.has_recent_report)

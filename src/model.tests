@@ -84,6 +84,7 @@ pub data Outcome {
   has_recent_mail: Bool,
   quiet_services: List<Text>,  // These have sent mail, but not for 30 days.
   named: List<(Text, Int)>,    // Each service that failed mail names, with how many messages do.
+  unverified_services: List<Text>,
 }
 
 pub fn Outcome.obstacles(self) -> Int {
@@ -95,7 +96,9 @@ pub fn Outcome.obstacles(self) -> Int {
     @has_known_mail,
     @has_recent_mail or not @has_recent_report or not @has_known_mail,
   ]
-  @senders.count(sender => sender.is_misconfigured) + needs.count(is_met => not is_met)
+  @senders.count(sender => sender.is_misconfigured)
+    + @unverified_services.size
+    + needs.count(is_met => not is_met)
 }
 
 pub fn OwnerList.services(self) -> List<Text> {
@@ -256,5 +259,10 @@ pub fn outcome_of(world: World) -> Outcome {
     named: list.services()
       .map(name => (name, mail.filter(row => row.named == name).sum(row => row.count)))
       .filter(((_, messages)) => messages > 0),
+    unverified_services: list.services().filter(name => {
+      own = mail.filter(row => row.sender == name)
+      recent = mail.filter(row => row.named == name and row.day >= today - 6)
+      recent.any(row => own.all(other => other.day < row.day))
+    }),
   }
 }

@@ -40,6 +40,8 @@ fn describe(obstacle: Obstacle, owner: Owner, traffic: Traffic) -> Text {
       lately = failure_rate(Tally.of(latest_week(mail)))
       "{service} fails {overall} overall and {lately} in its latest week. You allow {owner.allowance}%."
     }
+    :unverified(service) =>
+      "The newest mail that names {service} can't be verified. Check its keys."
     :uncounted_files(count) =>
       "{counted(count, "file", "files")} couldn't be counted, and may hide failures."
     :too_few_days(count) =>

@@ -67,8 +67,8 @@ fn draw_list(edit rng: Rng) -> OwnerList {
   OwnerList {
     domain: pick(edit rng, domains[..2]),
     organization: if rng.below(2) == 0 { "example.com" } else { none },
-    allowed_percent: pick(edit rng, [0, 2, 2, 50, 100]),
-    min_days: pick(edit rng, [1, 1, 1, 2, 2, 3, 8]),
+    allowed_percent: pick(edit rng, [0, 2, 2, 50, 50, 100, 100]),
+    min_days: pick(edit rng, [1, 1, 1, 1, 2, 2, 3, 8]),
     blocks,
     names: draw_names(edit rng),
   }
@@ -96,9 +96,20 @@ fn draw_mechanism(edit rng: Rng, from: Str, is_signature: Bool) -> Mechanism {
   Mechanism { attempts, is_credited: not is_rare(edit rng) }
 }
 
+// Returns a signature that failed, for a name that's listed.
+fn broken_signature(list: OwnerList, name: Name) -> Mechanism {
+  attempt = Attempt {
+    domain: if name.is_selector { list.domain } else { name.text },
+    selector: if name.is_selector { name.text } else { "" },
+    is_pass: false,
+  }
+
+  Mechanism { attempts: [attempt], is_credited: false }
+}
+
 fn draw_mail(edit rng: Rng, list: OwnerList, domain: Str) -> Mail {
   from: Text = if is_rare(edit rng) { draw_domain(edit rng, list.domain) } else { domain }
-  Mail {
+  var mail = Mail {
     source: draw_address(edit rng),
     count: pick(edit rng, [1, 1, 49, 49, 5000]),  // 49 passes and 1 failure meet 2% exactly.
     from,
@@ -106,6 +117,13 @@ fn draw_mail(edit rng: Rng, list: OwnerList, domain: Str) -> Mail {
     spf: draw_mechanism(edit rng, from, is_signature: false),
     is_marked_forwarded: is_rare(edit rng),
   }
+
+  if list.names.size > 0 and rng.below(10) == 0 {
+    mail.dkim = broken_signature(list, pick(edit rng, list.names))
+    mail.spf.is_credited = false
+  }
+
+  mail
 }
 
 fn draw_report(edit rng: Rng, list: OwnerList, usual_domain: Str) -> Sent {
@@ -114,7 +132,7 @@ fn draw_report(edit rng: Rng, list: OwnerList, usual_domain: Str) -> Sent {
     reporter: pick(edit rng, ["big.example", "small.example"]),
     id: rng.below(12),
     domain,
-    day: pick(edit rng, [-19, -19, -18, 3, 4, 5, 5, 5, 5, 10, 11, 11, 11, 12]),
+    day: pick(edit rng, [-19, -19, -18, 3, 4, 5, 5, 5, 5, 10, 10, 11, 11, 11, 11, 12]),
     length: if rng.below(4) == 0 { pick(edit rng, [2, 6, 7, 7, 8, 20_000]) } else { 1 },
     level: pick(edit rng, Level.all),
     is_dkim_strict: rng.below(3) == 0,
