@@ -25,6 +25,24 @@ pub fn service_by_alias(owner: Owner, row: Row) -> Text? {
   owner.services[first]
 }
 
+// Returns what the owner could list for a service, to claim the row's mail for it.
+pub fn alias_to_list(owner: Owner, row: Row) -> Alias? {
+  claim if result is some(alias) { owner.can_list(alias) and is_shown(owner, row, alias) }
+
+  signatures = row.dkim.checks.filter(check => check.is_pass)
+  own = signatures.filter(check => is_within(check.domain, owner.organization))
+  lookups = row.spf.checks.filter(check => check.is_pass)
+  first_listable(owner, own.map(check => Alias.selector(check.selector)))
+    else first_listable(owner, signatures.map(check => Alias.domain(check.domain)))
+    else first_listable(owner, lookups.map(check => Alias.domain(check.domain)))
+}
+
+fn first_listable(owner: Owner, aliases: [Alias]) -> Alias? {
+  claim if result is some(alias) { owner.can_list(alias) and aliases.has(alias) }
+
+  aliases.filter(alias => owner.can_list(alias)).min_by(alias => alias.title())
+}
+
 // Returns the row as it would be if all its checks had passed.
 pub fn with_passes(row: Row) -> Row {
   claim are_passes_for(result.dkim.checks, row.dkim.checks)

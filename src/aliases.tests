@@ -31,3 +31,20 @@ test "a selector counts throughout the registered domain, which is the domain un
   expect (service_by_alias(owner, row_with("pass mail.example.com crm1", "")) else "nobody")
     == service
 }
+
+fn offer(dkim: Str, spf: Str) -> Text {
+  owner =
+    Owner.read(`{"domain": "shop.example.com", "organization": "example.com", "services": []}`)
+  alias_to_list(owner, row_with(dkim, spf))?.title() else "nothing"
+}
+
+test offer {
+  "pass a.test, pass example.com Z, pass mail.example.com Y", "" => "selector y"
+  "pass Z.test. s1, pass b.test, fail a.test", "pass a.test"     => "domain b.test"
+  "fail example.com s1", "pass z.test, pass b.test, fail a.test" => "domain b.test"
+  "pass example.com, pass shop.example.com", "pass z.test"       => "domain z.test"
+  "pass eu.shop.example.com", ""                                 => "domain eu.shop.example.com"
+  "pass mail.example.com", ""                                    => "domain mail.example.com"
+  "pass a, pass a..test, pass *.test, pass z.test", ""           => "domain z.test"
+  "pass bücher.test, pass a.test..", "pass com"                  => "nothing"
+}

@@ -21,6 +21,7 @@ pub fn write(
   verdict.write(edit page, owner, intake, traffic, advice)
   write_groups(edit page, owner, traffic, advice)
   fixes.write_services(edit page, owner, traffic, advice)
+  fixes.write_listable(edit page, traffic)
   fixes.write_networks(edit page, title_of(:forwarding), traffic, :forwarding)
   fixes.write_networks(edit page, title_of(:unknown), traffic, :unknown)
   trends.write(edit page, owner, traffic)

@@ -58,6 +58,28 @@ fn write_causes(edit page: Page, owner: Owner, failures: [Batch]) {
   page.note_unlisted(causes.size, "    ")
 }
 
+// Lists the domains and selectors that would claim mail for a service, with the most failures
+// first.
+pub fn write_listable(edit page: Page, traffic: Traffic) {
+  groups = traffic.batches.filter(batch => batch.listable is not none).group_by(title_to_list)
+  if groups.is_empty() { return }
+
+  var senders = groups.map((title, mail) => (title, Tally.of(mail), last_seen(mail)))
+  senders.sort_by(((title, tally, _)) => (-tally.failed, -tally.messages, title[..]))
+  var rows: List<List<Text>> = [["Sender", "Messages", "Failed", "Rate", "Last seen"]]
+  for (title, tally, last) in senders.first_items(page.list_limit) {
+    rows.push(tally_cells(title, tally) + ["{last}"])
+  }
+
+  page.heading("Senders you could list")
+  page.columns(rows, [:left, :right, :right, :right])
+  page.note_unlisted(senders.size, "  ")
+}
+
+fn title_to_list(batch: Batch) -> Text {
+  batch.listable?.title() else panic("only mail that can be listed is grouped")
+}
+
 // Lists a group that isn't a known service, by network, with the most failures first.
 pub fn write_networks(edit page: Page, title: Str, traffic: Traffic, group: Group) {
   networks = largest_first(traffic.mail_of(group).group_by(network_of))

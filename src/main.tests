@@ -675,6 +675,134 @@ test "a list is refused if it gives a service a parent domain, or two services o
   })
 }
 
+fn scattered_reports() -> List<Text> {
+  [
+    report_xml(4, [
+      passing("192.0.2.10", 400),
+      record("10.0.1.7", 20, "pass helpdesk.example h1", "pass bounce.helpdesk.example"),
+      record("10.0.2.7", 9, "pass nothelpdesk.example"),
+    ]),
+    report_xml(5, [
+      record("10.0.3.7", 30, "pass relay.example, pass HelpDesk.example.", "", "dkim"),
+      record(
+        "10.0.4.7",
+        60,
+        "pass crm.example x, pass example.com CRM1",
+        "pass crm.example",
+        "dkim",
+      ),
+      record("10.0.5.7", 9, "fail helpdesk.example", "pass bounce.helpdesk.example"),
+      record("10.0.6.7", 4, "pass helpdesk.example", reason: "forwarded"),
+      passing("10.0.7.7", 3),
+    ]),
+  ]
+}
+
+test "mail that's scattered over networks is offered under what it signs as" with scenarios {
+  expect_digest(office_list(1), scattered_reports(), 0, """
+    example.com: 535 messages in 2 reports, 2027-01-04 to 2027-01-05
+
+    ADVICE AS OF 2027-01-06
+      Your policy is p=none; sp=none.
+      Ready to tighten it to p=quarantine; sp=quarantine.
+      Bear in mind:
+      - 4 messages failed after likely forwarding.
+      - 68 messages from unknown senders failed. Check that none is yours.
+
+    SENDERS
+      Sender             Messages  Failed    Rate
+      Office                  400       0   0.00%
+      Likely forwarding        64       4   6.25%
+      Unknown senders          71      68  95.78%
+      Total                   535      72  13.46%
+
+    SENDERS YOU COULD LIST
+      Sender                          Messages  Failed     Rate  Last seen
+      domain helpdesk.example               50      50  100.00%  2027-01-05
+      domain bounce.helpdesk.example         9       9  100.00%  2027-01-05
+      domain nothelpdesk.example             9       9  100.00%  2027-01-04
+      selector crm1                         60       0    0.00%  2027-01-05
+
+    LIKELY FORWARDING
+      Network      Messages  Failed     Rate  Last seen   Main finding
+      10.0.6.0/24         4       4  100.00%  2027-01-05  DKIM passes only for helpdesk.example, SPF has no pass
+      10.0.4.0/24        60       0    0.00%  2027-01-05  DKIM passes, SPF passes only for crm.example
+
+    UNKNOWN SENDERS
+      Network      Messages  Failed     Rate  Last seen   Main finding
+      10.0.3.0/24        30      30  100.00%  2027-01-05  DKIM passes only for relay.example, SPF has no pass
+      10.0.1.0/24        20      20  100.00%  2027-01-04  DKIM passes only for helpdesk.example, SPF passes only for bounce.helpdesk.example
+      10.0.2.0/24         9       9  100.00%  2027-01-04  DKIM passes only for nothelpdesk.example, SPF has no pass
+      10.0.5.0/24         9       9  100.00%  2027-01-05  DKIM has no pass, SPF passes only for bounce.helpdesk.example
+      10.0.7.0/24         3       0    0.00%  2027-01-05  DKIM passes, SPF passes
+
+    FAILURES BY WEEK
+      Week of     Messages  Your services  Forwarding      Unknown
+      2027-01-04       535              0   4 (6.25%)  68 (95.78%)
+
+    GAPS IN REPORTING
+      None
+
+    """)
+}
+
+test "once that's listed, the mail is a service's, and its failures hold the advice back"
+    with scenarios {
+  expect_digest(signers_list, scattered_reports(), 1, """
+    example.com: 535 messages in 2 reports, 2027-01-04 to 2027-01-05
+
+    ADVICE AS OF 2027-01-06
+      Your policy is p=none; sp=none.
+      Don't tighten yet:
+      - Helpdesk fails 100.00% overall and 100.00% in its latest week. You allow 1.00%.
+      Bear in mind:
+      - 4 messages failed after likely forwarding.
+      - 9 messages from unknown senders failed. Check that none is yours.
+
+    SENDERS
+      Sender             Messages  Failed     Rate
+      Office                  400       0    0.00%
+      Helpdesk                 59      59  100.00%  misconfigured
+      CRM                      60       0    0.00%
+      Likely forwarding         4       4  100.00%
+      Unknown senders          12       9   75.00%
+      Total                   535      72   13.46%
+
+    WHAT TO FIX
+      Helpdesk: 59 of 59 messages failed, must be fixed first
+        30 messages from 10.0.3.7, last on 2027-01-05
+          DKIM passes only for relay.example. Have the service sign as example.com.
+          SPF has no pass. Give the service a bounce address in example.com.
+        20 messages from 10.0.1.7, last on 2027-01-04
+          DKIM passes only for helpdesk.example. Have the service sign as example.com.
+          SPF passes only for bounce.helpdesk.example. Give the service a bounce address in example.com.
+        9 messages from 10.0.5.7, last on 2027-01-05
+          DKIM has no pass. Have the service sign as example.com.
+          SPF passes only for bounce.helpdesk.example. Give the service a bounce address in example.com.
+
+    SENDERS YOU COULD LIST
+      Sender                      Messages  Failed     Rate  Last seen
+      domain nothelpdesk.example         9       9  100.00%  2027-01-04
+
+    LIKELY FORWARDING
+      Network      Messages  Failed     Rate  Last seen   Main finding
+      10.0.6.0/24         4       4  100.00%  2027-01-05  DKIM passes only for helpdesk.example, SPF has no pass
+
+    UNKNOWN SENDERS
+      Network      Messages  Failed     Rate  Last seen   Main finding
+      10.0.2.0/24         9       9  100.00%  2027-01-04  DKIM passes only for nothelpdesk.example, SPF has no pass
+      10.0.7.0/24         3       0    0.00%  2027-01-05  DKIM passes, SPF passes
+
+    FAILURES BY WEEK
+      Week of     Messages  Your services   Forwarding     Unknown
+      2027-01-04       535    59 (11.37%)  4 (100.00%)  9 (75.00%)
+
+    GAPS IN REPORTING
+      None
+
+    """)
+}
+
 test "an address outranks a selector, then a signature, then SPF, then labels, then the order"
     with scenarios {
   others = `
@@ -779,6 +907,61 @@ test "mail that names a service only gets a caution, if it's old or no newer tha
     GAPS IN REPORTING
       No reports at all for 4 days:
         2026-12-31 to 2027-01-03
+
+    """)
+}
+
+test "if the newest mail that names a service is recent and fails, the advice is to wait"
+    with scenarios {
+  reports = [
+    report_xml(in_2026(12, 31), [record("10.0.1.7", 1, spf: "softfail bounce.helpdesk.example")]),
+    report_xml(4, [
+      passing("192.0.2.10", 400),
+      record("10.0.2.7", 60, "pass example.com crm1", credited: "dkim"),
+    ]),
+    report_xml(5, [record("10.0.3.7", 40, "fail example.com crm1", "pass crm.example")]),
+  ]
+
+  expect_digest(signers_list, reports, 1, """
+    example.com: 501 messages in 3 reports, 2026-12-31 to 2027-01-05
+
+    ADVICE AS OF 2027-01-06
+      Your policy is p=none; sp=none.
+      Don't tighten yet:
+      - The newest mail that names Helpdesk can't be verified. Check its keys.
+      - The newest mail that names CRM can't be verified. Check its keys.
+      Bear in mind:
+      - Helpdesk sent nothing that was reported, so it's untested.
+      - Helpdesk is named, without proof, by 1 failed message.
+      - CRM is named, without proof, by 40 failed messages.
+      - 41 messages from unknown senders failed. Check that none is yours.
+
+    SENDERS
+      Sender             Messages  Failed     Rate
+      Office                  400       0    0.00%
+      Helpdesk                  0       0        -
+      CRM                      60       0    0.00%
+      Likely forwarding         0       0        -
+      Unknown senders          41      41  100.00%
+      Total                   501      41    8.19%
+
+    SENDERS YOU COULD LIST
+      Sender              Messages  Failed     Rate  Last seen
+      domain crm.example        40      40  100.00%  2027-01-05
+
+    UNKNOWN SENDERS
+      Network      Messages  Failed     Rate  Last seen   Main finding
+      10.0.3.0/24        40      40  100.00%  2027-01-05  DKIM fails for example.com, SPF passes only for crm.example
+      10.0.1.0/24         1       1  100.00%  2026-12-31  DKIM has no pass, SPF has no pass
+
+    FAILURES BY WEEK
+      Week of     Messages  Your services  Forwarding       Unknown
+      2027-01-04       500              0           0  40 (100.00%)
+      2026-12-28         1              0           0   1 (100.00%)
+
+    GAPS IN REPORTING
+      No reports at all for 3 days:
+        2027-01-01 to 2027-01-03
 
     """)
 }

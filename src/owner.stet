@@ -69,10 +69,17 @@ pub type Owner {
 
 pub data InvalidList { message: Text }
 
+fn is_domain_name(name: Str) -> Bool { is_well_formed(domains.normalize(name)) }
+
 // One label is refused, since "com" would make every .com domain the owner's.
-fn is_domain_name(name: Str) -> Bool {
-  normalized = domains.normalize(name)
-  domains.is_name(normalized) and normalized.has('.')
+fn is_well_formed(normalized: Str) -> Bool { domains.is_name(normalized) and normalized.has('.') }
+
+// Returns whether the list can hold the alias, in just that spelling.
+pub fn Owner.can_list(self, alias: Alias) -> Bool {
+  match alias {
+    :selector(selector) => not selector.is_blank()
+    :domain(domain) => is_well_formed(domain) and not alias.covers(@domain)
+  }
 }
 
 pub fn Owner.read(source: [u8]) -> Owner {

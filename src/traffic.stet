@@ -2,10 +2,10 @@
 // senders.
 import addr { Addr }
 import time { DayNumber }
-import ./aliases { is_shown, service_by_alias, with_passes }
+import ./aliases { alias_to_list, is_shown, service_by_alias, with_passes }
 import ./alignment { Findings, examine }
 import ./ledger { Entry, Ledger }
-import ./owner { Owner }
+import ./owner { Alias, Owner }
 import ./report { Count, Row, RowCount }
 
 pub type Group = service(Text) | forwarding | unknown
@@ -19,6 +19,7 @@ pub data Batch {
   group: Group,
   strict_from: Text?,  // The From domain, if DKIM or SPF has to be for exactly that.
   named: Text?,  // The service that an unknown sender's failed mail names, which anyone can forge.
+  listable: Alias?,  // The owner could list this to make it a service's mail.
 }
 
 pub fn Batch.failed(self) -> Count {
@@ -76,7 +77,9 @@ pub fn Batch.of(owner: Owner, day: DayNumber, row: Row) -> Batch {
   strict_from: Text? = if row.dkim.is_strict or row.spf.is_strict { row.header_from } else { none }
   is_unproven = group is :unknown and not findings.is_pass()
   named = if is_unproven { service_by_alias(owner, with_passes(row)) } else { none }
-  Batch { day, source: row.source, count: row.count, findings, group, strict_from, named }
+  is_settled = group is :service(_) or row.is_marked_forwarded
+  listable = if is_settled { none } else { alias_to_list(owner, row) }
+  Batch { day, source: row.source, count: row.count, findings, group, strict_from, named, listable }
 }
 
 // Forwarding keeps a signature and loses SPF. A broken signature isn't evidence, since anyone can
