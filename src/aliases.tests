@@ -38,6 +38,20 @@ fn offer(dkim: Str, spf: Str) -> Text {
   alias_to_list(owner, row_with(dkim, spf))?.title() else "nothing"
 }
 
+test "whatever is offered can be listed, and then claims the mail" {
+  names: List<Text> = ["example.com", "A.example.com.", "a.test", "a.test..", "test", "a;.test"]
+  row = row_with(
+    "pass {names[each(0..names.size)]} {each("", "S1")}",
+    "{each("pass", "fail")} {names[each(0..names.size)]}",
+  )
+
+  list = `{"domain": "example.com", "services": [SERVICE]}`
+  alias = alias_to_list(Owner.read(list.replace("SERVICE", "")), row) else return
+  (kind, some(name)) = alias.title().cut(' ') else panic("a title has two words")
+  service = "\{\"name\": \"New\", \"{kind}s\": [\"{name}\"]}"
+  expect service_by_alias(Owner.read(list.replace("SERVICE", service)), row) == "New"
+}
+
 test offer {
   "pass a.test, pass example.com Z, pass mail.example.com Y", "" => "selector y"
   "pass Z.test. s1, pass b.test, fail a.test", "pass a.test"     => "domain b.test"

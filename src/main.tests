@@ -275,6 +275,17 @@ test "a long list is cut short unless --all is given" with scenarios {
   })
 }
 
+test "ten senders that could be listed are shown, unless --all is given" with scenarios {
+  with_tool(() => {
+    rows = List.filled_by(11, i => record("10.0.0.1", 20 - i, "pass example.com s{i}"))
+    write_file("reports/b.xml", report_xml(6, rows))
+    brief = section(digest_until(6).stdout, "SENDERS YOU COULD LIST")
+    expect brief[10].starts_with("selector s9 ") and brief[11] == "and 1 more, which --all lists"
+    whole = section(digest_until(6, "--all").stdout, "SENDERS YOU COULD LIST")
+    expect whole.size == 12 and whole[11].starts_with("selector s10 ")
+  })
+}
+
 test "a report from the future doesn't count" with scenarios {
   with_tool(() => {
     write_file("reports/b.xml", report_xml(400, [passing("192.0.2.1", 1)]))
@@ -286,6 +297,14 @@ test "a report can't send control characters to the terminal" with scenarios {
   with_tool(() => {
     write_file("reports/b.xml", report_xml(5, [], domain: "a\u{9b}2J\nREADY"))
     expect digest_until(6).stdout.contains("can't be \"a\u{fffd}2J\u{fffd}READY\"")
+  })
+}
+
+test "a selector can't send control characters to the terminal" with scenarios {
+  with_tool(() => {
+    row = record("10.0.0.1", 1, "pass example.com a\u{9b}2j\nready")
+    write_file("reports/b.xml", report_xml(6, [row]))
+    expect digest_until(6).stdout.contains("\n  selector a\u{fffd}2j\u{fffd}ready  ")
   })
 }
 
@@ -989,6 +1008,11 @@ fn expect_outcome(actual: CommandResult, expected: Outcome) {
   expect actual.stdout.lines()[0].contains(" in {expected.reports} report")
   expect section(actual.stdout, "SENDERS")[1..].map(line => printed_sender(line))
     == expected.senders
+
+  offers = section(actual.stdout, "SENDERS YOU COULD LIST")
+  rows = offers.filter(line => line.starts_with("domain ") or line.starts_with("selector "))
+  expect rows.map(line => printed_sender(line)) == expected.offers.first_items(10)
+  expect offers.any(line => line.ends_with("which --all lists")) == (expected.offers.size > 10)
 
   not_counted = section(actual.stdout, "NOT COUNTED")
   expect not_counted.count(line => line.contains(".xml ")) == expected.problems

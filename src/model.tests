@@ -85,6 +85,7 @@ pub data Outcome {
   quiet_services: List<Text>,  // These have sent mail, but not for 30 days.
   named: List<(Text, Int)>,    // Each service that failed mail names, with how many messages do.
   unverified_services: List<Text>,
+  offers: List<Sender>,  // These are the rows of SENDERS YOU COULD LIST.
 }
 
 pub fn Outcome.obstacles(self) -> Int {
@@ -142,7 +143,29 @@ fn service_in(list: OwnerList, dkim: [Attempt], spf: [Attempt]) -> Text? {
 
 fn Mechanism.passed(self) -> List<Attempt> { @attempts.filter(attempt => attempt.is_pass) }
 
-data Judged { sender: Text, day: Int, count: Int, failed: Int, named: Text? }
+fn is_listable(list: OwnerList, domain: Str) -> Bool {
+  labels = domain.split('.').list()
+  labels.size > 1 and not labels.has("") and not is_under(list.domain, domain)
+}
+
+fn offer_for(list: OwnerList, mail: Mail) -> Text? {
+  var offers = List<(Int, Text)>()
+  for attempt in mail.dkim.passed() {
+    if attempt.selector != "" and is_under(attempt.domain, list.organization else list.domain) {
+      offers.push((1, "selector {attempt.selector}"))
+    }
+
+    if is_listable(list, attempt.domain) { offers.push((2, "domain {attempt.domain}")) }
+  }
+
+  for attempt in mail.spf.passed() {
+    if is_listable(list, attempt.domain) { offers.push((3, "domain {attempt.domain}")) }
+  }
+
+  (try offers.min()).1
+}
+
+data Judged { sender: Text, day: Int, count: Int, failed: Int, named: Text?, offer: Text? }
 
 fn judge(list: OwnerList, report: Sent, mail: Mail) -> Judged {
   by_dkim = passes(list, mail.from, mail.dkim, report.is_dkim_strict)
@@ -162,12 +185,14 @@ fn judge(list: OwnerList, report: Sent, mail: Mail) -> Judged {
 
   whose: Text = holders.min_by(block => block.size)?.service else signer else unlisted
   can_name = whose == "Unknown senders" and not by_dkim and not by_spf
+  can_offer = whose == unlisted and not mail.is_marked_forwarded
   Judged {
     sender: whose,
     day: report.day,
     count: mail.count,
     failed: if by_dkim or by_spf { 0 } else { mail.count },
     named: if can_name { service_in(list, mail.dkim.attempts, mail.spf.attempts) } else { none },
+    offer: if can_offer { offer_for(list, mail) } else { none },
   }
 }
 
@@ -209,6 +234,16 @@ fn sender(list: OwnerList, name: Str, all_mail: [Judged]) -> Sender {
     is_misconfigured: list.services().has(name)
       and (is_over(list, mail) or is_over(list, mail.filter(row => row.day >= latest - 6))),
   }
+}
+
+fn offers_in(all_mail: [Judged]) -> List<Sender> {
+  offers = Set.of(all_mail.filter_map(row => row.offer)).keys().sorted().map(name => {
+    mail = all_mail.filter(row => row.offer == name)
+    (messages, failed) = (mail.sum(row => row.count), mail.sum(row => row.failed))
+    Sender { name, messages, failed, is_misconfigured: false }
+  })
+
+  offers.sorted_by(offer => (-offer.failed, -offer.messages))
 }
 
 fn current_level(list: OwnerList, counted: [Sent]) -> Level? {
@@ -264,5 +299,6 @@ pub fn outcome_of(world: World) -> Outcome {
       recent = mail.filter(row => row.named == name and row.day >= today - 6)
       recent.any(row => own.all(other => other.day < row.day))
     }),
+    offers: offers_in(mail),
   }
 }
