@@ -37,7 +37,7 @@ None.
 - A signature's selector may be missing or blank. It counts for conflicts, but the case of its ASCII letters doesn't. A `selector` in an SPF result is an unknown element. A listed selector isn't trimmed, so one with a space around it matches nothing.
 - Mail from an unlisted address is likely forwarding if the receiver says that it was forwarded, came through a mailing list or passed ARC, whatever it's signed as. Other mail that's no service's is likely forwarding if it passes by DKIM alone. Otherwise it's from an unknown sender, even if it passes.
 - An unknown sender's failed mail names one service at most: the one that would have had it if all its checks had passed. The cautions about that follow those on silent and quiet services, and the reasons to wait follow the failing services. Both go in the list's order.
-- SENDERS YOU COULD LIST covers mail that's neither a service's nor marked as forwarded, which the network tables show too. A record counts once at most: under a selector that would claim it, or else the whole domain of a passing signature, or else that of a passing SPF check. Names that the list would refuse as malformed or the owner's are skipped, and of several the first in byte order is taken. The table is sorted by most failures, then most messages, then its first column in byte order.
+- SENDERS YOU COULD LIST covers mail that's neither a service's nor marked as forwarded, which the network tables show too. A record counts once at most: under a selector that would claim it, or else the whole domain of a passing signature, or else that of a passing SPF check. Names that the list would refuse as malformed or the owner's are skipped, and of several the first in byte order is taken. The table is sorted by most failures, then most messages, then its first column in byte order. A selector that takes that column past 1,000 bytes, far more than the DNS allows, is printed cut short with "...", but is counted and matched whole.
 - A service's latest week is the seven days that end with its own newest mail. A rate equal to the allowance is allowed. Printed rates are rounded up.
 - The advice is also to wait if there's no report for the last seven days, none on the domain itself, or no mail from any known service in those seven days, which end with the advice's date. "None of your services sent mail in the last 7 days" comes last, and is left out if there's no recent report, or no mail from any service at all.
 - Silent services, those whose newest mail is 30 or more days before the advice's date, gaps, and failures by forwarders and unknown senders are shown, but hold nothing back.

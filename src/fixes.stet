@@ -68,13 +68,24 @@ pub fn write_listable(edit page: Page, traffic: Traffic) {
   senders.sort_by(((title, tally, _)) => (-tally.failed, -tally.messages, title[..]))
   var rows: List<List<Text>> = [["Sender", "Messages", "Failed", "Rate", "Last seen"]]
   for (title, tally, last) in senders.first_items(page.list_limit) {
-    rows.push(tally_cells(title, tally) + ["{last}"])
+    rows.push(tally_cells(shortened(title), tally) + ["{last}"])
   }
 
   page.heading("Senders you could list")
   page.columns(rows, [:left, :right, :right, :right])
   page.note_unlisted(senders.size, "  ")
 }
+
+// A stranger can send a selector of any length, and every row is padded to the longest. This is far
+// more than the DNS allows, so a real one is never cut.
+const max_title_size = 1000
+
+fn shortened(title: Str) -> Text {
+  if title.size <= max_title_size { title } else { "{title.first_bytes(max_title_size)}..." }
+}
+
+expect shortened("a".repeat(1000)) == "a".repeat(1000)
+expect shortened("a".repeat(1001)) == "a".repeat(1000) + "..."
 
 fn title_to_list(batch: Batch) -> Text {
   batch.listable?.title() else panic("only mail that can be listed is grouped")

@@ -24,6 +24,11 @@ def record(count=1, rest=b""):
     return b"<record><row><source_ip>::1</source_ip><count>%d</count></row>%s</record>" % (count, rest)
 
 
+def signed(domain, selector=b"", result=b"pass"):
+    fields = b"<domain>%s</domain><selector>%s</selector><result>%s</result>" % (domain, selector, result)
+    return record(rest=b"<auth_results><dkim>%s</dkim></auth_results>" % fields)
+
+
 def zipped(documents):
     packed = io.BytesIO()
     with zipfile.ZipFile(packed, "w", zipfile.ZIP_DEFLATED) as archive:
@@ -73,6 +78,10 @@ def files():
     yield "a long record and many conflicts", zipped([report(record(rest=checks))] + conflicts)
     signature = b"<auth_results><dkim><selector>%s</selector></dkim></auth_results>" % (long_name * 30)
     yield "a long selector and many conflicts", zipped([report(record(rest=signature))] + unsigned)
+    yield "a long signer that passes", report(signed(long_name * 30 + b".test"))
+    yield "a long signer that fails", report(signed(long_name * 30 + b".test", result=b"fail"))
+    signers = b"".join(signed(b"%d.test" % number) for number in range(size // 2000))
+    yield "a long selector and many signers", report(signed(b"example.com", long_name) + signers)
     yield "gzip members and padding", repeated(gzip.compress(b"")) + repeated(b" ") * 2
     yield "zip entries and padding", zipped([b""] * 10_000) + repeated(b" ")
     yield "zip entries that overlap", overlapping_zip()
@@ -86,12 +95,13 @@ def limit_time():
 def is_digested(content):
     with open("reports/file", "wb") as file:
         file.write(content)
-    command = [os.environ["PROGRAM"], "list.json", "reports"]
-    return subprocess.run(command, preexec_fn=limit_time, capture_output=True).returncode == 1
+    command = [os.environ["PROGRAM"], "list.json", "reports", "--all"]
+    run = subprocess.run(command, preexec_fn=limit_time, capture_output=True)
+    return run.returncode == 1 and len(run.stdout) < 100 * size
 
 
 os.mkdir("reports")
 with open("list.json", "w") as file:
-    file.write('{"domain": "example.com", "services": []}')
+    file.write('{"domain": "example.com", "services": [{"name": "A", "domains": ["a.example"]}]}')
 failed = [name for name, content in files() if not is_digested(content)]
-assert not failed, f"these ran out of time or crashed: {failed}"
+assert not failed, f"these ran out of time, crashed or printed too much: {failed}"
