@@ -4,7 +4,7 @@
 import gzip, json, os, random, subprocess, sys, time
 
 scale = int(sys.argv[1]) if len(sys.argv) > 1 else 1
-services = [f"Service{n}" for n in range(50)]
+services = [f"Service{n}" for n in range(70)]  # The last 20 are known by what they sign as.
 totals = {name: [0, 0] for name in services + ["Unknown senders", "Total"]}
 rng = random.Random(1)
 new_year = 1767225600  # 2026-01-01
@@ -12,15 +12,15 @@ new_year = 1767225600  # 2026-01-01
 
 def record():
     number, count, passes = rng.randrange(100), rng.randrange(1, 1000), rng.random() < 0.9
-    for name in (services[number] if number < 50 else "Unknown senders", "Total"):
+    for name in (services[number] if number < 70 else "Unknown senders", "Total"):
         totals[name][0] += count
         totals[name][1] += 0 if passes else count
-    domain = "example.com" if passes else f"other{rng.randrange(1000)}.example"
+    domain = "example.com" if passes else f"host{rng.randrange(1000)}.provider{number}.example"
     check = f"<domain>{domain}</domain><result>pass</result>"
     return f"""<record><row><source_ip>10.{number}.{rng.randrange(256)}.{rng.randrange(256)}</source_ip>
       <count>{count}</count><policy_evaluated><dkim>pass</dkim><spf>pass</spf></policy_evaluated></row>
       <identifiers><header_from>example.com</header_from></identifiers>
-      <auth_results><dkim>{check}</dkim><spf>{check}</spf></auth_results></record>"""
+      <auth_results><dkim>{check}<selector>s{number}</selector></dkim><spf>{check}</spf></auth_results></record>"""
 
 
 def write_report(reporter, day, size):
@@ -37,7 +37,9 @@ def write_report(reporter, day, size):
 
 os.mkdir("reports")
 with open("list.json", "w") as file:
-    listed = [{"name": name, "ranges": [f"10.{n}.0.0/16"]} for n, name in enumerate(services)]
+    listed = [{"name": name, "ranges": [f"10.{n}.0.0/16"]} for n, name in enumerate(services[:50])]
+    for n in range(50, 70):
+        listed.append({"name": services[n], "domains": [f"provider{n}.example"], "selectors": [f"s{n}"]})
     json.dump({"domain": "example.com", "services": listed}, file)
 for day in range(365):
     for reporter in range(10):
@@ -58,3 +60,8 @@ table = run.stdout.split("\nSENDERS\n")[1].split("\n\n")[0]
 for name, (messages, failed) in totals.items():
     cells = table.split(f"\n  {name} ")[1].split()
     assert cells[:2] == [f"{messages:,}", f"{failed:,}"], (name, cells[:2])
+
+# Every unknown sender here shows a name that could be listed.
+table = run.stdout.split("\nSENDERS YOU COULD LIST\n")[1].split("\n\n")[0]
+rows = [line.replace(",", "").split() for line in table.splitlines()[1:]]
+assert [sum(int(row[at]) for row in rows) for at in (2, 3)] == totals["Unknown senders"]
