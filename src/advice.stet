@@ -4,7 +4,7 @@ import ./intake { Intake, Period }
 import ./owner { Allowance, Owner }
 import ./policy { Policy }
 import ./report { Report }
-import ./traffic { Batch, Tally, Traffic, counted_mail }
+import ./traffic { Batch, Tally, Traffic, counted_mail, names_only_services }
 
 pub const week = 7
 
@@ -26,6 +26,7 @@ pub fn Advice.blames(self, service: Str) -> Bool {
 
 pub fn advise(owner: Owner, intake: Intake, traffic: Traffic) -> Advice {
   proved require traffic.batches == counted_mail(owner, intake.ledger)
+  proved require names_only_services(owner, traffic.batches)
   claim (result is not :wait(_)) == (is_safe(owner, intake) and has_evidence(owner, intake))
 
   // Tightening is never recommended while a known service exceeds the allowed failure rate.

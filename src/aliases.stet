@@ -15,14 +15,29 @@ pub fn service_by_alias(owner: Owner, row: Row) -> Text? {
     any alias, holder in owner.aliases { holder == name and is_best(owner, row, alias, name) }
   }
 
-  shown = owner.aliases.filter_map((alias, name) => {
-    sign = try best_sign(owner, row, alias)
-    position = owner.services.find(name) else panic("an alias is a listed service's")
-    some((Int(sign), -depth(alias), position))
-  })
+  best = try owner.aliases.filter_map((alias, name) => standing(owner, row, alias, name)).min()
+  prove every alias, name in owner.aliases {
+    if is_shown(owner, row, alias) { best <= place(owner, row, alias, name) }
+  }
 
-  (_, _, first) = try shown.min()
-  owner.services[first]
+  prove any alias, name in owner.aliases {
+    is_shown(owner, row, alias)
+      and best == place(owner, row, alias, name)
+      and owner.services[best.2] == name
+  }
+
+  owner.services[best.2]
+}
+
+// Returns how well the row shows a service's alias, where less is better. The last part is the
+// service's position in the list.
+fn standing(owner: Owner, row: Row, alias: Alias, name: Text) -> (Int, Int, Int)? {
+  claim (result is not none) == is_shown(owner, row, alias)
+  claim if result is some(found) { found == place(owner, row, alias, name) }
+
+  sign = try best_sign(owner, row, alias)
+  position = owner.services.find(name) else panic("an alias is a listed service's")
+  (Int(sign), -depth(alias), position)
 }
 
 // Returns what the owner could list for a service, to claim the row's mail for it.
@@ -105,16 +120,16 @@ spec fn rank(row: Row, alias: Alias) -> Int {
   if shows_pass_within(row.dkim, domain) { 1 } else { 2 }
 }
 
-spec fn labels(alias: Alias) -> Int {
-  if alias is :domain(domain) { 1 + domain.bytes.count(byte => byte == '.') } else { 1 }
+// A better rank comes first, then more labels, and then the service that's listed earlier.
+spec fn place(owner: Owner, row: Row, alias: Alias, name: Text) -> (Int, Int, Int) {
+  dots = if alias is :domain(domain) { domain.bytes.count(byte => byte == '.') } else { 0 }
+  (rank(row, alias), -dots, owner.services.find(name) else owner.services.size)
 }
 
-// The row shows the alias, and none that it shows has a better rank, or that rank and more labels,
-// or ties with it for a service that's listed earlier.
 spec fn is_best(owner: Owner, row: Row, alias: Alias, name: Text) -> Bool {
   is_shown(owner, row, alias) and every other, rival in owner.aliases {
-    not is_shown(owner, row, other)
-      or (rank(row, alias), -labels(alias), owner.services.find(name) else 0)
-        <= (rank(row, other), -labels(other), owner.services.find(rival) else 0)
+    if is_shown(owner, row, other) {
+      place(owner, row, alias, name) <= place(owner, row, other, rival)
+    }
   }
 }

@@ -91,13 +91,17 @@ fn looks_forwarded(findings: Findings) -> Bool {
 // Listing a service changes whose mail a row is, but never how much there is or whether it passes.
 pub proof fn listing_changes_no_count(before: Owner, after: Owner, day: DayNumber, row: Row) {
   require before.domain == after.domain and before.organization == after.organization
-  claim Batch.of(before, day, row).count == Batch.of(after, day, row).count
-  claim Batch.of(before, day, row).failed() == Batch.of(after, day, row).failed()
+  claim if Batch.of(before, day, row) returns first {
+    if Batch.of(after, day, row) returns second {
+      first.count == second.count and first.failed() == second.failed()
+    }
+  }
 }
 
 pub fn batches_of(owner: Owner, entry: Entry) -> List<Batch> {
   claim result.sum(batch => batch.count) == entry.report.rows.sum(row => row.count)
   claim result.size == entry.report.rows.size
+  claim names_only_services(owner, result)
   claim every i, row in entry.report.rows {
     result[i] == Batch.of(owner, entry.report.days.last, row)
   }
@@ -121,8 +125,15 @@ pub spec fn counted_mail(owner: Owner, ledger: Ledger) -> [Batch] {
   ledger.entries.values().flat_map(entry => batches_of(owner, entry))
 }
 
+pub spec fn names_only_services(owner: Owner, mail: [Batch]) -> Bool {
+  every batch in mail {
+    if batch.named is some(name) { owner.services.has(name) }
+  }
+}
+
 pub fn Traffic.of(owner: Owner, ledger: Ledger) -> Traffic {
   claim result.batches == counted_mail(owner, ledger)
+  claim names_only_services(owner, result.batches)
 
   // The groups' message counts add up to the accepted total.
   claim result.groups.values().sum(members => members.sum(batch => batch.count)) == ledger.total
@@ -138,6 +149,7 @@ pub fn Traffic.of(owner: Owner, ledger: Ledger) -> Traffic {
 }
 
 proof fn no_message_is_lost(owner: Owner, entries: [Entry]) {
+  require every entry in entries { batches_of(owner, entry) returns _ }
   claim entries.flat_map(entry => batches_of(owner, entry)).sum(batch => batch.count)
     == entries.sum(entry => entry.report.rows.sum(row => row.count))
 
