@@ -1,13 +1,13 @@
 # Notes
 
 ## Open questions
-None.
+- Should a `fixed_on` be believed before any mail shows the fix? Read to the letter, the ticket clears a failing service that has no mail from that day on, as when the date is today, in the future or mistyped. The advice would be to tighten, with no caution, though the newest that's known of the service is that it fails. That breaks rule 4, so for now the advice is to wait in just that case.
 
 ## Rules that must always hold
 1. A report counts once, however often it was sent and whatever its file is called.
 2. The groups' message counts add up to the accepted total. No message is lost or counted twice.
 3. A pass for a domain that isn't mine never counts as my pass.
-4. I'm never told to tighten my policy while one of my known services fails more than I allow.
+4. I'm never told to tighten my policy while one of my known services fails more than I allow. Its `fixed_on` sets its earlier failures aside only once it has mail from that day on.
 5. A file that can't be read is never passed over in silence, and I'm not told to tighten until it's dealt with.
 6. I'm never told to go ahead unless one of my services sent mail in the last seven days.
 7. My policy is called as strict as it can be only if `p`, `sp` and `np` all reject everything that fails, and no step loosens any of them.
@@ -15,9 +15,15 @@ None.
 9. Mail from an unlisted address is a service's only on a passing check that matches what I listed for it.
 10. Listing a domain or selector never turns a failure into a pass, or changes the total.
 11. I'm never told to go ahead while mail from the last seven days names a service and is newer than all its own.
+12. One service's `fixed_on` never changes how another service is judged.
+13. `fixed_on` never changes the total, and the lines under SENDERS add up to it.
+14. A list with no `fixed_on` has each service judged on all its mail.
 
 ## Other rules
-- The allowance is 1% unless the owner sets it. A service has to meet it over the whole period, and in its latest week too.
+- The allowance is 1% unless the owner sets it. A service has to meet it over the whole period, and in its latest week too. If it has a `fixed_on`, both rates go by its mail from that day on, as do its line under SENDERS and its part of WHAT TO FIX.
+- A `fixed_on` is any real date written as YYYY-MM-DD, even one in the future. Anything else, `null` included, is refused.
+- Mail from before a service's `fixed_on` is still its own when asking whether any service sent mail, whether one did in the last seven days, and whether mail that names it is newer than all its own.
+- If a service has no mail from its `fixed_on` on, and its earlier mail is over the allowance, overall or in its latest week, the advice is to wait. It isn't marked misconfigured, or listed under WHAT TO FIX. These reasons follow those about mail that can't be verified, in the list's order.
 - There's no list of public suffixes. The owner names the domain, and a pass also needs the receiver's own verdict.
 - A report is a resend if it has the same reporter, id and domain as another, and covers a day in common. A report under a new id is a new report.
 - Every usable report is believed.
