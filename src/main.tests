@@ -985,6 +985,20 @@ test "if the newest mail that names a service is recent and fails, the advice is
     """)
 }
 
+fn newsletter(fixed_on: Str) -> Text {
+  `{"name": "Newsletter", "ranges": ["198.51.100.20"], "fixed_on": "DAY"}`.replace("DAY", fixed_on)
+}
+
+test "a list is refused if a fixed_on isn't a real date" with scenarios {
+  with_tool(() => {
+    write_file("list.json", office_list(1, ", {newsletter("2027-02-30")}"))
+    expect digest_until(6) == CommandResult {
+      exit_code: 2,
+      stderr: "mail-readiness: list.json: \"services[1].fixed_on\": must be a date, such as 2026-01-02\n",
+    }
+  })
+}
+
 // The rest of this file compares the whole command with the plain model in model.tests.
 
 fn section(output: Str, heading: Str) -> List<Text> {

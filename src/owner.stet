@@ -1,6 +1,7 @@
 // The owner's list: their domain, the services that send its mail, and how much may fail.
 import addr { Addr, Net }
 import json { Json }
+import time { Date }
 import ./domains
 import ./ranges { Range, Ranges, unmapped }
 
@@ -31,9 +32,11 @@ data Service {
   ranges: RangeList?,
   domains: DomainList?,
   selectors: SelectorList?,
+  fixed_on: Date??,  // This tells a null, which isn't a date, from a field that's left out.
 }
   where ranges is not none or domains is not none or selectors is not none,
-    "needs ranges, domains or selectors"
+    "needs ranges, domains or selectors",
+    fixed_on is not some(none), "fixed_on can't be null"
 
 fn Service.listed_ranges(self) -> [Range] { @ranges else [] }
 
@@ -62,6 +65,7 @@ pub type Owner {
   pub readonly services: List<Text>,
   pub readonly ranges: Ranges,
   pub readonly aliases: Map<Alias, Text>,  // This gives the service that each is listed for.
+  pub readonly fixed_on: Map<Text, Date>,  // This has only the services that give a date.
 }
   claim every _, name in @aliases { @services.has(name) }
   claim every _, name in @ranges.services { @services.has(name) }
@@ -154,7 +158,17 @@ fn Owner.of(file: ListFile) -> Owner {
     services,
     ranges,
     aliases: read_aliases(file.services, domain),
+    fixed_on: read_fixes(file.services),
   }
+}
+
+fn read_fixes(services: [Service]) -> Map<Text, Date> {
+  var fixes = Map<Text, Date>()
+  for service in services {
+    if service.fixed_on is some(some(date)) { fixes[service.name] = date }
+  }
+
+  fixes
 }
 
 fn read_aliases(services: [Service], own_domain: Str) -> Map<Alias, Text> {

@@ -91,3 +91,31 @@ test "a mistake in a service's domains or selectors is refused, and named" {
   outcome = Owner.read(signers_list.replace(good, bad)).domain catch e { e.message }
   expect outcome.contains(message)
 }
+
+fn with_fix(value: Str) -> Text {
+  owner_list.replace(`"name": "News"`, "\"name\": \"News\", \"fixed_on\": {value}")
+}
+
+test "a fixed_on is kept for its own service, whatever real date it is" {
+  date = each("2027-01-04", "2028-02-29", "0000-01-01", "9999-12-31")
+  expect Owner.read(with_fix("\"{date}\"")).fixed_on.map((name, day) => "{name} {day}")
+    == ["News {date}"]
+}
+
+test "a fixed_on that isn't a real date in that form is refused, and named" {
+  value = each(
+    `"2027-02-29"`,
+    `"2027-13-01"`,
+    `"2027-1-4"`,
+    `"04/01/2027"`,
+    `"20270104"`,
+    `"2027-01-04 "`,
+    `"2027-01-04T00:00:00Z"`,
+    `""`,
+    "20270104",
+    "null",
+  )
+
+  outcome = Owner.read(with_fix(value)).domain catch e { e.message }
+  expect outcome.contains("services[1]") and outcome.contains("fixed_on")
+}
