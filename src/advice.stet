@@ -4,7 +4,7 @@ import ./intake { Intake, Period }
 import ./owner { Allowance, Owner }
 import ./policy { Policy }
 import ./report { Report }
-import ./traffic { Batch, Tally, Traffic, counted_mail, names_only_services }
+import ./traffic { Batch, Tally, Traffic, counted_mail, judged_mail, names_only_services }
 
 pub const week = 7
 
@@ -32,7 +32,7 @@ pub fn advise(owner: Owner, intake: Intake, traffic: Traffic) -> Advice {
   // Tightening is never recommended while a known service exceeds the allowed failure rate.
   claim if result is not :wait(_) {
     every name in owner.services {
-      is_healthy(traffic.batches.filter(batch => batch.group == :service(name)), owner.allowance)
+      is_healthy(judged_mail(owner, traffic.batches, name), owner.allowance)
     }
   }
 
@@ -79,10 +79,8 @@ pub fn advise(owner: Owner, intake: Intake, traffic: Traffic) -> Advice {
   // The services that are blamed are exactly those that exceed it.
   claim if result is :wait(obstacles) {
     every name in owner.services {
-      obstacles.has(:failing(name)) != is_healthy(
-        traffic.batches.filter(batch => batch.group == :service(name)),
-        owner.allowance,
-      )
+      obstacles.has(:failing(name))
+        != is_healthy(judged_mail(owner, traffic.batches, name), owner.allowance)
     }
   }
 
@@ -106,7 +104,7 @@ spec fn is_newest_own(intake: Intake, report: Report) -> Bool {
 pub spec fn is_safe(owner: Owner, intake: Intake) -> Bool {
   mail = counted_mail(owner, intake.ledger)
   not intake.has_problem() and every name in owner.services {
-    is_healthy(mail.filter(batch => batch.group == :service(name)), owner.allowance)
+    is_healthy(judged_mail(owner, mail, name), owner.allowance)
       and is_verified(mail, name, intake.period.until.day_number())
   }
 }
@@ -145,11 +143,10 @@ pub spec fn is_allowed(mail: [Batch], allowance: Allowance) -> Bool {
 
 fn failing_services(owner: Owner, traffic: Traffic) -> List<Text> {
   claim every name in owner.services {
-    result.has(name)
-      != is_healthy(traffic.batches.filter(batch => batch.group == :service(name)), owner.allowance)
+    result.has(name) != is_healthy(judged_mail(owner, traffic.batches, name), owner.allowance)
   }
 
-  owner.services.filter(name => is_failing(traffic.mail_of(:service(name)), owner.allowance))
+  owner.services.filter(name => is_failing(traffic.mail_since_fix(owner, name), owner.allowance))
 }
 
 fn is_failing(mail: [Batch], allowance: Allowance) -> Bool {

@@ -45,10 +45,18 @@ fn write_overview(edit page: Page, intake: Intake) {
 
 fn write_groups(edit page: Page, owner: Owner, traffic: Traffic, advice: Advice) {
   var rows: List<List<Text>> = [["Sender", "Messages", "Failed", "Rate"]]
-  for group in owner.services.map(name => Group.service(name)) + [:forwarding, :unknown] {
-    var cells = tally_cells(title_of(group), Tally.of(traffic.mail_of(group)))
-    if group is :service(name) and advice.blames(name) { cells.push("misconfigured") }
+  for name in owner.services {
+    var cells = tally_cells(name, Tally.of(traffic.mail_since_fix(owner, name)))
+    if advice.blames(name) { cells.push("misconfigured") }
     rows.push(cells)
+
+    fixed_on = owner.fixed_on.get(name) else continue
+    earlier = Tally.of(traffic.mail_before_fix(owner, name))
+    if earlier.messages > 0 { rows.push(tally_cells("{name} before {fixed_on}", earlier)) }
+  }
+
+  for group in [Group.forwarding, :unknown] {
+    rows.push(tally_cells(title_of(group), Tally.of(traffic.mail_of(group))))
   }
 
   rows.push(tally_cells("Total", Tally.of(traffic.batches)))

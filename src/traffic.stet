@@ -162,6 +162,26 @@ pub fn Traffic.mail_of(self, group: Group) -> [Batch] {
   @groups.get(group) else []
 }
 
+// Returns the mail that a service is judged on, which is all of it if it has no fixed_on.
+pub fn Traffic.mail_since_fix(self, owner: Owner, service: Text) -> List<Batch> {
+  claim result == judged_mail(owner, @batches, service)
+
+  mail = @mail_of(:service(service))
+  fixed_on = owner.fixed_on.get(service) else return mail
+  mail.filter(batch => batch.day >= fixed_on.day_number())
+}
+
+pub fn Traffic.mail_before_fix(self, owner: Owner, service: Text) -> List<Batch> {
+  fixed_on = owner.fixed_on.get(service) else return []
+  @mail_of(:service(service)).filter(batch => batch.day < fixed_on.day_number())
+}
+
+pub spec fn judged_mail(owner: Owner, mail: [Batch], service: Text) -> [Batch] {
+  own = mail.filter(batch => batch.group == :service(service))
+  fixed_on = owner.fixed_on.get(service) else return own
+  own.filter(batch => not (batch.day < fixed_on.day_number()))
+}
+
 pub fn Traffic.mail_naming(self, service: Str) -> List<Batch> {
   claim every batch in result { batch.named == service and @batches.has(batch) }
   claim every batch in @batches { batch.named != service or result.has(batch) }
