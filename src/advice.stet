@@ -11,6 +11,7 @@ pub const week = 7
 pub type Obstacle =
   | failing(service: Text)
   | unverified(service: Text)
+  | untested_fix(service: Text)
   | uncounted_files(count: Int)
   | too_few_days(count: Int)
   | no_recent_report
@@ -33,6 +34,17 @@ pub fn advise(owner: Owner, intake: Intake, traffic: Traffic) -> Advice {
   claim if result is not :wait(_) {
     every name in owner.services {
       is_healthy(judged_mail(owner, traffic.batches, name), owner.allowance)
+    }
+  }
+
+  // A date alone never clears a service. If it fails over all its mail, it takes mail from that
+  // day or later.
+  claim if result is not :wait(_) {
+    every name in owner.services {
+      is_healthy(traffic.batches.filter(batch => batch.group == :service(name)), owner.allowance)
+        or (owner.fixed_on.get(name) is some(date) and any own in traffic.batches {
+          own.group == :service(name) and own.day >= date.day_number()
+        })
     }
   }
 
@@ -87,6 +99,7 @@ pub fn advise(owner: Owner, intake: Intake, traffic: Traffic) -> Advice {
   var obstacles = failing_services(owner, traffic).map(name => Obstacle.failing(name))
   unverified = unverified_services(owner, traffic, intake.period.until.day_number())
   obstacles.append(unverified.map(name => Obstacle.unverified(name)))
+  obstacles.append(untested_fixes(owner, traffic).map(name => Obstacle.untested_fix(name)))
   obstacles.append(evidence_obstacles(owner, intake, traffic))
   if not obstacles.is_empty() { return :wait(obstacles) }
 
@@ -100,13 +113,21 @@ spec fn is_newest_own(intake: Intake, report: Report) -> Bool {
   }
 }
 
-// No file is in doubt, and each service is healthy and verified in the reports that count.
+// No file is in doubt, and in the reports that count each service is healthy and verified, and
+// has no untested fix.
 pub spec fn is_safe(owner: Owner, intake: Intake) -> Bool {
   mail = counted_mail(owner, intake.ledger)
   not intake.has_problem() and every name in owner.services {
     is_healthy(judged_mail(owner, mail, name), owner.allowance)
       and is_verified(mail, name, intake.period.until.day_number())
+      and not has_untested_fix(owner, mail, name)
   }
+}
+
+// Only the service's fixed_on keeps it from failing, and none of its mail is that recent.
+spec fn has_untested_fix(owner: Owner, mail: [Batch], service: Text) -> Bool {
+  judged_mail(owner, mail, service).size == 0
+    and not is_healthy(mail.filter(batch => batch.group == :service(service)), owner.allowance)
 }
 
 // No mail from the last seven days both names the service and is newer than all of its own.
@@ -182,6 +203,19 @@ fn is_unverified(traffic: Traffic, service: Text, today: DayNumber) -> Bool {
 
   newest = traffic.mail_naming(service).map(batch => batch.day).max() else return false
   today - newest < week and traffic.mail_of(:service(service)).all(own => own.day < newest)
+}
+
+// With no mail since its fix, the newest that's known of a service is that it fails.
+fn untested_fixes(owner: Owner, traffic: Traffic) -> List<Text> {
+  claim every name in result { owner.services.has(name) }
+  claim every name in owner.services {
+    result.has(name) == has_untested_fix(owner, traffic.batches, name)
+  }
+
+  owner.services.filter(
+    name => traffic.mail_since_fix(owner, name).is_empty()
+      and is_failing(traffic.mail_of(:service(name)), owner.allowance)
+  )
 }
 
 // Returns the reasons why the reports can't show that tightening is safe.

@@ -110,3 +110,49 @@ test "unverified services come after the failing ones, in the list's order, and 
   expect advice_on(reports, list: signers_list)
     == :wait([:failing("Office"), :unverified("Helpdesk"), :unverified("CRM"), :no_recent_mail])
 }
+
+fn fixed(list: Str, service: Str, date: Str) -> Text {
+  list.replace("\"{service}\"", "\"{service}\", \"fixed_on\": \"{date}\"")
+}
+
+test "a failing service is cleared by mail from its fixed_on on, and never by the date alone" {
+  waiting = Advice.wait([:untested_fix("Office")])
+  (date, advice) = each(
+    ("0000-01-01", Advice.wait([:failing("Office")])),
+    ("2027-01-27", Advice.wait([:failing("Office")])),
+    ("2027-01-28", to_quarantine()),
+    ("2027-01-29", waiting),
+    ("2027-01-31", waiting),
+    ("9999-12-31", waiting),
+  )
+
+  news = report_xml(30, [passing("198.51.100.1", 1)])
+  reports = [office(28, 1, 0), news, office(27, 0, 50)]
+  expect advice_on(reports, list: fixed(owner_list, "Office", date)) == advice
+}
+
+test "a fix needs no mail to show it, unless the service was failing overall or in its latest week" {
+  waiting = Advice.wait([:untested_fix("Office")])
+  (reports, advice) = each(
+    ([report_xml(28, []), report_xml(29, [])], to_quarantine()),
+    ([office(28, 98, 0), office(29, 0, 2)], to_quarantine()),
+    ([office(28, 97, 0), office(29, 0, 3)], waiting),
+    ([office(1, 1000, 0), office(29, 1, 1)], waiting),
+    ([office(1, 0, 50), office(29, 100, 0)], waiting),
+  )
+
+  news = report_xml(30, [passing("198.51.100.1", 1)])
+  expect advice_on(reports + [news], list: fixed(owner_list, "Office", "2027-01-30")) == advice
+}
+
+test "mail from before a fix is still recent mail, and the service's own" {
+  list = fixed(signers_list, "CRM", "2027-01-30")
+  expect advice_on([crm(29, "pass"), crm(29, "fail")], list: list) == to_quarantine()
+}
+
+test "an untested fix comes after the unverified services, and before the rest" {
+  expect advice_on(
+    [crm(30, "fail"), office(1, 0, 1)],
+    list: fixed(signers_list, "Office", "2027-01-02"),
+  ) == :wait([:unverified("CRM"), :untested_fix("Office"), :no_recent_mail])
+}

@@ -1284,6 +1284,36 @@ test "a fixed service has to meet the allowance in its latest week too" with sce
     """)
 }
 
+// The ticket has no case for this. It's the open question in NOTES.md.
+test "a failing service with no mail since its fix holds the advice back" with scenarios {
+  reports = [report_xml(5, [passing("192.0.2.1", 100), signed_by_mailer(800)])]
+  expect_digest(office_list(1, ", {newsletter("2027-01-06")}"), reports, 1, """
+    example.com: 900 messages in 1 report, 2027-01-05
+
+    ADVICE AS OF 2027-01-06
+      Your policy is p=none; sp=none.
+      Don't tighten yet:
+      - Newsletter failed more than you allow before 2027-01-06, and no mail since shows that it's fixed.
+
+    SENDERS
+      Sender                        Messages  Failed     Rate
+      Office                             100       0    0.00%
+      Newsletter                           0       0        -
+      Newsletter before 2027-01-06       800     800  100.00%
+      Likely forwarding                    0       0        -
+      Unknown senders                      0       0        -
+      Total                              900     800   88.89%
+
+    FAILURES BY WEEK
+      Week of     Messages  Your services  Forwarding  Unknown
+      2027-01-04       900   800 (88.89%)           0        0
+
+    GAPS IN REPORTING
+      None
+
+    """)
+}
+
 // The rest of this file compares the whole command with the plain model in model.tests.
 
 fn section(output: Str, heading: Str) -> List<Text> {

@@ -42,6 +42,7 @@ fn describe(obstacle: Obstacle, owner: Owner, traffic: Traffic) -> Text {
     }
     :unverified(service) =>
       "The newest mail that names {service} can't be verified. Check its keys."
+    :untested_fix(service) => "{service} failed more than you allow before {owner.fixed_on[service]}, and no mail since shows that it's fixed."
     :uncounted_files(count) =>
       "{counted(count, "file", "files")} couldn't be counted, and may hide failures."
     :too_few_days(count) =>
