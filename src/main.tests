@@ -1,6 +1,6 @@
 // These tests run the real main, and the real Go code, on a simulated machine.
 import server/scenarios { CommandResult, run_command, start_command, write_file }
-import ./model { Outcome, Sender, World, outcome_of }
+import ./model { Outcome, OwnerList, Sender, World, outcome_of }
 import ./samples { in_2026, january, owner_list, passing, record, report_xml, signers_list }
 import ./worlds { draw_world, file_xml, list_json }
 
@@ -1370,6 +1370,9 @@ fn expect_outcome(actual: CommandResult, expected: Outcome) {
   unverified = advice.filter_map(line => line.strip_prefix("- The newest mail that names "))
   expect unverified.map(rest => "{rest.cut(' ').0}") == expected.unverified_services
 
+  untested = advice.filter(line => line.ends_with("no mail since shows that it's fixed."))
+  expect untested.map(line => "{line.words().list()[1]}") == expected.untested_fixes
+
   level = expected.level else return
   expect advice[0] == "Your policy is {level.tags}."
   expect advice[1] == match (expected.obstacles(), level.next) {
@@ -1380,7 +1383,7 @@ fn expect_outcome(actual: CommandResult, expected: Outcome) {
   }
 }
 
-fn compare_with_model(world: World) {
+fn with_world(world: World, scene: fn(Str)) {
   scenarios.run(main, autostart: false, files: [("reports/.keep", "")], () => {
     write_file("list.json", list_json(world.list))
     for index, file in world.files {
@@ -1388,8 +1391,15 @@ fn compare_with_model(world: World) {
     }
 
     options = if world.since is some(day) { "--since 2027-01-{day.zero_pad(2)}" } else { "" }
-    expect_outcome(digest_until(model.today, options), outcome_of(world))
+    scene(options)
   })
+}
+
+fn compare_with_model(world: World) {
+  with_world(
+    world,
+    options => expect_outcome(digest_until(model.today, options), outcome_of(world)),
+  )
 }
 
 test "the groups and the advice match a plain model" (seed: Int) with scenarios {
@@ -1410,6 +1420,7 @@ test "in that set, each reason to wait is sometimes the only one, and often ther
   alone = outcomes.filter(outcome => outcome.obstacles() == 1)
   expect alone.any(outcome => outcome.senders.any(sender => sender.is_misconfigured))
   expect alone.any(outcome => outcome.unverified_services.size > 0)
+  expect alone.any(outcome => outcome.untested_fixes.size > 0)
   expect alone.any(outcome => outcome.problems > 0)
   expect alone.any(outcome => not outcome.has_enough_days)
   expect alone.any(outcome => not outcome.has_recent_report)
@@ -1420,4 +1431,51 @@ test "in that set, each reason to wait is sometimes the only one, and often ther
   )
   expect outcomes.any(outcome => outcome.obstacles() == 0 and outcome.quiet_services.size > 0)
   expect outcomes.any(outcome => outcome.obstacles() == 0 and outcome.named.size > 0)
+  expect outcomes.any(
+    outcome => outcome.obstacles() == 0
+      and outcome.senders.any(sender => sender.name.contains(" before ") and sender.failed > 0)
+  )
+}
+
+// Returns what's printed, without the lines that one service's fixed_on may change. It closes up
+// spaces, since a longer name widens its table.
+fn apart_from(service: Str, output: Str) -> List<Text> {
+  var kept = List<Text>(), heading = "", is_its_own = false
+  for line in output.lines() {
+    words = line.words().list().join(" ")
+    if not line.starts_with(" ") { heading = words }
+    if not line.starts_with("    ") { is_its_own = words.trim_prefix("- ").starts_with(service) }
+    is_reason = words.contains(" fails ") or words.contains(" failed more than ")
+    may_change = if heading.starts_with("ADVICE") {
+      (is_its_own and is_reason) or not words.starts_with("- ")
+    } else {
+      (is_its_own and heading is "SENDERS" | "WHAT TO FIX") or words is "" | "WHAT TO FIX"
+    }
+
+    if not may_change { kept.push(words) }
+  }
+
+  kept
+}
+
+test "a fixed_on changes nothing about other senders, the total, the trends, the cautions or the gaps" (
+  seed: Int,
+) with scenarios {
+  world = draw_world(seed)
+  service = world.list.services()[0]
+  var undated = copy world.list, dated = copy world.list
+  _ = undated.fixed_on.swap_remove(service)
+  dated.fixed_on[service] = [5, 11, 12][seed.floor_mod(3)]
+
+  with_world(World { ..world, list: undated }, options => {
+    before = digest_until(model.today, options).stdout
+    write_file("list.json", list_json(dated))
+    after = digest_until(model.today, options).stdout
+    expect apart_from(service, after) == apart_from(service, before)
+
+    lines = section(after, "SENDERS")[1..].map(line => printed_sender(line))
+    (parts, total) = (lines[..lines.size - 1], lines[lines.size - 1])
+    expect parts.sum(part => part.messages) == total.messages
+    expect parts.sum(part => part.failed) == total.failed
+  })
 }

@@ -1,7 +1,11 @@
 // A plain model of the whole command, written from SPEC.md and NOTES.md. It calls none of the
 // command's code. worlds.tests draws its inputs, and main.tests compares the two.
+import time { Date }
+import ./samples { january }
 
 pub const today = 11
+
+pub fn date_text(day: Int) -> Text { "{Date.from_day_number(january(day))}" }
 
 // Addresses are numbered from 0 to 15 within one IPv4 network and one IPv6 network.
 pub data Address { is_v6: Bool, number: Int }
@@ -19,6 +23,7 @@ pub data OwnerList {
   min_days: Int,
   blocks: List<Block>,
   names: List<Name>,
+  fixed_on: Map<Text, Int> = Map(),
 }
 
 // From the weakest to the strictest.
@@ -85,7 +90,8 @@ pub data Outcome {
   quiet_services: List<Text>,  // These have sent mail, but not for 30 days.
   named: List<(Text, Int)>,    // Each service that failed mail names, with how many messages do.
   unverified_services: List<Text>,
-  offers: List<Sender>,  // These are the rows of SENDERS YOU COULD LIST.
+  untested_fixes: List<Text>,  // These services were failing, and have no mail since their fix.
+  offers: List<Sender>,        // These are the rows of SENDERS YOU COULD LIST.
 }
 
 pub fn Outcome.obstacles(self) -> Int {
@@ -99,6 +105,7 @@ pub fn Outcome.obstacles(self) -> Int {
   ]
   @senders.count(sender => sender.is_misconfigured)
     + @unverified_services.size
+    + @untested_fixes.size
     + needs.count(is_met => not is_met)
 }
 
@@ -236,6 +243,15 @@ fn sender(list: OwnerList, name: Str, all_mail: [Judged]) -> Sender {
   }
 }
 
+// Returns a sender's line, and below it the one for any mail from before its fix.
+fn lines_of(list: OwnerList, name: Str, all_mail: [Judged]) -> List<Sender> {
+  day = list.fixed_on.get(name) else return [sender(list, name, all_mail)]
+  later = sender(list, name, all_mail.filter(row => row.day >= day))
+  earlier = sender(list, name, all_mail.filter(row => row.day < day))
+  if earlier.messages == 0 { return [later] }
+  [later, Sender { ..earlier, name: "{name} before {date_text(day)}", is_misconfigured: false }]
+}
+
 fn offers_in(all_mail: [Judged]) -> List<Sender> {
   offers = Set.of(all_mail.filter_map(row => row.offer)).keys().sorted().map(name => {
     mail = all_mail.filter(row => row.offer == name)
@@ -280,7 +296,7 @@ pub fn outcome_of(world: World) -> Outcome {
     reports: counted.size,
     problems,
     level: current_level(list, counted),
-    senders: names.map(name => sender(list, name, mail)),
+    senders: names.flat_map(name => lines_of(list, name, mail)),
     days: days.size,
     silent_days: due.count(day => not days.has(day)),
     has_enough_days: days.size >= list.min_days,
@@ -299,6 +315,10 @@ pub fn outcome_of(world: World) -> Outcome {
       recent = mail.filter(row => row.named == name and row.day >= today - 6)
       recent.any(row => own.all(other => other.day < row.day))
     }),
+    untested_fixes: list.services().filter(
+      name => sender(list, name, mail).is_misconfigured
+        and lines_of(list, name, mail)[0].messages == 0
+    ),
     offers: offers_in(mail),
   }
 }

@@ -5,6 +5,7 @@
 import random { Rng }
 import ./model {
   Address, Attempt, Block, Damage, File, Level, Mail, Mechanism, Name, OwnerList, Sent, World,
+  date_text,
 }
 import ./samples { auth_result, record, report_xml }
 
@@ -156,6 +157,18 @@ fn draw_copy(edit rng: Rng, first: Sent) -> Sent {
   }
 }
 
+// These days are on, before and after those that reports end on.
+fn draw_fixes(edit rng: Rng, list: OwnerList) -> Map<Text, Int> {
+  var fixes = Map<Text, Int>()
+  for service in list.services() {
+    if rng.below(2) == 0 {
+      fixes[service] = pick(edit rng, [-19, -18, 4, 5, 5, 6, 10, 11, 11, 12])
+    }
+  }
+
+  fixes
+}
+
 pub fn draw_world(seed: Int) -> World {
   var rng = random.new(seed), files = List<File>()
   list = draw_list(edit rng)
@@ -174,7 +187,9 @@ pub fn draw_world(seed: Int) -> World {
     })
   }
 
-  World { list, since: if is_rare(edit rng) { pick(edit rng, [4, 5]) } else { none }, files }
+  since: Int? = if is_rare(edit rng) { pick(edit rng, [4, 5]) } else { none }
+  fixed_on = if rng.below(2) == 0 { draw_fixes(edit rng, list) } else { Map<Text, Int>() }
+  World { list: OwnerList { ..list, fixed_on }, since, files }
 }
 
 fn address_text(address: Address, is_respelt: Bool = false) -> Text {
@@ -199,7 +214,13 @@ fn service_json(list: OwnerList, service: Str) -> Text {
   fields = field_json("ranges", ranges)
     + field_json("domains", names.filter(name => not name.is_selector).map(name_json))
     + field_json("selectors", names.filter(name => name.is_selector).map(name_json))
-  "\{\"name\": \"{service}\"{fields}}"
+  fix = if list.fixed_on.get(service) is some(day) {
+    ", \"fixed_on\": \"{date_text(day)}\""
+  } else {
+    ""
+  }
+
+  "\{\"name\": \"{service}\"{fields}{fix}}"
 }
 
 fn name_json(name: Name) -> Text { "\"{spelt(name.text, is_respelt: name.service == "CRM")}\"" }
