@@ -96,15 +96,28 @@ pub fn advise(owner: Owner, intake: Intake, traffic: Traffic) -> Advice {
     }
   }
 
-  var obstacles = failing_services(owner, traffic).map(name => Obstacle.failing(name))
-  unverified = unverified_services(owner, traffic, intake.period.until.day_number())
-  obstacles.append(unverified.map(name => Obstacle.unverified(name)))
-  obstacles.append(untested_fixes(owner, traffic).map(name => Obstacle.untested_fix(name)))
+  var obstacles = service_obstacles(owner, traffic, intake.period.until.day_number())
   obstacles.append(evidence_obstacles(owner, intake, traffic))
   if not obstacles.is_empty() { return :wait(obstacles) }
 
   policy = current_policy(intake) else panic("having no report on the domain is an obstacle")
   if policy.stricter() is some(next) { :tighten(next) } else { :already_strictest }
+}
+
+// On the same mail, no fixed_on but a service's own has a say in whether it holds the advice back.
+pub proof fn only_its_own_fix_counts(before: Owner, after: Owner, mail: [Batch], service: Text) {
+  require before.allowance == after.allowance
+  require before.fixed_on.get(service) == after.fixed_on.get(service)
+  claim is_healthy(judged_mail(before, mail, service), before.allowance)
+    == is_healthy(judged_mail(after, mail, service), after.allowance)
+  claim has_untested_fix(before, mail, service) == has_untested_fix(after, mail, service)
+}
+
+// A service that has no fixed_on is judged on all its mail, and never waits for a fix to be shown.
+pub proof fn no_fix_changes_nothing(owner: Owner, mail: [Batch], service: Text) {
+  require not owner.fixed_on.has(service)
+  claim judged_mail(owner, mail, service) == mail.filter(batch => batch.group == :service(service))
+  claim not has_untested_fix(owner, mail, service)
 }
 
 spec fn is_newest_own(intake: Intake, report: Report) -> Bool {
@@ -160,6 +173,24 @@ pub spec fn is_healthy(mail: [Batch], allowance: Allowance) -> Bool {
 pub spec fn is_allowed(mail: [Batch], allowance: Allowance) -> Bool {
   failed = mail.sum(batch => if batch.findings.is_pass() { 0 } else { batch.count })
   failed * 10_000 <= allowance.units * mail.sum(batch => batch.count)
+}
+
+// Returns the reasons why tightening could hurt one of the owner's services.
+fn service_obstacles(owner: Owner, traffic: Traffic, today: DayNumber) -> List<Obstacle> {
+  claim result.is_empty() == every name in owner.services {
+    is_healthy(judged_mail(owner, traffic.batches, name), owner.allowance)
+      and is_verified(traffic.batches, name, today)
+      and not has_untested_fix(owner, traffic.batches, name)
+  }
+
+  claim every name in owner.services {
+    result.has(:failing(name))
+      != is_healthy(judged_mail(owner, traffic.batches, name), owner.allowance)
+  }
+
+  failing_services(owner, traffic).map(name => Obstacle.failing(name))
+    + unverified_services(owner, traffic, today).map(name => Obstacle.unverified(name))
+    + untested_fixes(owner, traffic).map(name => Obstacle.untested_fix(name))
 }
 
 fn failing_services(owner: Owner, traffic: Traffic) -> List<Text> {

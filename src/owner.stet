@@ -40,6 +40,8 @@ data Service {
 
 fn Service.listed_ranges(self) -> [Range] { @ranges else [] }
 
+fn Service.fix_date(self) -> Date? { @fixed_on else none }
+
 fn Service.aliases(self) -> List<Alias> {
   listed_domains: [DomainName] = @domains else []
   selectors: [Selector] = @selectors else []
@@ -114,17 +116,27 @@ fn Owner.of(file: ListFile) -> Owner {
     result.services == file.services.map(service => service.name)
   }
 
+  // Each service has just the fixed_on that it gives, and none if it gives none.
+  claim if succeeds {
+    every service in file.services { result.fixed_on.get(service.name) == service.fix_date() }
+  }
+
   domain = domains.normalize(file.domain)
   organization = domains.normalize(file.organization else file.domain)
   if not domains.is_within(domain, organization) {
     fail InvalidList { message: "{domain} isn't part of {organization}" }
   }
 
-  var services = List<Text>(), ranges = Ranges.new()
+  var services = List<Text>(), ranges = Ranges.new(), fixed_on = Map<Text, Date>()
   for done, service in file.services {
     invariant has_ranges_of(ranges, file.services[..done])
     invariant every kept, holder in ranges.services {
       services.has(holder) and is_listed(file.services, kept, holder)
+    }
+
+    invariant every name, _ in fixed_on { services.has(name) }
+    invariant every earlier in file.services[..done] {
+      services.has(earlier.name) and fixed_on.get(earlier.name) == earlier.fix_date()
     }
 
     name: Text = service.name
@@ -133,6 +145,7 @@ fn Owner.of(file: ListFile) -> Owner {
     }
 
     services.push(name)
+    if service.fix_date() is some(date) { fixed_on[name] = date }
 
     for at, range in service.listed_ranges() {
       invariant has_ranges_of(ranges, file.services[..done])
@@ -158,17 +171,8 @@ fn Owner.of(file: ListFile) -> Owner {
     services,
     ranges,
     aliases: read_aliases(file.services, domain),
-    fixed_on: read_fixes(file.services),
+    fixed_on,
   }
-}
-
-fn read_fixes(services: [Service]) -> Map<Text, Date> {
-  var fixes = Map<Text, Date>()
-  for service in services {
-    if service.fixed_on is some(some(date)) { fixes[service.name] = date }
-  }
-
-  fixes
 }
 
 fn read_aliases(services: [Service], own_domain: Str) -> Map<Alias, Text> {

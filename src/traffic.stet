@@ -98,6 +98,16 @@ pub proof fn listing_changes_no_count(before: Owner, after: Owner, day: DayNumbe
   }
 }
 
+// No fixed_on has a say in whose mail a row is, or anything else that's found about it.
+pub proof fn fixes_change_no_batch(before: Owner, after: Owner, day: DayNumber, row: Row) {
+  require before.domain == after.domain and before.organization == after.organization
+  require before.services == after.services
+  require identical(before.ranges, after.ranges) and identical(before.aliases, after.aliases)
+  claim if Batch.of(before, day, row) returns first {
+    if Batch.of(after, day, row) returns second { first == second }
+  }
+}
+
 pub fn batches_of(owner: Owner, entry: Entry) -> List<Batch> {
   claim result.sum(batch => batch.count) == entry.report.rows.sum(row => row.count)
   claim result.size == entry.report.rows.size
@@ -172,6 +182,14 @@ pub fn Traffic.mail_since_fix(self, owner: Owner, service: Text) -> List<Batch> 
 }
 
 pub fn Traffic.mail_before_fix(self, owner: Owner, service: Text) -> List<Batch> {
+  // A service's two lines add up to all its mail.
+  claim result.sum(batch => batch.count)
+      + judged_mail(owner, @batches, service).sum(batch => batch.count)
+    == @mail_of(:service(service)).sum(batch => batch.count)
+  claim result.sum(batch => batch.failed())
+      + judged_mail(owner, @batches, service).sum(batch => batch.failed())
+    == @mail_of(:service(service)).sum(batch => batch.failed())
+
   fixed_on = owner.fixed_on.get(service) else return []
   @mail_of(:service(service)).filter(batch => batch.day < fixed_on.day_number())
 }
