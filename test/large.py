@@ -5,14 +5,17 @@ import gzip, json, os, random, subprocess, sys, time
 
 scale = int(sys.argv[1]) if len(sys.argv) > 1 else 1
 services = [f"Service{n}" for n in range(70)]  # The last 20 are known by what they sign as.
-totals = {name: [0, 0] for name in services + ["Unknown senders", "Total"]}
+fixed, fixed_on, fix_day = services[::3], "2026-07-01", 181
+earlier = {name: f"{name} before {fixed_on}" for name in fixed}
+totals = {name: [0, 0] for name in [*services, *earlier.values(), "Unknown senders", "Total"]}
 rng = random.Random(1)
 new_year = 1767225600  # 2026-01-01
 
 
-def record():
+def record(day):
     number, count, passes = rng.randrange(100), rng.randrange(1, 1000), rng.random() < 0.9
-    for name in (services[number] if number < 70 else "Unknown senders", "Total"):
+    sender = services[number] if number < 70 else "Unknown senders"
+    for name in (earlier.get(sender, sender) if day < fix_day else sender, "Total"):
         totals[name][0] += count
         totals[name][1] += 0 if passes else count
     domain = "example.com" if passes else f"host{rng.randrange(1000)}.provider{number}.example"
@@ -28,7 +31,7 @@ def write_report(reporter, day, size):
     xml = f"""<feedback><report_metadata><org_name>{reporter}</org_name><report_id>{day}</report_id>
       <date_range><begin>{begin}</begin><end>{begin + 86399}</end></date_range></report_metadata>
       <policy_published><domain>example.com</domain><p>none</p></policy_published>
-      {"".join(record() for _ in range(size))}</feedback>"""
+      {"".join(record(day) for _ in range(size))}</feedback>"""
     packed = gzip.compress(xml.encode(), 1)
     for copy in range(2 if day % 10 == 0 else 1):
         with open(f"reports/{reporter}-{day}-{copy}.xml.gz", "wb") as file:
@@ -40,6 +43,9 @@ with open("list.json", "w") as file:
     listed = [{"name": name, "ranges": [f"10.{n}.0.0/16"]} for n, name in enumerate(services[:50])]
     for n in range(50, 70):
         listed.append({"name": services[n], "domains": [f"provider{n}.example"], "selectors": [f"s{n}"]})
+    for service in listed:
+        if service["name"] in fixed:
+            service["fixed_on"] = fixed_on
     json.dump({"domain": "example.com", "services": listed}, file)
 for day in range(365):
     for reporter in range(10):
