@@ -1,8 +1,5 @@
 # Notes
 
-## Open questions
-- Should a `fixed_on` be believed before any mail shows the fix? Read to the letter, the ticket clears a failing service that has no mail from that day on, as when the date is today, in the future or mistyped. The advice would be to tighten, with no caution, though the newest that's known of the service is that it fails. That breaks rule 4, so for now the advice is to wait in just that case.
-
 ## Rules that must always hold
 1. A report counts once, however often it was sent and whatever its file is called.
 2. The groups' message counts add up to the accepted total. No message is lost or counted twice.

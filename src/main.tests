@@ -1284,7 +1284,6 @@ test "a fixed service has to meet the allowance in its latest week too" with sce
     """)
 }
 
-// The ticket has no case for this. It's the open question in NOTES.md.
 test "a failing service with no mail since its fix holds the advice back" with scenarios {
   reports = [report_xml(5, [passing("192.0.2.1", 100), signed_by_mailer(800)])]
   expect_digest(office_list(1, ", {newsletter("2027-01-06")}"), reports, 1, """
