@@ -1313,6 +1313,55 @@ test "a failing service with no mail since its fix holds the advice back" with s
     """)
 }
 
+const newsletter_by_domain = `{"name": "Newsletter", "domains": ["mailer.example"]}`
+
+test "dmarc=pass in a receiver's comment doesn't clear a failing service" with scenarios {
+  mailer = "pass mailer.example"
+  overruled = "local_policy"
+  report = report_xml(5, [
+    passing("192.0.2.10", 455),
+    record("198.51.100.20", 850, mailer, mailer, reason: overruled, comment: "arc=fail dmarc=pass"),
+    record("203.0.113.9", 4, mailer, mailer, reason: overruled, comment: "dmarc=pass;ARC=Pass"),
+  ])
+
+  expect_digest(office_list(1, ", {newsletter_by_domain}"), [report], 1, """
+    example.com: 1,309 messages in 1 report, 2027-01-05
+
+    ADVICE AS OF 2027-01-06
+      Your policy is p=none; sp=none.
+      Don't tighten yet:
+      - Newsletter fails 100.00% overall and 100.00% in its latest week. You allow 1.00%.
+      Bear in mind:
+      - 4 messages failed after likely forwarding.
+
+    SENDERS
+      Sender             Messages  Failed     Rate
+      Office                  455       0    0.00%
+      Newsletter              850     850  100.00%  misconfigured
+      Likely forwarding         4       4  100.00%
+      Unknown senders           0       0        -
+      Total                 1,309     854   65.25%
+
+    WHAT TO FIX
+      Newsletter: 850 of 850 messages failed, must be fixed first
+        850 messages from 198.51.100.20, last on 2027-01-05
+          DKIM passes only for mailer.example. Have the service sign as example.com.
+          SPF passes only for mailer.example. Give the service a bounce address in example.com.
+
+    LIKELY FORWARDING
+      Network         Messages  Failed     Rate  Last seen   Main finding
+      203.0.113.0/24         4       4  100.00%  2027-01-05  DKIM passes only for mailer.example, SPF passes only for mailer.example
+
+    FAILURES BY WEEK
+      Week of     Messages  Your services   Forwarding  Unknown
+      2027-01-04     1,309   850 (65.14%)  4 (100.00%)        0
+
+    GAPS IN REPORTING
+      None
+
+    """)
+}
+
 // The rest of this file compares the whole command with the plain model in model.tests.
 
 fn section(output: Str, heading: Str) -> List<Text> {

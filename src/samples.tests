@@ -24,13 +24,15 @@ pub fn record(
   credited: Str = "",
   from: Str = "example.com",
   reason: Str = "",
+  comment: Str = "",
 ) -> Text {
   """
     <record>
       <row>
         <source_ip>{source}</source_ip><count>{count}</count>
         <policy_evaluated>
-          {verdict("dkim", credited)}{verdict("spf", credited)}<reason><type>{reason}</type></reason>
+          {verdict("dkim", credited)}{verdict("spf", credited)}
+          <reason><type>{reason}</type><comment>{comment}</comment></reason>
         </policy_evaluated>
       </row>
       <identifiers><header_from>{from}</header_from></identifiers>
