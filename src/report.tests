@@ -102,3 +102,40 @@ test means_forwarded {
   Reason { kind: "local_policy", comment: "arc=fail" } => false
   Reason { kind: "sampled_out", comment: "" }          => false
 }
+
+// The checks that a receiver's comment may give a result for. Some names end with another's.
+type Method = arc | dmarc | dkim | spf | xarc | v2arc
+
+table Verdict | word: Str {
+  passed      | "pass"
+  failed      | "fail"
+  missing     | "none"
+}
+
+table Separator | text: Str {
+  space         | " "
+  semicolon     | ";"
+  bracket       | "("
+  line          | "\n"
+  hyphen        | "-"
+  underscore    | "_"
+  accent        | "é"
+}
+
+data Mention { method: Method, verdict: Verdict, is_in_capitals: Bool }
+
+test "a comment marks mail as forwarded exactly if it says that ARC passed" (
+  mentions: List<Mention>,
+  separator: Separator,
+) {
+  comment = mentions
+    .map(mention => {
+      words = "{mention.method.name}={mention.verdict.word}"
+      if mention.is_in_capitals { words.upper_ascii() } else { words }
+    })
+    .join(separator.text)
+
+  row = record("203.0.113.1", 1, reason: "local_policy", comment: comment)
+  expect read_report(report_xml(5, [row])).rows[0].is_marked_forwarded
+    == mentions.any(mention => mention.method == :arc and mention.verdict == :passed)
+}
