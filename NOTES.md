@@ -15,6 +15,7 @@
 12. One service's `fixed_on` never changes how another service is judged.
 13. `fixed_on` never changes the total, and the lines under SENDERS add up to it.
 14. A list with no `fixed_on` has each service judged on all its mail.
+15. A receiver's comment marks mail as forwarded only if it says that ARC passed.
 
 ## Other rules
 - The allowance is 1% unless the owner sets it. A service has to meet it over the whole period, and in its latest week too. If it has a `fixed_on`, both rates go by its mail from that day on, as do its line under SENDERS and its part of WHAT TO FIX.
@@ -39,6 +40,7 @@
 - A list that gives one domain or selector to two services, in any spelling, is refused. One service may repeat its own.
 - A signature's selector may be missing or blank. It counts for conflicts, but the case of its ASCII letters doesn't. A `selector` in an SPF result is an unknown element. A listed selector isn't trimmed, so one with a space around it matches nothing.
 - Mail from an unlisted address is likely forwarding if the receiver says that it was forwarded, came through a mailing list or passed ARC, whatever it's signed as. Other mail that's no service's is likely forwarding if it passes by DKIM alone. Otherwise it's from an unknown sender, even if it passes.
+- A receiver says that ARC passed by a `local_policy` reason whose comment has "arc=pass", in capitals or not, with no ASCII letter or digit straight before it.
 - An unknown sender's failed mail names one service at most: the one that would have had it if all its checks had passed. The cautions about that follow those on silent and quiet services, and the reasons to wait follow the failing services. Both go in the list's order.
 - SENDERS YOU COULD LIST covers mail that's neither a service's nor marked as forwarded, which the network tables show too. A record counts once at most: under a selector that would claim it, or else the whole domain of a passing signature, or else that of a passing SPF check. Names that the list would refuse as malformed or the owner's are skipped, and of several the first in byte order is taken. The table is sorted by most failures, then most messages, then its first column in byte order. A selector that takes that column past 1,000 bytes, far more than the DNS allows, is printed cut short with "...", but is counted and matched whole.
 - A service's latest week is the seven days that end with its own newest mail. A rate equal to the allowance is allowed. Printed rates are rounded up.

@@ -239,7 +239,17 @@ fn read_evidence(results: [AuthResult], evaluated: Str, alignment: Str) -> Evide
 fn means_forwarded(reason: Reason) -> Bool {
   match reason.kind.lower_ascii() {
     "forwarded" | "trusted_forwarder" | "mailing_list" => true
-    "local_policy" => reason.comment.lower_ascii().contains("arc=pass")
+    "local_policy" => says_arc_passed(reason.comment.lower_ascii())
     else => false
   }
+}
+
+// It has to start a word, since "dmarc=pass" ends the same way.
+fn says_arc_passed(comment: [u8]) -> Bool {
+  for at in 0..comment.size {
+    is_in_word = at > 0 and (comment[at - 1].is_letter() or comment[at - 1].is_digit())
+    if not is_in_word and comment[at..].starts_with("arc=pass") { return true }
+  }
+
+  false
 }
