@@ -1362,6 +1362,67 @@ test "dmarc=pass in a receiver's comment doesn't clear a failing service" with s
     """)
 }
 
+// Two receivers' reports on the same day, which give these policies.
+fn reports_of_one_day(big: Str, small: Str) -> List<Text> {
+  [
+    report_xml(5, [passing("192.0.2.10", 400)], policy: big),
+    report_xml(5, [passing("192.0.2.10", 55)], reporter: "small.example", policy: small),
+  ]
+}
+
+test "a report that leaves out sp doesn't make the step loosen it" with scenarios {
+  reports = reports_of_one_day("<p>none</p><sp>reject</sp>", "<p>none</p>")
+  expect_digest(office_list(1), reports, 0, """
+    example.com: 455 messages in 2 reports, 2027-01-05
+
+    ADVICE AS OF 2027-01-06
+      Your policy is p=none; sp=reject.
+      Ready to tighten it to p=quarantine; sp=reject.
+
+    SENDERS
+      Sender             Messages  Failed   Rate
+      Office                  455       0  0.00%
+      Likely forwarding         0       0      -
+      Unknown senders           0       0      -
+      Total                   455       0  0.00%
+
+    FAILURES BY WEEK
+      Week of     Messages  Your services  Forwarding  Unknown
+      2027-01-04       455              0           0        0
+
+    GAPS IN REPORTING
+      None
+
+    """)
+}
+
+test "a report that leaves out np takes another's, and its own pct still counts" with scenarios {
+  shared = "<p>quarantine</p><sp>quarantine</sp>"
+  reports = reports_of_one_day("{shared}<np>reject</np>", "{shared}<pct>50</pct>")
+  expect_digest(office_list(1), reports, 0, """
+    example.com: 455 messages in 2 reports, 2027-01-05
+
+    ADVICE AS OF 2027-01-06
+      Your policy is p=quarantine; sp=quarantine; np=reject; pct=50.
+      Ready to tighten it to p=quarantine; sp=quarantine; np=reject.
+
+    SENDERS
+      Sender             Messages  Failed   Rate
+      Office                  455       0  0.00%
+      Likely forwarding         0       0      -
+      Unknown senders           0       0      -
+      Total                   455       0  0.00%
+
+    FAILURES BY WEEK
+      Week of     Messages  Your services  Forwarding  Unknown
+      2027-01-04       455              0           0        0
+
+    GAPS IN REPORTING
+      None
+
+    """)
+}
+
 // The rest of this file compares the whole command with the plain model in model.tests.
 
 fn section(output: Str, heading: Str) -> List<Text> {
