@@ -75,8 +75,21 @@ pub fn advise(owner: Owner, intake: Intake, traffic: Traffic) -> Advice {
   claim if result is not :wait(_) {
     any _, entry in intake.ledger.entries {
       is_newest_own(intake, entry.report)
-        and entry.report.policy.stricter()
+        and entry.report.policy.with_defaults().stricter()
           == if result is :tighten(next) { some(next) } else { none }
+    }
+  }
+
+  // A step loosens a tag that one of that day's reports gives only if another contradicts that
+  // report, and never because one leaves the tag out.
+  claim if result is :tighten(next) {
+    every _, entry in intake.ledger.entries {
+      if is_newest_own(intake, entry.report) and next.loosens(entry.report.policy) {
+        any _, other in intake.ledger.entries {
+          is_newest_own(intake, other.report)
+            and other.report.policy.contradicts(entry.report.policy)
+        }
+      }
     }
   }
 
@@ -84,7 +97,9 @@ pub fn advise(owner: Owner, intake: Intake, traffic: Traffic) -> Advice {
   // rejected.
   claim if result is :already_strictest {
     every _, entry in intake.ledger.entries {
-      if is_newest_own(intake, entry.report) { entry.report.policy.rejects_every_failure() }
+      if is_newest_own(intake, entry.report) {
+        entry.report.policy.with_defaults().rejects_every_failure()
+      }
     }
   }
 
@@ -321,13 +336,13 @@ pub fn current_policy(intake: Intake) -> Policy? {
     == intake.ledger.entries.values().any(entry => entry.report.domain == intake.domain)
   claim if result is some(policy) {
     any _, entry in intake.ledger.entries {
-      is_newest_own(intake, entry.report) and entry.report.policy == policy
+      is_newest_own(intake, entry.report) and entry.report.policy.with_defaults() == policy
     }
   }
 
   sightings = intake.ledger.entries.filter_map(
     (_, entry) => if entry.report.domain == intake.domain {
-      some((entry.report.days.last, entry.report.policy))
+      some((entry.report.days.last, entry.report.policy.with_defaults()))
     } else {
       none
     }

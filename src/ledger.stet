@@ -71,7 +71,7 @@ pub fn Ledger.new() -> Ledger { Ledger {} }
 pub spec fn Ledger.holds(self, report: Report) -> Bool {
   @entries.get(identity_of(report)) is some(entry)
     and entry.report.days == report.days
-    and entry.report.policy == report.policy
+    and entry.report.policy.with_defaults() == report.policy.with_defaults()
     and is_permutation(entry.report.rows, report.rows)
 }
 
@@ -159,11 +159,16 @@ fn bulk_of(row: Row) -> Int {
   bulk
 }
 
-// A receiver that writes a report again may put its rows in another order.
+// A receiver that writes a report again may put its rows in another order, or spell out a default.
 fn says_the_same(a: Report, b: Report) -> Bool {
-  claim result == (a.days == b.days and a.policy == b.policy and is_permutation(a.rows, b.rows))
+  claim result
+    == (a.days == b.days
+      and a.policy.with_defaults() == b.policy.with_defaults()
+      and is_permutation(a.rows, b.rows))
 
-  a.days == b.days and a.policy == b.policy and occurrences(a.rows) == occurrences(b.rows)
+  a.days == b.days
+    and a.policy.with_defaults() == b.policy.with_defaults()
+    and occurrences(a.rows) == occurrences(b.rows)
 }
 
 fn occurrences(rows: [Row]) -> Map<Row, Int> {

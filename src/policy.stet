@@ -17,6 +17,48 @@ pub data Policy {
   is_testing: Bool = false,  // t=y, which replaces pct=0 in the newer standard.
 }
 
+// A policy as one report gives it. A receiver may leave out sp or np, even if it's in the DNS.
+pub data Reported {
+  domain: Action,
+  subdomains: Action? = none,
+  nonexistent: Action? = none,
+  percent: Coverage = 100,
+  is_testing: Bool = false,
+}
+
+pub fn Reported.with_defaults(self) -> Policy {
+  claim result.domain == @domain and result.percent == @percent and result.is_testing == @is_testing
+  claim result.subdomains == (@subdomains else @domain)
+  claim result.nonexistent == (@nonexistent else @subdomains else @domain)
+
+  subdomains = @subdomains else @domain
+  Policy {
+    domain: @domain,
+    subdomains,
+    nonexistent: @nonexistent else subdomains,
+    percent: @percent,
+    is_testing: @is_testing,
+  }
+}
+
+// They both give p, sp or np, with different values.
+pub spec fn Reported.contradicts(self, other: Reported) -> Bool {
+  @domain != other.domain
+    or (@subdomains is not none
+      and other.subdomains is not none
+      and @subdomains != other.subdomains)
+    or (@nonexistent is not none
+      and other.nonexistent is not none
+      and @nonexistent != other.nonexistent)
+}
+
+// It's weaker in p, or in an sp or np that the report gives.
+pub spec fn Policy.loosens(self, reported: Reported) -> Bool {
+  Int(@domain) < Int(reported.domain)
+    or (reported.subdomains is some(given) and Int(@subdomains) < Int(given))
+    or (reported.nonexistent is some(given) and Int(@nonexistent) < Int(given))
+}
+
 // Returns the policy that takes one action on everything that fails.
 pub fn Policy.uniform(action: Action) -> Policy {
   Policy { domain: action, subdomains: action, nonexistent: action }

@@ -4,7 +4,7 @@ import addr { Addr }
 import time { DayNumber }
 import ./domains
 import ./feedback { AuthResult, Feedback, Published, Reason, Record }
-import ./policy { Action, Coverage, Policy }
+import ./policy { Action, Coverage, Reported }
 
 pub type Count = Int where it >= 0
 pub type RowCount = Int where 1 <= it <= 1_000_000_000
@@ -41,7 +41,7 @@ pub data Report {
   id: Text,
   domain: domains.Name,
   days: Days,  // Its messages are counted on the last of them.
-  policy: Policy,
+  policy: Reported,
   rows: List<Row>,
 }
 
@@ -121,19 +121,20 @@ spec fn is_evidence_of(evidence: Evidence, results: [AuthResult], evaluated: Str
     }
 }
 
-// A missing sp is the same as p, and a missing np is the same as sp.
-spec fn is_policy_of(policy: Policy, published: Published) -> Bool {
-  sp = if published.sp.is_empty() { published.p } else { published.sp }
-  np = if published.np.is_empty() { sp } else { published.np }
+spec fn is_policy_of(policy: Reported, published: Published) -> Bool {
   published.p.equals_no_case_ascii(policy.domain.word)
-    and sp.equals_no_case_ascii(policy.subdomains.word)
-    and np.equals_no_case_ascii(policy.nonexistent.word)
+    and is_tag_of(policy.subdomains, published.sp)
+    and is_tag_of(policy.nonexistent, published.np)
     and (if published.pct.is_empty() {
       policy.percent == 100
     } else {
       published.pct.to_int() == policy.percent
     })
     and policy.is_testing == published.testing.equals_no_case_ascii("y")
+}
+
+spec fn is_tag_of(tag: Action?, value: Str) -> Bool {
+  if tag is some(action) { value.equals_no_case_ascii(action.word) } else { value.is_empty() }
 }
 
 fn required(element: Str, value: Str) -> Text {
@@ -178,14 +179,11 @@ fn read_percent(value: Str) -> Coverage {
   Coverage.of(number) else fail Invalid { element: "pct", value }
 }
 
-// A tag that's left out has its default from the standard.
-fn read_policy(published: Published) -> Policy {
-  domain = read_action("p", published.p)
-  subdomains = if published.sp.is_empty() { domain } else { read_action("sp", published.sp) }
-  Policy {
-    domain,
-    subdomains,
-    nonexistent: if published.np.is_empty() { subdomains } else { read_action("np", published.np) },
+fn read_policy(published: Published) -> Reported {
+  Reported {
+    domain: read_action("p", published.p),
+    subdomains: if published.sp.is_empty() { none } else { read_action("sp", published.sp) },
+    nonexistent: if published.np.is_empty() { none } else { read_action("np", published.np) },
     percent: if published.pct.is_empty() { 100 } else { read_percent(published.pct) },
     is_testing: published.testing.equals_no_case_ascii("y"),
   }

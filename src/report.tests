@@ -14,7 +14,7 @@ test "values are read in one spelling, with the standard's defaults" {
     id: "1",
     domain: "example.com",
     days: Days { first: january(5), last: january(5) },
-    policy: Policy.uniform(:reject),
+    policy: Reported { domain: :reject },
     rows: [
       Row {
         source: :v4(0xc000_0201),
@@ -32,14 +32,15 @@ test "values are read in one spelling, with the standard's defaults" {
 
 test "each tag of a policy is read" {
   tags = "<p>reject</p><sp>none</sp><np>Quarantine</np><pct>5</pct><testing>y</testing>"
-  policy = read_report(report_xml(5, [], policy: tags)).policy
+  policy = read_report(report_xml(5, [], policy: tags)).policy.with_defaults()
   expect policy.tags(policy) == "p=reject; sp=none; np=quarantine; pct=5; t=y"
 }
 
-test "an np that's missing or blank is the same as sp" {
+test "an np that's missing or blank isn't given, and defaults to sp" {
   np = each("", "<np/>", "<np> </np>")
   xml = report_xml(5, [], policy: "<p>reject</p><sp>quarantine</sp>{np}")
-  expect read_report(xml).policy.nonexistent == :quarantine
+  policy = read_report(xml).policy
+  expect policy.nonexistent is none and policy.with_defaults().nonexistent == :quarantine
 }
 
 test "a reporter with no name goes by its address" {
