@@ -1,6 +1,6 @@
 // These tests run the real main, and the real Go code, on a simulated machine.
 import server/scenarios { CommandResult, run_command, start_command, write_file }
-import ./model { Outcome, OwnerList, Sender, World, outcome_of }
+import ./model { Outcome, OwnerList, Sender, World, actions, outcome_of }
 import ./samples { in_2026, january, owner_list, passing, record, report_xml, signers_list }
 import ./worlds { draw_world, file_xml, list_json }
 
@@ -208,8 +208,6 @@ test "a policy that already rejects is only checked" with scenarios {
     expect outcome.exit_code == exit_code and outcome.stdout.contains(words)
   })
 }
-
-const actions: List<Text> = ["none", "quarantine", "reject"]
 
 // Returns how strict a receiver is with the domain, its subdomains, and those that don't exist.
 fn strictness(p: Str, sp: Str, np: Str) -> List<Int> {
@@ -1483,9 +1481,9 @@ fn expect_outcome(actual: CommandResult, expected: Outcome) {
   expect untested.map(line => "{line.words().list()[1]}") == expected.untested_fixes
 
   level = expected.level else return
-  expect advice[0] == "Your policy is {level.tags}."
-  expect advice[1] == match (expected.obstacles(), level.next) {
-    (0, some(next)) => "Ready to tighten it to {next}."
+  expect advice[0] == "Your policy is {level.words(level)}."
+  expect advice[1] == match (expected.obstacles(), level.next()) {
+    (0, some(next)) => "Ready to tighten it to {next.words(level)}."
     (0, none) => "It's as strict as it can be, and your services are healthy."
     (_, some(_)) => "Don't tighten yet:"
     (_, none) => "Failures are already rejected, but:"

@@ -26,19 +26,29 @@ pub data OwnerList {
   fixed_on: Map<Text, Int> = Map(),
 }
 
-// From the weakest to the strictest.
-pub table Level | tags: Str                                        | next: Str? {
-  off           | "p=none; sp=none"                                | "p=quarantine; sp=quarantine"
-  off_but_np    | "p=none; sp=none; np=reject"                     | "p=quarantine; sp=quarantine; np=reject"
-  open_np       | "p=quarantine; sp=quarantine; np=none"           | "p=quarantine; sp=quarantine; np=quarantine"
-  sampled       | "p=quarantine; sp=quarantine; pct=50"            | "p=quarantine; sp=quarantine"
-  quarantine    | "p=quarantine; sp=quarantine"                    | "p=reject; sp=reject"
-  sampled_np    | "p=quarantine; sp=quarantine; np=reject; pct=50" | "p=quarantine; sp=quarantine; np=reject"
-  lenient       | "p=reject; sp=none"                              | "p=reject; sp=quarantine"
-  lenient_sp    | "p=reject; sp=none; np=reject"                   | "p=reject; sp=quarantine; np=reject"
-  lenient_np    | "p=reject; sp=reject; np=none"                   | "p=reject; sp=reject; np=quarantine"
-  nearly        | "p=reject; sp=reject; np=quarantine"             | "p=reject; sp=reject; np=reject"
-  reject        | "p=reject; sp=reject"                            | none
+// An action is a position in this list.
+pub const actions: List<Text> = ["none", "quarantine", "reject"]
+
+// The tags that a report gives.
+pub data Tags { p: Int, sp: Int?, np: Int?, pct: Int }
+
+pub data Level { p: Int, sp: Int, np: Int, pct: Int }
+
+pub fn Tags.level(self) -> Level {
+  Level { p: @p, sp: @sp else @p, np: @np else @sp else @p, pct: @pct }
+}
+
+pub fn Level.next(self) -> Level? {
+  if @pct < 100 and @p > 0 { return Level { ..self, pct: 100 } }
+  goal = min(@p, min(@sp, @np)) + 1
+  if goal == actions.size { return none }
+  Level { p: max(@p, goal), sp: max(@sp, goal), np: max(@np, goal), pct: 100 }
+}
+
+pub fn Level.words(self, current: Level) -> Text {
+  np = if current.np == current.sp { "" } else { "; np={actions[@np]}" }
+  pct = if @pct == 100 { "" } else { "; pct={@pct}" }
+  "p={actions[@p]}; sp={actions[@sp]}{np}{pct}"
 }
 
 pub data Attempt { domain: Text, selector: Text, is_pass: Bool }
@@ -59,7 +69,7 @@ pub data Sent {
   domain: Text,
   day: Int,
   length: Int,  // It covers this many days, which end with `day`.
-  level: Level,
+  tags: Tags,
   is_dkim_strict: Bool,
   is_spf_strict: Bool,
   mail: List<Mail>,
@@ -67,8 +77,7 @@ pub data Sent {
 
 pub type Damage = torn | misspelt_record | repeated_domain
 
-// A report that's respelt has its names in capitals, its IPv4 addresses written as IPv6, and an np
-// even if that's the same as its sp.
+// A report that's respelt has its names in capitals, and its IPv4 addresses written as IPv6.
 pub data File { report: Sent, is_respelt: Bool = false, damage: Damage? = none }
 
 // The files are in the order of their names.
@@ -224,7 +233,7 @@ fn days_from(first: Int, last: Int) -> List<Int> {
 // Alignment is only compared if there's mail for it to apply to.
 fn contents(report: Sent) -> (Int, Int, Level, List<Text>) {
   rows = report.mail.map(mail => "{mail} {report.is_dkim_strict} {report.is_spf_strict}")
-  (report.day, report.length, report.level, rows.sorted())
+  (report.day, report.length, report.tags.level(), rows.sorted())
 }
 
 fn is_over(list: OwnerList, mail: [Judged]) -> Bool {
@@ -262,11 +271,19 @@ fn offers_in(all_mail: [Judged]) -> List<Sender> {
   offers.sorted_by(offer => (-offer.failed, -offer.messages))
 }
 
-fn current_level(list: OwnerList, counted: [Sent]) -> Level? {
+fn newest_tags(list: OwnerList, counted: [Sent]) -> List<Tags> {
   own = counted.filter(report => report.domain == list.domain)
-  newest = try own.map(report => report.day).max()
-  levels = own.filter(report => report.day == newest).map(report => report.level)
-  Level.all.first_where(level => levels.has(level))
+  own.filter(report => own.all(other => other.day <= report.day)).map(report => report.tags)
+}
+
+fn current_level(newest: [Tags]) -> Level? {
+  p = try newest.map(tags => tags.p).min()
+  by_p = newest.filter(tags => tags.p == p)
+  sp = by_p.filter_map(tags => tags.sp).min() else p
+  by_sp = by_p.filter(tags => tags.sp is none or tags.sp == sp)
+  np = by_sp.filter_map(tags => tags.np).min() else sp
+  by_np = by_sp.filter(tags => tags.np is none or tags.np == np)
+  Level { p, sp, np, pct: try by_np.map(tags => tags.pct).min() }
 }
 
 pub fn outcome_of(world: World) -> Outcome {
@@ -295,7 +312,7 @@ pub fn outcome_of(world: World) -> Outcome {
   Outcome {
     reports: counted.size,
     problems,
-    level: current_level(list, counted),
+    level: current_level(newest_tags(list, counted)),
     senders: names.flat_map(name => lines_of(list, name, mail)),
     days: days.size,
     silent_days: due.count(day => not days.has(day)),

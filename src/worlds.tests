@@ -4,8 +4,8 @@
 // back, and would hide a mistake in any other reason to wait.
 import random { Rng }
 import ./model {
-  Address, Attempt, Block, Damage, File, Level, Mail, Mechanism, Name, OwnerList, Sent, World,
-  date_text,
+  Address, Attempt, Block, Damage, File, Mail, Mechanism, Name, OwnerList, Sent, Tags, World,
+  actions, date_text,
 }
 import ./samples { auth_result, record, report_xml }
 
@@ -127,7 +127,25 @@ fn draw_mail(edit rng: Rng, list: OwnerList, domain: Str) -> Mail {
   mail
 }
 
-fn draw_report(edit rng: Rng, list: OwnerList, usual_domain: Str) -> Sent {
+fn draw_tags(edit rng: Rng) -> Tags {
+  Tags {
+    p: rng.below(3),
+    sp: if is_rare(edit rng) { none } else { pick(edit rng, [0, 1, 2, 2]) },
+    np: if is_rare(edit rng) { none } else { pick(edit rng, [0, 1, 2, 2]) },
+    pct: if is_rare(edit rng) { 50 } else { 100 },
+  }
+}
+
+// Most receivers saw what's published, and any may leave out a tag.
+fn draw_sighting(edit rng: Rng, published: Tags) -> Tags {
+  other = draw_tags(edit rng)
+  var tags = pick(edit rng, [published, published, Tags { ..other, p: published.p }, other])
+  if rng.below(3) == 0 { tags.sp = none }
+  if rng.below(3) == 0 { tags.np = none }
+  tags
+}
+
+fn draw_report(edit rng: Rng, list: OwnerList, usual_domain: Str, published: Tags) -> Sent {
   domain = draw_domain(edit rng, usual_domain)
   Sent {
     reporter: pick(edit rng, ["big.example", "small.example"]),
@@ -135,7 +153,7 @@ fn draw_report(edit rng: Rng, list: OwnerList, usual_domain: Str) -> Sent {
     domain,
     day: pick(edit rng, [-19, -19, -18, 3, 4, 5, 5, 5, 5, 10, 10, 11, 11, 11, 11, 12]),
     length: if rng.below(4) == 0 { pick(edit rng, [2, 6, 7, 7, 8, 20_000]) } else { 1 },
-    level: pick(edit rng, Level.all),
+    tags: draw_sighting(edit rng, published),
     is_dkim_strict: rng.below(3) == 0,
     is_spf_strict: rng.below(3) == 0,
     mail: List.filled_by(rng.below(5), _ => draw_mail(edit rng, list, domain)),
@@ -144,8 +162,9 @@ fn draw_report(edit rng: Rng, list: OwnerList, usual_domain: Str) -> Sent {
 
 // Returns a resend, a conflict, or another report that only looks like this one.
 fn draw_copy(edit rng: Rng, first: Sent) -> Sent {
+  level = first.tags.level()
   match rng.below(11) {
-    0 => Sent { ..first, level: pick(edit rng, Level.all) }
+    0 => Sent { ..first, tags: draw_sighting(edit rng, first.tags) }
     1 => Sent { ..first, mail: first.mail + copy first.mail.first_items(1) }
     2 => Sent { ..first, reporter: "other.example" }
     3 => Sent { ..first, id: first.id + 1 }
@@ -153,6 +172,7 @@ fn draw_copy(edit rng: Rng, first: Sent) -> Sent {
     5 => Sent { ..first, domain: "eu.shop.example.com" }
     // A long report covers this, but doesn't give it.
     6 => Sent { ..first, day: first.day - 8, length: 1 }
+    7 => Sent { ..first, tags: Tags { ..first.tags, sp: level.sp, np: level.np } }
     else => Sent { ..first, mail: first.mail.reversed() }
   }
 }
@@ -173,6 +193,7 @@ pub fn draw_world(seed: Int) -> World {
   var rng = random.new(seed), files = List<File>()
   list = draw_list(edit rng)
   usual_domain: Text = if rng.below(12) == 0 { "eu.shop.example.com" } else { list.domain }
+  published = draw_tags(edit rng)
   for _ in 0..rng.below(6) + rng.below(6) {
     is_copy = files.size > 0 and rng.below(4) == 0
     earlier = if is_copy { some(pick(edit rng, files).report) } else { none }
@@ -180,7 +201,7 @@ pub fn draw_world(seed: Int) -> World {
       report: if earlier is some(first) {
         draw_copy(edit rng, first)
       } else {
-        draw_report(edit rng, list, usual_domain)
+        draw_report(edit rng, list, usual_domain, published)
       },
       is_respelt: is_rare(edit rng),
       damage: if rng.below(40) == 0 { pick(edit rng, Damage.all) } else { none },
@@ -261,20 +282,15 @@ fn mail_xml(mail: Mail, is_respelt: Bool) -> Text {
   ).replace("<auth_results>", "<auth_results>{results}")
 }
 
-fn policy_xml(report: Sent, is_respelt: Bool) -> Text {
-  var tags = report.level.tags.split_text("; ").map(tag => "{tag}")
-  if is_respelt and not report.level.tags.contains("np=") {
-    tags.push(tags[1].replace("sp=", "np="))
-  }
-
-  if report.is_dkim_strict { tags.push("adkim=s") }
-  if report.is_spf_strict { tags.push("aspf=s") }
-  tags
-    .map(tag => {
-      (name, value) = tag.cut('=')
-      "<{name}>{value else panic("a tag has a value")}</{name}>"
-    })
-    .join("")
+fn policy_xml(report: Sent) -> Text {
+  tags = report.tags
+  var xml = "<p>{actions[tags.p]}</p>"
+  if tags.sp is some(sp) { xml.add("<sp>{actions[sp]}</sp>") }
+  if tags.np is some(np) { xml.add("<np>{actions[np]}</np>") }
+  if tags.pct < 100 { xml.add("<pct>{tags.pct}</pct>") }
+  if report.is_dkim_strict { xml.add("<adkim>s</adkim>") }
+  if report.is_spf_strict { xml.add("<aspf>s</aspf>") }
+  xml
 }
 
 pub fn file_xml(file: File) -> Text {
@@ -285,7 +301,7 @@ pub fn file_xml(file: File) -> Text {
     reporter: spelt(report.reporter, file.is_respelt),
     id: "{report.id}",
     domain: spelt(report.domain, file.is_respelt),
-    policy: policy_xml(report, file.is_respelt),
+    policy: policy_xml(report),
     length: report.length,
   )
 
