@@ -16,6 +16,7 @@
 13. `fixed_on` never changes the total, and the lines under SENDERS add up to it.
 14. A list with no `fixed_on` has each service judged on all its mail.
 15. A receiver's comment marks mail as forwarded only if it says that ARC passed.
+16. A report that leaves out `sp` or `np` never overrules one of that day that gives it and otherwise agrees.
 
 ## Other rules
 - The allowance is 1% unless the owner sets it. A service has to meet it over the whole period, and in its latest week too. If it has a `fixed_on`, both rates go by its mail from that day on, as do its line under SENDERS and its part of WHAT TO FIX.
@@ -46,8 +47,9 @@
 - A service's latest week is the seven days that end with its own newest mail. A rate equal to the allowance is allowed. Printed rates are rounded up.
 - The advice is also to wait if there's no report for the last seven days, none on the domain itself, or no mail from any known service in those seven days, which end with the advice's date. "None of your services sent mail in the last 7 days" comes last, and is left out if there's no recent report, or no mail from any service at all.
 - Silent services, those whose newest mail is 30 or more days before the advice's date, gaps, and failures by forwarders and unknown senders are shown, but hold nothing back.
-- The current policy is the one in the newest report on the domain itself. If that day's reports disagree, it's the one with the weakest `p`, then `sp`, then `np`, then `pct`.
-- An `np` that's missing or blank is the same as `sp`, for conflicts too. It's printed, in both the policy and the step, only if the current `np` differs from the current `sp`.
+- The current policy is the one in the newest report on the domain itself. If that day has several, it goes by the weakest `p`, then `sp`, then `np`, then `pct`. Among the reports that are still tied, an `sp` or `np` that's missing or blank ties with the weakest that's given, and takes its value. If none gives it, `sp` is the same as `p`, and `np` as `sp`. Only the copy of a report that counts is looked at.
+- For resends and conflicts, a report's missing `sp` is the same as its own `p`, and its missing `np` as its own `sp`.
+- `np` is printed, in both the policy and the step, only if the current `np` differs from the current `sp`.
 - A step first drops `pct` and `t=y` from a policy whose `p` is enforced. After that it raises any of `p`, `sp` and `np` that are none to quarantine, and then all to reject. If `p` is none, one step may both drop `pct` and raise `p`.
 - Today's and yesterday's reports aren't missing yet. A reporter's own gaps are listed only if it covers at least three days, and half of those from its first report to its last.
 - A service is better or worse if its latest week differs from its earlier mail by a percentage point or more. Weeks in the table start on Monday.

@@ -2,7 +2,7 @@
 import time { DayNumber }
 import ./intake { Intake, Period }
 import ./owner { Allowance, Owner }
-import ./policy { Policy }
+import ./policy { Policy, Reported, weakest }
 import ./report { Report }
 import ./traffic { Batch, Tally, Traffic, counted_mail, judged_mail, names_only_services }
 
@@ -71,13 +71,11 @@ pub fn advise(owner: Owner, intake: Intake, traffic: Traffic) -> Advice {
   // No report stands in for more than a week of the days that the owner asks for.
   claim if result is not :wait(_) { owner.min_days <= 7 * intake.ledger.entries.size }
 
-  // Advice to go ahead starts from the policy in a newest report on the domain itself.
+  // Advice to go ahead starts from the weakest policy in the newest reports on the domain itself.
   claim if result is not :wait(_) {
-    any _, entry in intake.ledger.entries {
-      is_newest_own(intake, entry.report)
-        and entry.report.policy.with_defaults().stricter()
-          == if result is :tighten(next) { some(next) } else { none }
-    }
+    current_policy(intake) is some(current)
+      and current.is_weakest_of(newest_policies(intake))
+      and current.stricter() == if result is :tighten(next) { some(next) } else { none }
   }
 
   // A step loosens a tag that one of that day's reports gives only if another contradicts that
@@ -329,34 +327,37 @@ pub fn report_days(intake: Intake) -> List<DayNumber> {
   intake.ledger.entries.map((_, entry) => entry.report.days.last)
 }
 
-// Returns the policy in the newest report on the domain itself, since a subdomain may have its own.
-// On the day of a change receivers disagree, and the weaker policy is taken.
+// On the day of a change receivers disagree, and the weakest policy is taken.
 pub fn current_policy(intake: Intake) -> Policy? {
   claim (result is not none)
     == intake.ledger.entries.values().any(entry => entry.report.domain == intake.domain)
-  claim if result is some(policy) {
+  claim if result is some(policy) { policy.is_weakest_of(newest_policies(intake)) }
+
+  weakest(newest_policies(intake))
+}
+
+// Returns what the newest day's reports on the domain itself say, since a subdomain may have its
+// own policy.
+pub fn newest_policies(intake: Intake) -> List<Reported> {
+  claim result.is_empty()
+    != intake.ledger.entries.values().any(entry => entry.report.domain == intake.domain)
+  claim every _, entry in intake.ledger.entries {
+    if is_newest_own(intake, entry.report) { result.has(entry.report.policy) }
+  }
+
+  claim every policy in result {
     any _, entry in intake.ledger.entries {
-      is_newest_own(intake, entry.report) and entry.report.policy.with_defaults() == policy
+      is_newest_own(intake, entry.report) and entry.report.policy == policy
     }
   }
 
   sightings = intake.ledger.entries.filter_map(
     (_, entry) => if entry.report.domain == intake.domain {
-      some((entry.report.days.last, entry.report.policy.with_defaults()))
+      some((entry.report.days.last, entry.report.policy))
     } else {
       none
     }
   )
-  (_, policy) = try sightings.max_by(((day, seen)) => (day, weakness(seen)))
-  policy
-}
-
-fn weakness(policy: Policy) -> (Int, Int, Int, Int, Bool) {
-  (
-    -Int(policy.domain),
-    -Int(policy.subdomains),
-    -Int(policy.nonexistent),
-    -policy.percent,
-    policy.is_testing,
-  )
+  (newest, _) = sightings.max_by(((day, _)) => day) else return []
+  sightings.filter_map(((day, policy)) => if day == newest { some(policy) } else { none })
 }

@@ -59,6 +59,62 @@ pub spec fn Policy.loosens(self, reported: Reported) -> Bool {
     or (reported.nonexistent is some(given) and Int(@nonexistent) < Int(given))
 }
 
+// Returns the weakest policy that one day's reports show, going by p, then sp, np and pct. Among
+// those that are still tied, a missing sp or np ties with the weakest that's given.
+pub fn weakest(reports: [Reported]) -> Policy? {
+  claim (result is none) == reports.is_empty()
+  claim if result is some(policy) { policy.is_weakest_of(reports) }
+
+  domain = try weakest_action(reports.map(report => report.domain))
+  by_p = reports.filter(report => report.domain == domain)
+  subdomains = weakest_action(by_p.filter_map(report => report.subdomains)) else domain
+  by_sp = by_p.filter(report => (report.subdomains else subdomains) == subdomains)
+  nonexistent = weakest_action(by_sp.filter_map(report => report.nonexistent)) else subdomains
+  by_np = by_sp.filter(report => (report.nonexistent else nonexistent) == nonexistent)
+  least = by_np.min_by(report => (report.percent, not report.is_testing))
+    else panic("each tag leaves a report tied")
+  Policy { domain, subdomains, nonexistent, percent: least.percent, is_testing: least.is_testing }
+}
+
+fn weakest_action(actions: [Action]) -> Action? { actions.min_by(action => Int(action)) }
+
+pub spec fn Policy.is_weakest_of(self, reports: [Reported]) -> Bool {
+  // One report has no tag that differs from it, and none is weaker in the first tag that does.
+  (any report in reports {
+    @ties_in_np(report) and report.percent == @percent and report.is_testing == @is_testing
+  })
+    and (every report in reports { not @is_stricter_than(report) })
+    // An sp or np is given by a report that's still tied, or if none gives it, is its default.
+    and (if any report in reports { report.domain == @domain and report.subdomains is not none } {
+      any report in reports {
+        report.domain == @domain and report.subdomains == @subdomains
+      }
+    } else {
+      @subdomains == @domain
+    })
+    and (if any report in reports { @ties_in_sp(report) and report.nonexistent is not none } {
+      any report in reports { @ties_in_sp(report) and report.nonexistent == @nonexistent }
+    } else {
+      @nonexistent == @subdomains
+    })
+}
+
+spec fn Policy.ties_in_sp(self, report: Reported) -> Bool {
+  report.domain == @domain and (report.subdomains is none or report.subdomains == @subdomains)
+}
+
+spec fn Policy.ties_in_np(self, report: Reported) -> Bool {
+  @ties_in_sp(report) and (report.nonexistent is none or report.nonexistent == @nonexistent)
+}
+
+spec fn Policy.is_stricter_than(self, report: Reported) -> Bool {
+  if report.domain != @domain { return Int(@domain) > Int(report.domain) }
+  if report.subdomains is some(sp) and sp != @subdomains { return Int(@subdomains) > Int(sp) }
+  if report.nonexistent is some(np) and np != @nonexistent { return Int(@nonexistent) > Int(np) }
+  if report.percent != @percent { return @percent > report.percent }
+  report.is_testing and not @is_testing
+}
+
 // Returns the policy that takes one action on everything that fails.
 pub fn Policy.uniform(action: Action) -> Policy {
   Policy { domain: action, subdomains: action, nonexistent: action }
