@@ -48,6 +48,7 @@
 - The advice is also to wait if there's no report for the last seven days, none on the domain itself, or no mail from any known service in those seven days, which end with the advice's date. "None of your services sent mail in the last 7 days" comes last, and is left out if there's no recent report, or no mail from any service at all.
 - Silent services, those whose newest mail is 30 or more days before the advice's date, gaps, and failures by forwarders and unknown senders are shown, but hold nothing back.
 - The current policy is the one in the newest report on the domain itself. If that day has several, it goes by the weakest `p`, then `sp`, then `np`, then `pct`. Among the reports that are still tied, an `sp` or `np` that's missing or blank ties with the weakest that's given, and takes its value. If none gives it, `sp` is the same as `p`, and `np` as `sp`. Only the copy of a report that counts is looked at.
+- If two of that day's reports give different values for `p`, `sp` or `np`, the first caution says so, whatever the advice. A tag that's left out disagrees with nothing.
 - For resends and conflicts, a report's missing `sp` is the same as its own `p`, and its missing `np` as its own `sp`.
 - `np` is printed, in both the policy and the step, only if the current `np` differs from the current `sp`.
 - A step first drops `pct` and `t=y` from a policy whose `p` is enforced. After that it raises any of `p`, `sp` and `np` that are none to quarantine, and then all to reject. If `p` is none, one step may both drop `pct` and raise `p`.

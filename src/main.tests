@@ -1421,6 +1421,36 @@ test "a report that leaves out np takes another's, and its own pct still counts"
     """)
 }
 
+test "if the newest reports disagree about the policy, that's the first caution" with scenarios {
+  reports = reports_of_one_day("<p>reject</p><sp>reject</sp>", "<p>none</p>")
+  expect_digest(office_list(1, ", {newsletter_by_domain}"), reports, 0, """
+    example.com: 455 messages in 2 reports, 2027-01-05
+
+    ADVICE AS OF 2027-01-06
+      Your policy is p=none; sp=none.
+      Ready to tighten it to p=quarantine; sp=quarantine.
+      Bear in mind:
+      - The newest reports disagree about your policy. Check your DNS record.
+      - Newsletter sent nothing that was reported, so it's untested.
+
+    SENDERS
+      Sender             Messages  Failed   Rate
+      Office                  455       0  0.00%
+      Newsletter                0       0      -
+      Likely forwarding         0       0      -
+      Unknown senders           0       0      -
+      Total                   455       0  0.00%
+
+    FAILURES BY WEEK
+      Week of     Messages  Your services  Forwarding  Unknown
+      2027-01-04       455              0           0        0
+
+    GAPS IN REPORTING
+      None
+
+    """)
+}
+
 // The rest of this file compares the whole command with the plain model in model.tests.
 
 fn section(output: Str, heading: Str) -> List<Text> {
@@ -1456,6 +1486,9 @@ fn expect_outcome(actual: CommandResult, expected: Outcome) {
   advice = section(actual.stdout, "ADVICE")
   before_cautions = advice[..advice.find("Bear in mind:") else advice.size]
   expect before_cautions.count(line => line.starts_with("- ")) == expected.obstacles()
+
+  dispute = advice.find("- The newest reports disagree about your policy. Check your DNS record.")
+  expect dispute == if expected.is_policy_disputed { some(before_cautions.size + 1) } else { none }
 
   if not expected.has_enough_days {
     expect advice.any(line => line.starts_with("- There are reports for {expected.days} day"))
@@ -1538,6 +1571,8 @@ test "in that set, each reason to wait is sometimes the only one, and often ther
   )
   expect outcomes.any(outcome => outcome.obstacles() == 0 and outcome.quiet_services.size > 0)
   expect outcomes.any(outcome => outcome.obstacles() == 0 and outcome.named.size > 0)
+  expect outcomes.any(outcome => outcome.obstacles() == 0 and outcome.is_policy_disputed)
+  expect alone.any(outcome => outcome.is_policy_disputed)
   expect outcomes.any(
     outcome => outcome.obstacles() == 0
       and outcome.senders.any(sender => sender.name.contains(" before ") and sender.failed > 0)

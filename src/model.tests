@@ -89,6 +89,7 @@ pub data Outcome {
   reports: Int,
   problems: Int,
   level: Level?,
+  is_policy_disputed: Bool,
   senders: List<Sender>,
   days: Int,
   silent_days: Int,  // No report gives these, though one is due.
@@ -276,6 +277,8 @@ fn newest_tags(list: OwnerList, counted: [Sent]) -> List<Tags> {
   own.filter(report => own.all(other => other.day <= report.day)).map(report => report.tags)
 }
 
+fn differ(a: Int?, b: Int?) -> Bool { a is not none and b is not none and a != b }
+
 fn current_level(newest: [Tags]) -> Level? {
   p = try newest.map(tags => tags.p).min()
   by_p = newest.filter(tags => tags.p == p)
@@ -309,10 +312,14 @@ pub fn outcome_of(world: World) -> Outcome {
   days = days_from(world.since else long_ago, today)
     .filter(day => counted.any(report => report.gives(day)))
   due = days_from(world.since else days.first() else today, today - 2)
+  newest = newest_tags(list, counted)
   Outcome {
     reports: counted.size,
     problems,
-    level: current_level(newest_tags(list, counted)),
+    level: current_level(newest),
+    is_policy_disputed: newest.any(
+      a => newest.any(b => differ(a.p, b.p) or differ(a.sp, b.sp) or differ(a.np, b.np))
+    ),
     senders: names.flat_map(name => lines_of(list, name, mail)),
     days: days.size,
     silent_days: due.count(day => not days.has(day)),

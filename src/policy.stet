@@ -41,6 +41,18 @@ pub fn Reported.with_defaults(self) -> Policy {
   }
 }
 
+pub fn disagree(reports: [Reported]) -> Bool {
+  claim result == any one in reports {
+    any other in reports { one.contradicts(other) }
+  }
+
+  varies(reports.map(report => report.domain))
+    or varies(reports.filter_map(report => report.subdomains))
+    or varies(reports.filter_map(report => report.nonexistent))
+}
+
+fn varies(actions: [Action]) -> Bool { actions.any(action => action != actions[0]) }
+
 // They both give p, sp or np, with different values.
 pub spec fn Reported.contradicts(self, other: Reported) -> Bool {
   @domain != other.domain

@@ -1,9 +1,10 @@
 // Puts the advice into words.
 import time { Date }
-import ./advice { Advice, Obstacle, current_policy, latest_week, week }
+import ./advice { Advice, Obstacle, current_policy, latest_week, newest_policies, week }
 import ./intake { Intake }
 import ./layout { Page, counted, failure_rate }
 import ./owner { Owner }
+import ./policy { disagree }
 import ./traffic { Tally, Traffic }
 
 // A service whose newest mail is this old gets a caution.
@@ -29,7 +30,7 @@ pub fn write(edit page: Page, owner: Owner, intake: Intake, traffic: Traffic, ad
     }
   }
 
-  write_cautions(edit page, owner, traffic, intake.period.until)
+  write_cautions(edit page, owner, intake, traffic)
 }
 
 fn describe(obstacle: Obstacle, owner: Owner, traffic: Traffic) -> Text {
@@ -55,8 +56,13 @@ fn describe(obstacle: Obstacle, owner: Owner, traffic: Traffic) -> Text {
 }
 
 // These don't hold a stricter policy back, but only the owner can tell whether they matter.
-fn write_cautions(edit page: Page, owner: Owner, traffic: Traffic, today: Date) {
+fn write_cautions(edit page: Page, owner: Owner, intake: Intake, traffic: Traffic) {
   var cautions = List<Text>()
+  if disagree(newest_policies(intake)) {
+    cautions.push("The newest reports disagree about your policy. Check your DNS record.")
+  }
+
+  today = intake.period.until
   for service in owner.services {
     match traffic.mail_of(:service(service)).max_by(batch => batch.day) {
       none => cautions.push("{service} sent nothing that was reported, so it's untested.")
