@@ -196,6 +196,14 @@ test "each obstacle is named, and exits with 1" with scenarios {
   })
 }
 
+test "with no mail from any service, each way of listing one is named" with scenarios {
+  with_tool(() => {
+    write_file("list.json", list_of([each(newsletter_by_domain, newsletter("2027-01-01"))]))
+    expect section(digest_until(6).stdout, "ADVICE")
+      .has("- No mail came from any of your services. Check their ranges, domains and selectors.")
+  })
+}
+
 test "a policy that already rejects is only checked" with scenarios {
   (row, exit_code, words) = each(
     (passing("192.0.2.1", 50), 0, "It's as strict as it can be"),
