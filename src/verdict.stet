@@ -50,7 +50,8 @@ fn describe(obstacle: Obstacle, owner: Owner, traffic: Traffic) -> Text {
       "There are reports for {counted(count, "day", "days")}, and you ask for {owner.min_days}."
     :no_recent_report => "There's no report for the last {week} days."
     :no_own_report => "There's no report on {owner.domain} itself, so its policy isn't known."
-    :no_known_mail => "No mail came from any of your services. Check their address ranges."
+    :no_known_mail =>
+      "No mail came from any of your services. Check their ranges, domains and selectors."
     :no_recent_mail => "None of your services sent mail in the last {week} days."
   }
 }
