@@ -1459,6 +1459,50 @@ test "if the newest reports disagree about the policy, that's the first caution"
     """)
 }
 
+test "unsigned mail isn't blamed on a key, and a HELO result doesn't hide the bounce address"
+    with scenarios {
+  row = record(
+    "203.0.113.9",
+    12,
+    "none example.com",
+    "fail mx.example.com helo, pass shop.example mfrom",
+  )
+  expect_digest(list_of([newsletter_by_domain]), [report_xml(5, [row])], 1, """
+    example.com: 12 messages in 1 report, 2027-01-05
+
+    ADVICE AS OF 2027-01-06
+      Your policy is p=none; sp=none.
+      Don't tighten yet:
+      - No mail came from any of your services. Check their ranges, domains and selectors.
+      Bear in mind:
+      - Newsletter sent nothing that was reported, so it's untested.
+      - 12 messages from unknown senders failed. Check that none is yours.
+
+    SENDERS
+      Sender             Messages  Failed     Rate
+      Newsletter                0       0        -
+      Likely forwarding         0       0        -
+      Unknown senders          12      12  100.00%
+      Total                    12      12  100.00%
+
+    SENDERS YOU COULD LIST
+      Sender               Messages  Failed     Rate  Last seen
+      domain shop.example        12      12  100.00%  2027-01-05
+
+    UNKNOWN SENDERS
+      Network         Messages  Failed     Rate  Last seen   Main finding
+      203.0.113.0/24        12      12  100.00%  2027-01-05  DKIM has no pass, SPF passes only for shop.example
+
+    FAILURES BY WEEK
+      Week of     Messages  Your services  Forwarding       Unknown
+      2027-01-04        12              0           0  12 (100.00%)
+
+    GAPS IN REPORTING
+      None
+
+    """)
+}
+
 // The rest of this file compares the whole command with the plain model in model.tests.
 
 fn section(output: Str, heading: Str) -> List<Text> {

@@ -14,8 +14,8 @@ pub fn in_2026(month: Int, day: Int) -> Int {
 }
 
 // `dkim` and `spf` are empty, or a result and its domain, as in "pass example.com", which a
-// selector may follow. Commas separate several. `credited` names the mechanisms that the receiver
-// counted as a DMARC pass.
+// selector, or the scope "helo" or "mfrom", may follow. Commas separate several. `credited` names
+// the mechanisms that the receiver counted as a DMARC pass.
 pub fn record(
   source: Str,
   count: Int,
@@ -52,8 +52,9 @@ fn auth_results(mechanism: Str, checks: Str) -> Text {
 pub fn auth_result(mechanism: Str, words: Str) -> Text {
   (outcome, some(rest)) = words.cut(' ') else return ""
   (domain, name) = rest.cut(' ')
-  selector = if name is some(given) { "<selector>{given}</selector>" } else { "" }
-  "<{mechanism}><domain>{domain}</domain>{selector}<result>{outcome}</result></{mechanism}>"
+  element = if name?.lower_ascii() is some("helo" | "mfrom") { "scope" } else { "selector" }
+  detail = if name is some(given) { "<{element}>{given}</{element}>" } else { "" }
+  "<{mechanism}><domain>{domain}</domain>{detail}<result>{outcome}</result></{mechanism}>"
 }
 
 pub fn passing(source: Str, count: Int) -> Text {
