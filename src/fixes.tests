@@ -70,6 +70,69 @@ test "mail passes once the service uses a domain that its remedy offers" {
   expect Tally.of(traffic_of(mended, policy).batches).failed == 0
 }
 
+table Signer | domain: Str {
+  own        | "example.com"
+  subdomain  | "mx.example.com"
+  mailer     | "mailer.example"
+  cloud      | "cloud.example"
+}
+
+// One signature or SPF result. The tests say what it is to be marked.
+data Drawn { signer: Signer, is_pass: Bool, is_marked: Bool, is_in_capitals: Bool }
+
+// Returns the results as `record` takes them.
+fn in_words(results: [Drawn], marked: fn(Drawn) -> Text) -> Text {
+  results
+    .map(drawn => {
+      words = if drawn.is_marked { marked(drawn) } else { drawn.plainly() }
+      if drawn.is_in_capitals { words.upper_ascii() } else { words }
+    })
+    .join(", ")
+}
+
+fn Drawn.plainly(self) -> Text { "{if @is_pass { "pass" } else { "fail" }} {@signer.domain}" }
+
+fn signatures(results: [Drawn]) -> Text { in_words(results, drawn => "none {drawn.signer.domain}") }
+
+fn lookups(results: [Drawn]) -> Text { in_words(results, drawn => "{drawn.plainly()} helo") }
+
+fn policy_with(is_strict: Bool) -> Text {
+  if is_strict { "<p>none</p><adkim>s</adkim><aspf>s</aspf>" } else { "<p>none</p>" }
+}
+
+// Returns what's said of such mail from a service, and from an unknown sender.
+fn descriptions(dkim: Str, spf: Str, credited: Str, is_strict: Bool) -> Text {
+  rows = ["192.0.2.1", "203.0.113.1"].map(source => record(source, 1, dkim, spf, credited))
+  traffic = traffic_of(rows, policy_with(is_strict))
+  var page = Page.new(list_limit: 10)
+  write_services(edit page, Owner.read(owner_list), traffic, :wait([]))
+  write_networks(edit page, "Unknown senders", traffic, :unknown)
+  page.text
+}
+
+test "mail is described as if its DKIM results of none weren't there" (
+  results: List<Drawn>,
+  is_strict: Bool,
+) {
+  signed = results.filter(drawn => not drawn.is_marked)
+  expect descriptions(signatures(results), "", "", is_strict)
+    == descriptions(signatures(signed), "", "", is_strict)
+}
+
+test "SPF that doesn't count is described without its helo results, unless it has no others" (
+  results: List<Drawn>,
+  is_credited: Bool,
+  is_strict: Bool,
+) {
+  credited = if is_credited { "spf" } else { "" }
+  unscoped = results.map(drawn => Drawn { ..drawn, is_marked: false })
+  others = results.filter(drawn => not drawn.is_marked)
+  counts = descriptions("", lookups(unscoped), credited, is_strict).contains("by SPF alone")
+  described = if counts or others.is_empty() { unscoped } else { others }
+  expect descriptions("", lookups(results), credited, is_strict)
+    == descriptions("", lookups(described), credited, is_strict)
+}
+
 fn explain(mechanism: Mechanism, finding: Finding) -> Text {
   "{describe(finding)}. {remedy(mechanism, finding, "a.test", none)}"
 }

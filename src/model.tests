@@ -78,7 +78,15 @@ pub data Sent {
 pub type Damage = torn | misspelt_record | repeated_domain
 
 // A report that's respelt has its names in capitals, and its IPv4 addresses written as IPv6.
-pub data File { report: Sent, is_respelt: Bool = false, damage: Damage? = none }
+// One that's detailed gives none for the signatures that don't pass, and the scope helo for each
+// record's first SPF result. That only bears on how failures are described, so the model ignores
+// it.
+pub data File {
+  report: Sent,
+  is_respelt: Bool = false,
+  is_detailed: Bool = false,
+  damage: Damage? = none,
+}
 
 // The files are in the order of their names.
 pub data World { list: OwnerList, since: Int?, files: List<File> }

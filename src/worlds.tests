@@ -204,6 +204,7 @@ pub fn draw_world(seed: Int) -> World {
         draw_report(edit rng, list, usual_domain, published)
       },
       is_respelt: is_rare(edit rng),
+      is_detailed: rng.below(2) == 0,
       damage: if rng.below(40) == 0 { pick(edit rng, Damage.all) } else { none },
     })
   }
@@ -259,25 +260,32 @@ fn spelt(name: Str, is_respelt: Bool) -> Text {
   if is_respelt { name.upper_ascii() } else { name }
 }
 
-fn results_xml(name: Str, mechanism: Mechanism, is_respelt: Bool) -> Text {
-  mechanism.attempts
-    .map(attempt => {
-      outcome = if attempt.is_pass { "pass" } else { "fail" }
-      words = "{outcome} {attempt.domain} {attempt.selector}"
-      auth_result(name, spelt(words.trim(), is_respelt))
-    })
-    .join("")
+fn results_xml(name: Str, mechanism: Mechanism, file: File) -> Text {
+  failure = if file.is_detailed and name == "dkim" { "none" } else { "fail" }
+  var xml = ""
+  for at, attempt in mechanism.attempts {
+    outcome = if attempt.is_pass { "pass" } else { failure }
+    detail = if file.is_detailed and name == "spf" and at == 0 {
+      "helo"
+    } else {
+      attempt.selector[..]
+    }
+
+    xml.add(auth_result(name, spelt("{outcome} {attempt.domain} {detail}".trim(), file.is_respelt)))
+  }
+
+  xml
 }
 
-fn mail_xml(mail: Mail, is_respelt: Bool) -> Text {
+fn mail_xml(mail: Mail, file: File) -> Text {
   dkim = if mail.dkim.is_credited { "dkim" } else { "" }
   spf = if mail.spf.is_credited { "spf" } else { "" }
-  results = results_xml("dkim", mail.dkim, is_respelt) + results_xml("spf", mail.spf, is_respelt)
+  results = results_xml("dkim", mail.dkim, file) + results_xml("spf", mail.spf, file)
   record(
-    address_text(mail.source, is_respelt),
+    address_text(mail.source, file.is_respelt),
     mail.count,
     credited: "{dkim} {spf}",
-    from: spelt(mail.from, is_respelt),
+    from: spelt(mail.from, file.is_respelt),
     reason: if mail.is_marked_forwarded { "forwarded" } else { "" },
   ).replace("<auth_results>", "<auth_results>{results}")
 }
@@ -297,7 +305,7 @@ pub fn file_xml(file: File) -> Text {
   report = file.report
   xml = report_xml(
     report.day,
-    report.mail.map(mail => mail_xml(mail, file.is_respelt)),
+    report.mail.map(mail => mail_xml(mail, file)),
     reporter: spelt(report.reporter, file.is_respelt),
     id: "{report.id}",
     domain: spelt(report.domain, file.is_respelt),
