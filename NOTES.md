@@ -17,6 +17,7 @@
 14. A list with no `fixed_on` has each service judged on all its mail.
 15. A receiver's comment marks mail as forwarded only if it says that ARC passed.
 16. A report that leaves out `sp` or `np` never overrules one of that day that gives it and otherwise agrees.
+17. How a failure is described never changes whether mail passes, whose it is, whom it names, what's a resend, or the advice.
 
 ## Other rules
 - The allowance is 1% unless the owner sets it. A service has to meet it over the whole period, and in its latest week too. If it has a `fixed_on`, both rates go by its mail from that day on, as do its line under SENDERS and its part of WHAT TO FIX.
@@ -29,7 +30,7 @@
 - A report that ends after the advice's date is set aside, and holds nothing back.
 - If a resend differs from the first copy in its days, policy or rows, other than in their order, it's a conflict. The first by file name counts, and the advice is to wait until one is removed.
 - A report with any unusable value is refused whole, and a record's count over 1,000,000,000 is unusable. A report that would take the total past 2^63 - 1 is refused too. A report's domain has to be a well-formed name in ASCII, whoever's it is. A record of 0 messages is ignored.
-- A report is also refused whole if an element that's read appears twice where one belongs, is spelt with capitals, or has markup in its value, or if a `record`, `row` or `source_ip` is out of its place, or if there's text around the report or between its records. Other unknown elements are skipped.
+- A report is also refused whole if an element that's read appears twice where one belongs, is spelt with capitals, or has markup in its value, or if a `record`, `row` or `source_ip` is out of its place, or if there's text around the report or between its records. Other unknown elements are skipped. An SPF result's `scope` never gets a report refused, by rule 17: of several the last is read, and `Scope` is an unknown element.
 - A file or folder is hidden if its name starts with a dot. In a zip, only the entry's own name matters.
 - The limit on unpacking is on all the files that are read from one archive together, and a megabyte is 1,000,000 bytes. XML has no limit on its shape.
 - Pipes, links that lead out of the folder, and a zip that's joined to another file, or whose entries hold more than it does, are unreadable files. A folder that can't be listed ends the run with 2.
@@ -43,6 +44,7 @@
 - Mail from an unlisted address is likely forwarding if the receiver says that it was forwarded, came through a mailing list or passed ARC, whatever it's signed as. Other mail that's no service's is likely forwarding if it passes by DKIM alone. Otherwise it's from an unknown sender, even if it passes.
 - A receiver says that ARC passed by a `local_policy` reason whose comment has "arc=pass", in capitals or not, with no ASCII letter or digit straight before it.
 - An unknown sender's failed mail names one service at most: the one that would have had it if all its checks had passed. The cautions about that follow those on silent and quiet services, and the reasons to wait follow the failing services. Both go in the list's order.
+- Under WHAT TO FIX and as a "Main finding", mail is described as if its DKIM results of `none` weren't there. SPF that doesn't count as a pass is described without the results whose scope is `helo`, unless it has no others. Both words may have capitals. For all else, `none` is a failed check and the scope is ignored.
 - SENDERS YOU COULD LIST covers mail that's neither a service's nor marked as forwarded, which the network tables show too. A record counts once at most: under a selector that would claim it, or else the whole domain of a passing signature, or else that of a passing SPF check. Names that the list would refuse as malformed or the owner's are skipped, and of several the first in byte order is taken. The table is sorted by most failures, then most messages, then its first column in byte order. A selector that takes that column past 1,000 bytes, far more than the DNS allows, is printed cut short with "...", but is counted and matched whole.
 - A service's latest week is the seven days that end with its own newest mail. A rate equal to the allowance is allowed. Printed rates are rounded up.
 - The advice is also to wait if there's no report for the last seven days, none on the domain itself, or no mail from any known service in those seven days, which end with the advice's date. "None of your services sent mail in the last 7 days" comes last, and is left out if there's no recent report, or no mail from any service at all.

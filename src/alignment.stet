@@ -5,7 +5,7 @@
 // it's the receiver that would reject the mail.
 import ./domains { is_within }
 import ./owner { Owner }
-import ./report { Evidence, Row }
+import ./report { Check, Evidence, Row }
 
 // How one mechanism, DKIM or SPF, went. Only the first is a pass.
 pub type Finding =
@@ -60,14 +60,29 @@ fn finding(owner: Owner, from: Str, evidence: Evidence) -> Finding {
 
   if not is_within(from, owner.domain) { return :foreign_from(from) }
 
-  checks = evidence.checks
-  own = checks.filter(check => is_within(check.domain, owner.organization))
-  if own.any(check => check.is_pass and (check.domain == from or not evidence.is_strict)) {
-    return if evidence.is_credited { :aligned } else { :uncredited }
+  if evidence.is_credited and has_own_pass(owner, from, evidence.checks, evidence.is_strict) {
+    return :aligned
   }
 
+  checks = worth_describing(evidence.checks)
+  if has_own_pass(owner, from, checks, evidence.is_strict) { return :uncredited }
+
+  own = checks.filter(check => is_within(check.domain, owner.organization))
   if own.first_where(check => check.is_pass) is some(check) { return :inexact(check.domain) }
   if own.first() is some(check) { return :broken(check.domain) }
   if checks.first_where(check => check.is_pass) is some(check) { return :unrelated(check.domain) }
   :absent
+}
+
+fn has_own_pass(owner: Owner, from: Str, checks: [Check], is_strict: Bool) -> Bool {
+  checks.any(
+    check => check.is_pass
+      and is_within(check.domain, owner.organization)
+      and (check.domain == from or not is_strict)
+  )
+}
+
+fn worth_describing(checks: [Check]) -> List<Check> {
+  if checks.all(check => check.kind is :helo) { return checks }
+  checks.filter(check => check.kind is :ordinary)
 }

@@ -46,8 +46,10 @@ type xmlRecord struct {
 	Spf        []xmlAuthResult `xml:"auth_results>spf"`
 }
 
+// A scope only bears on how a failure is described, so an odd one mustn't get a report refused.
 type xmlAuthResult struct {
 	Domain string `xml:"domain"`
+	Scope  string `xml:"scope" shape:"any"`
 	Result string `xml:"result"`
 }
 
@@ -100,7 +102,7 @@ func decode(decoder *xml.Decoder, parsed *xmlFeedback) error {
 }
 
 // A shape says what an element holds. It's worked out from the tags above, so that a field which is
-// added there is checked too.
+// added there is checked too, unless it's tagged shape:"any".
 type shape struct {
 	children  map[string]*shape
 	isValue   bool
@@ -118,7 +120,7 @@ func (s *shape) fill(held reflect.Type) *shape {
 		s.fill(held.Elem())
 	case reflect.Struct:
 		for _, field := range reflect.VisibleFields(held) {
-			if field.Name != "XMLName" {
+			if field.Name != "XMLName" && field.Tag.Get("shape") != "any" {
 				s.at(field.Tag.Get("xml")).fill(field.Type)
 			}
 		}
@@ -276,7 +278,11 @@ func (parsed xmlRecord) convert() Record {
 
 func convertResults(parsed []xmlAuthResult) (results []AuthResult) {
 	for _, result := range parsed {
-		results = append(results, AuthResult{Domain: trim(result.Domain), Outcome: trim(result.Result)})
+		results = append(results, AuthResult{
+			Domain:  trim(result.Domain),
+			Scope:   trim(result.Scope),
+			Outcome: trim(result.Result),
+		})
 	}
 	return results
 }

@@ -41,8 +41,8 @@ pub data Record {
 // Why the receiver didn't apply the policy.
 pub data Reason { kind: Text, comment: Text }
 
-// Only a DKIM signature has a selector.
-pub data AuthResult { domain: Text, selector: Text = "", outcome: Text }
+// Only a DKIM signature has a selector, and only an SPF result has a scope.
+pub data AuthResult { domain: Text, selector: Text = "", scope: Text = "", outcome: Text }
 
 pub port Xml {
   parse(document: [u8]) readonly -> Feedback fails glue.LibraryError

@@ -26,7 +26,7 @@ const every_part = """
       <auth_results>
         <dkim><domain>example.com</domain><selector>s1</selector><result>pass</result></dkim>
         <dkim><domain>list.example</domain><selector> </selector><result>fail</result></dkim>
-        <spf><domain>list.example</domain><result>softfail</result></spf>
+        <spf><domain>list.example</domain><scope> helo </scope><result>softfail</result></spf>
       </auth_results>
     </record>
   </feedback>
@@ -61,7 +61,7 @@ test "every part of a report is read" {
           AuthResult { domain: "example.com", selector: "s1", outcome: "pass" },
           AuthResult { domain: "list.example", outcome: "fail" },
         ],
-        spf: [AuthResult { domain: "list.example", outcome: "softfail" }],
+        spf: [AuthResult { domain: "list.example", scope: "helo", outcome: "softfail" }],
       },
     ],
   }
@@ -156,6 +156,11 @@ test "a selector is a value in a signature, and an unknown element in an SPF res
 
   selectors = "<selector>a</selector><selector><b/></selector><Selector/>"
   expect Xml.parse(with_child("spf", selectors)) == Xml.parse(every_part)
+}
+
+test "no scope gets a report refused, and the last in an SPF result is read" {
+  odd = "<scope>mfrom</scope><Scope/><scope><b>x</b>helo</scope>"
+  expect Xml.parse(with_child(each("spf", "dkim"), odd)) == Xml.parse(every_part)
 }
 
 test "elements that aren't read may be anywhere else, any number of times" {

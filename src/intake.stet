@@ -98,7 +98,8 @@ pub fn Intake.add(edit self, file: Str, report: Report) {
   claim if @period.includes(report.days.last) and not @has_problem() {
     every row in report.rows {
       if is_within(row.header_from, @domain) {
-        @ledger.entries.get(identity_of(report)) is some(entry) and entry.report.rows.has(row)
+        @ledger.entries.get(identity_of(report)) is some(entry)
+          and entry.report.rows.any(kept => kept.essence() == row.essence())
       }
     }
   }

@@ -72,8 +72,10 @@ pub spec fn Ledger.holds(self, report: Report) -> Bool {
   @entries.get(identity_of(report)) is some(entry)
     and entry.report.days == report.days
     and entry.report.policy.with_defaults() == report.policy.with_defaults()
-    and is_permutation(entry.report.rows, report.rows)
+    and is_permutation(essences(entry.report.rows), essences(report.rows))
 }
+
+spec fn essences(rows: [Row]) -> [Row] { rows.map(row => row.essence()) }
 
 pub spec fn Ledger.has_copy_of(self, report: Report) -> Bool {
   any _, entry in @entries { is_same_report(entry.report, report) }
@@ -159,12 +161,13 @@ fn bulk_of(row: Row) -> Int {
   bulk
 }
 
-// A receiver that writes a report again may put its rows in another order, or spell out a default.
+// A receiver that writes a report again may put its rows in another order, spell out a default, or
+// describe a failure differently.
 fn says_the_same(a: Report, b: Report) -> Bool {
   claim result
     == (a.days == b.days
       and a.policy.with_defaults() == b.policy.with_defaults()
-      and is_permutation(a.rows, b.rows))
+      and is_permutation(essences(a.rows), essences(b.rows)))
 
   a.days == b.days
     and a.policy.with_defaults() == b.policy.with_defaults()
@@ -173,10 +176,11 @@ fn says_the_same(a: Report, b: Report) -> Bool {
 
 fn occurrences(rows: [Row]) -> Map<Row, Int> {
   claim every row: Row {
-    result.get(row) == if rows.has(row) { some(rows.count_of(row)) } else { none }
+    result.get(row)
+      == if essences(rows).has(row) { some(essences(rows).count_of(row)) } else { none }
   }
 
   var counts = Map<Row, Int>()
-  for row in rows { counts.increment(row) }
+  for row in rows { counts.increment(row.essence()) }
   counts
 }

@@ -21,6 +21,18 @@ test "a resent report is dropped, even with its rows in another order" {
   expect ledger.total == 7
 }
 
+test "a resend may give none for a failed signature, or another scope" {
+  copies = [
+    report_xml(5, [record("192.0.2.1", 5, "fail example.com", "pass example.com mfrom")]),
+    report_xml(5, [record("192.0.2.1", 5, "none example.com", "pass example.com helo")]),
+  ]
+
+  first = each(0, 1)
+  var ledger = Ledger.new()
+  expect ledger.add("first.xml", read_report(copies[first])) == :accepted
+  expect ledger.add("again.xml", read_report(copies[1 - first])) == :resent
+}
+
 test "a report that was sent again with other contents is a conflict, and the first one counts" {
   var ledger = ledger_with_one_report()
   xml = each(

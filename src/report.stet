@@ -12,11 +12,15 @@ pub type RowCount = Int where 1 <= it <= 1_000_000_000
 // Both days are included, and are in UTC.
 pub data Days { first: DayNumber, last: DayNumber } where first <= last
 
+// Some results say nothing of why mail fails: DKIM's "none", and SPF's for the server's own name.
+pub type Kind = ordinary | unsigned | helo
+
 // One DKIM signature or SPF lookup, which may be for any domain.
 pub data Check {
   domain: Text,
   selector: Text = "",  // This is in lower case, and empty unless a signature gave one.
   is_pass: Bool,
+  kind: Kind = :ordinary,  // This only bears on how a failure is described.
 }
 
 // What a receiver says about one mechanism, DKIM or SPF.
@@ -34,6 +38,13 @@ pub data Row {
   dkim: Evidence,
   spf: Evidence,
   is_marked_forwarded: Bool = false,
+}
+
+// Returns the row without what only serves to describe its failures.
+pub fn Row.essence(self) -> Row { Row { ..self, dkim: @dkim.essence(), spf: @spf.essence() } }
+
+fn Evidence.essence(self) -> Evidence {
+  Evidence { ..self, checks: @checks.map(check => Check { ..check, kind: :ordinary }) }
 }
 
 pub data Report {
@@ -210,8 +221,8 @@ fn read_rows(records: [Record], published: Published) -> List<Row> {
       source: source.unmapped(),
       count,
       header_from: domains.normalize(from),
-      dkim: read_evidence(record.dkim, record.evaluated_dkim, published.adkim),
-      spf: read_evidence(record.spf, record.evaluated_spf, published.aspf),
+      dkim: read_evidence(record.dkim, record.evaluated_dkim, published.adkim, signature_kind),
+      spf: read_evidence(record.spf, record.evaluated_spf, published.aspf, lookup_kind),
       is_marked_forwarded: record.reasons.any(means_forwarded),
     })
   }
@@ -220,7 +231,12 @@ fn read_rows(records: [Record], published: Published) -> List<Row> {
 }
 
 // Any word but "pass" is a failure, including one that the standard doesn't have.
-fn read_evidence(results: [AuthResult], evaluated: Str, alignment: Str) -> Evidence {
+fn read_evidence(
+  results: [AuthResult],
+  evaluated: Str,
+  alignment: Str,
+  kind_of: fn(AuthResult) -> Kind,
+) -> Evidence {
   claim is_evidence_of(result, results, evaluated)
 
   Evidence {
@@ -228,10 +244,19 @@ fn read_evidence(results: [AuthResult], evaluated: Str, alignment: Str) -> Evide
       domain: domains.normalize(found.domain),
       selector: found.selector.lower_ascii(),
       is_pass: found.outcome.equals_no_case_ascii("pass"),
+      kind: kind_of(found),
     }),
     is_credited: evaluated.equals_no_case_ascii("pass"),
     is_strict: alignment.equals_no_case_ascii("s"),
   }
+}
+
+fn signature_kind(found: AuthResult) -> Kind {
+  if found.outcome.equals_no_case_ascii("none") { :unsigned } else { :ordinary }
+}
+
+fn lookup_kind(found: AuthResult) -> Kind {
+  if found.scope.equals_no_case_ascii("helo") { :helo } else { :ordinary }
 }
 
 fn means_forwarded(reason: Reason) -> Bool {
