@@ -755,7 +755,7 @@ test "mail that's scattered over networks is offered under what it signs as" wit
 
     UNKNOWN SENDERS
       Network      Messages  Failed     Rate  Last seen   Main finding
-      10.0.3.0/24        30      30  100.00%  2027-01-05  DKIM passes only for relay.example, SPF has no pass
+      10.0.3.0/24        30      30  100.00%  2027-01-05  DKIM passes only for relay.example and 1 other domain, SPF has no pass
       10.0.1.0/24        20      20  100.00%  2027-01-04  DKIM passes only for helpdesk.example, SPF passes only for bounce.helpdesk.example
       10.0.2.0/24         9       9  100.00%  2027-01-04  DKIM passes only for nothelpdesk.example, SPF has no pass
       10.0.5.0/24         9       9  100.00%  2027-01-05  DKIM has no pass, SPF passes only for bounce.helpdesk.example
@@ -796,7 +796,7 @@ test "once that's listed, the mail is a service's, and its failures hold the adv
     WHAT TO FIX
       Helpdesk: 59 of 59 messages failed, must be fixed first
         30 messages from 10.0.3.7, last on 2027-01-05
-          DKIM passes only for relay.example. Have the service sign as example.com.
+          DKIM passes only for relay.example and 1 other domain. Have the service sign as example.com.
           SPF has no pass. Give the service a bounce address in example.com.
         20 messages from 10.0.1.7, last on 2027-01-04
           DKIM passes only for helpdesk.example. Have the service sign as example.com.
