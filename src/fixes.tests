@@ -133,6 +133,21 @@ test "SPF that doesn't count is described without its helo results, unless it ha
     == descriptions("", lookups(described), credited, is_strict)
 }
 
+test "\"passes only for\" accounts for every domain that passes" (
+  results: List<Drawn>,
+  is_dkim: Bool,
+  is_strict: Bool,
+) {
+  words = in_words(results, drawn => drawn.plainly())
+  (dkim, spf) = if is_dkim { (words[..], "") } else { ("", words[..]) }
+  passed = Set.of(results.filter(drawn => drawn.is_pass).map(drawn => drawn.signer.domain)).keys()
+  others = ["", " and 1 other domain", " and 2 other domains", " and 3 other domains"]
+  for rest in descriptions(dkim, spf, "", is_strict).split_text("passes only for ").list()[1..] {
+    said = rest.cut_text(". ").0.cut(',').0.cut('\n').0
+    expect passed.any(domain => said == "{domain}{others[passed.size - 1]}")
+  }
+}
+
 fn explain(mechanism: Mechanism, finding: Finding) -> Text {
   "{describe(finding)}. {remedy(mechanism, finding, "a.test", none)}"
 }
