@@ -12,10 +12,13 @@ pub type Finding =
   | aligned
   | foreign_from(Text)  // The From domain isn't the owner's.
   | uncredited          // It passed for the right domain, but the receiver didn't count it.
-  | inexact(Text)       // It passed for a related domain, and the policy demands an exact match.
+  | inexact(Passes)     // It passed for a related domain, and the policy demands an exact match.
   | broken(Text)        // It failed for a domain of the owner's.
-  | unrelated(Text)     // It passed only for someone else's domain.
+  | unrelated(Passes)   // It passed only for someone else's domain.
   | absent
+
+// A domain that passed, and how many different ones did too.
+pub data Passes { domain: Text, others: Size = 0 }
 
 pub data Findings { dkim: Finding, spf: Finding }
 
@@ -68,9 +71,15 @@ fn finding(owner: Owner, from: Str, evidence: Evidence) -> Finding {
   if has_own_pass(owner, from, checks, evidence.is_strict) { return :uncredited }
 
   own = checks.filter(check => is_within(check.domain, owner.organization))
-  if own.first_where(check => check.is_pass) is some(check) { return :inexact(check.domain) }
+  if own.first_where(check => check.is_pass) is some(check) {
+    return :inexact(passes_beside(check, checks))
+  }
+
   if own.first() is some(check) { return :broken(check.domain) }
-  if checks.first_where(check => check.is_pass) is some(check) { return :unrelated(check.domain) }
+  if checks.first_where(check => check.is_pass) is some(check) {
+    return :unrelated(passes_beside(check, checks))
+  }
+
   :absent
 }
 
@@ -85,4 +94,9 @@ fn has_own_pass(owner: Owner, from: Str, checks: [Check], is_strict: Bool) -> Bo
 fn worth_describing(checks: [Check]) -> List<Check> {
   if checks.all(check => check.kind is :helo) { return checks }
   checks.filter(check => check.kind is :ordinary)
+}
+
+fn passes_beside(named: Check, checks: [Check]) -> Passes {
+  others = checks.filter(check => check.is_pass and check.domain != named.domain)
+  Passes { domain: named.domain, others: Set.of(others.map(check => check.domain)).size }
 }

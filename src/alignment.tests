@@ -4,6 +4,8 @@ fn examine_xml(row: Str, policy: Str = "<p>none</p>", list: Str = owner_list) ->
   examine(Owner.read(list), read_report(report_xml(5, [row], policy: policy)).rows[0])
 }
 
+fn only(domain: Str) -> Passes { Passes { domain } }
+
 // Gives the same result to each mechanism in turn, and expects the same finding.
 fn finding_for(outcome: Str, is_credited: Bool, from: Str) -> Finding {
   credited = if is_credited { "dkim spf" } else { "" }
@@ -20,10 +22,10 @@ test finding_for {
   "pass example.com", true, ""                      => :aligned
   "pass example.com", false, "example.com"          => :uncredited
   "temperror example.com", true, "example.com"      => :broken("example.com")
-  "pass mailer.example", true, "example.com"        => :unrelated("mailer.example")
-  "pass notexample.com", true, "example.com"        => :unrelated("notexample.com")
-  "pass example.com.evil.test", true, "example.com" => :unrelated("example.com.evil.test")
-  "pass com", true, "example.com"                   => :unrelated("com")
+  "pass mailer.example", true, "example.com"        => :unrelated(only("mailer.example"))
+  "pass notexample.com", true, "example.com"        => :unrelated(only("notexample.com"))
+  "pass example.com.evil.test", true, "example.com" => :unrelated(only("example.com.evil.test"))
+  "pass com", true, "example.com"                   => :unrelated(only("com"))
   "pass example.com", true, "evil.test"             => :foreign_from("evil.test")
   "fail mailer.example", false, "example.com"       => :absent
   "", true, "example.com"                           => :absent
@@ -40,9 +42,18 @@ test "strict alignment applies to its own mechanism" {
   outcome = "pass mail.example.com"
   row = record("192.0.2.1", 1, dkim: outcome, spf: outcome, credited: "dkim spf")
   expect examine_xml(row, "<p>none</p><adkim>s</adkim>")
-    == Findings { dkim: :inexact("mail.example.com"), spf: :aligned }
+    == Findings { dkim: :inexact(only("mail.example.com")), spf: :aligned }
   expect examine_xml(row, "<p>none</p><aspf>s</aspf>")
-    == Findings { dkim: :aligned, spf: :inexact("mail.example.com") }
+    == Findings { dkim: :aligned, spf: :inexact(only("mail.example.com")) }
+}
+
+test "the first related domain that passes is named, or else the first, and the rest are counted" {
+  theirs = "pass z.test, pass a.test, fail b.test, pass A.test."
+  row = record("192.0.2.1", 1, "{theirs}, pass mail.example.com", "pass c.test helo, {theirs}")
+  expect examine_xml(row, "<p>none</p><adkim>s</adkim>") == Findings {
+    dkim: :inexact(Passes { domain: "mail.example.com", others: 2 }),
+    spf: :unrelated(Passes { domain: "z.test", others: 1 }),
+  }
 }
 
 test "a parent domain is related only if the owner says so" {

@@ -2,7 +2,7 @@
 import addr { Net }
 import time { Date }
 import ./advice { Advice }
-import ./alignment { Finding, Findings }
+import ./alignment { Finding, Findings, Passes }
 import ./layout { Page, counted, tally_cells }
 import ./owner { Owner }
 import ./traffic { Batch, Group, Tally, Traffic }
@@ -145,11 +145,16 @@ fn describe(finding: Finding) -> Text {
     :aligned => "passes"
     :foreign_from(domain) => "is for mail from {domain}"
     :uncredited => "passes, but the receiver didn't count it"
-    :inexact(domain) => "passes only for {domain}, and your policy is strict"
+    :inexact(passes) => "passes only for {domains(passes)}, and your policy is strict"
     :broken(domain) => "fails for {domain}"
-    :unrelated(domain) => "passes only for {domain}"
+    :unrelated(passes) => "passes only for {domains(passes)}"
     :absent => "has no pass"
   }
+}
+
+fn domains(passes: Passes) -> Text {
+  if passes.others == 0 { return passes.domain }
+  "{passes.domain} and {counted(passes.others, "other domain", "other domains")}"
 }
 
 type Mechanism = dkim | spf
