@@ -148,6 +148,44 @@ test "\"passes only for\" accounts for every domain that passes" (
   }
 }
 
+// Returns each DKIM line, with the number of messages in the entry that it's under.
+fn dkim_lines(rows: [Text], is_strict: Bool) -> List<(Text, Int)> {
+  var page = Page.new(list_limit: rows.size)
+  write_services(
+    edit page,
+    Owner.read(owner_list),
+    traffic_of(rows, policy_with(is_strict)),
+    :wait([]),
+  )
+  var found = List<(Text, Int)>(), count = 0
+  for line in page.text.lines() {
+    first_word = line.words().first() else continue
+    if first_word.replace(",", "").to_int() is some(number) { count = number }
+    if first_word == "DKIM" { found.push((line, count)) }
+  }
+
+  found
+}
+
+data Sending { dkim: List<Drawn>, count: Int where 1 <= it <= 9, is_from_subdomain: Bool }
+
+test "mail that passes by SPF alone gets the DKIM lines that it would if it failed, largest first" (
+  sendings: List<Sending>,
+  is_strict: Bool,
+) {
+  var by_spf = List<Text>(), expected = Map<Text, Int>()
+  for sent in sendings {
+    from = if sent.is_from_subdomain { "mx.example.com" } else { "example.com" }
+    dkim = signatures(sent.dkim)
+    by_spf.push(record("192.0.2.1", sent.count, dkim, "pass {from}", "spf", from))
+    (line, _) = dkim_lines([record("192.0.2.1", 1, dkim, from: from)], is_strict)[0]
+    expected.get_or_insert(line, 0) += sent.count
+  }
+
+  expect dkim_lines(by_spf, is_strict)
+    == expected.map((line, count) => (line, count)).sorted_by(((_, count)) => -count)
+}
+
 fn explain(mechanism: Mechanism, finding: Finding) -> Text {
   "{describe(finding)}. {remedy(mechanism, finding, "a.test", none)}"
 }
