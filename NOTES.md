@@ -45,6 +45,7 @@
 - A receiver says that ARC passed by a `local_policy` reason whose comment has "arc=pass", in capitals or not, with no ASCII letter or digit straight before it.
 - An unknown sender's failed mail names one service at most: the one that would have had it if all its checks had passed. The cautions about that follow those on silent and quiet services, and the reasons to wait follow the failing services. Both go in the list's order.
 - Under WHAT TO FIX and as a "Main finding", mail is described as if its DKIM results of `none` weren't there. SPF that doesn't count as a pass is described without the results whose scope is `helo`, unless it has no others. Both words may have capitals. For all else, `none` is a failed check and the scope is ignored.
+- A service's mail that passed by SPF alone gets the DKIM line that it would if it had failed. There's one entry for each different line, with the most messages first.
 - "Passes only for" names the first passing domain that's related to the owner's, or else the first that passes. If different ones pass too, it adds how many, as in "and 2 other domains".
 - SENDERS YOU COULD LIST covers mail that's neither a service's nor marked as forwarded, which the network tables show too. A record counts once at most: under a selector that would claim it, or else the whole domain of a passing signature, or else that of a passing SPF check. Names that the list would refuse as malformed or the owner's are skipped, and of several the first in byte order is taken. The table is sorted by most failures, then most messages, then its first column in byte order. A selector that takes that column past 1,000 bytes, far more than the DNS allows, is printed cut short with "...", but is counted and matched whole.
 - A service's latest week is the seven days that end with its own newest mail. A rate equal to the allowance is allowed. Printed rates are rounded up.

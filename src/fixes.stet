@@ -12,8 +12,8 @@ pub fn write_services(edit page: Page, owner: Owner, traffic: Traffic, advice: A
   for name in owner.services.sorted_by(name => not advice.blames(name)) {
     mail = traffic.mail_since_fix(owner, name)
     tally = Tally.of(mail)
-    unsigned = mail.filter(batch => passes_by_spf_alone(batch.findings))
-    if tally.failed == 0 and unsigned.is_empty() { continue }
+    by_spf_alone = mail.filter(batch => passes_by_spf_alone(batch.findings))
+    if tally.failed == 0 and by_spf_alone.is_empty() { continue }
 
     if not has_heading { page.heading("What to fix") }
     has_heading = true
@@ -22,19 +22,21 @@ pub fn write_services(edit page: Page, owner: Owner, traffic: Traffic, advice: A
       "  {name}: {tally.failed.with_commas()} of {messages(tally.messages)} failed, {standing}"
     )
     write_causes(edit page, owner, mail.filter(batch => not batch.findings.is_pass()))
-    write_unsigned(edit page, owner, unsigned)
+    write_spf_alone(edit page, owner, by_spf_alone)
   }
 }
 
-fn write_unsigned(edit page: Page, owner: Owner, unsigned: [Batch]) {
-  signers = largest_first(unsigned.group_by(batch => batch.strict_from else owner.domain))
-  for signer in signers.first_items(page.list_limit) {
-    count = messages(Tally.of(signer.value).messages)
+fn write_spf_alone(edit page: Page, owner: Owner, mail: [Batch]) {
+  causes = largest_first(
+    mail.group_by(batch => diagnosis(:dkim, batch.findings.dkim, owner.domain, batch.strict_from))
+  )
+  for cause in causes.first_items(page.list_limit) {
+    count = messages(Tally.of(cause.value).messages)
     page.line("    {count} passed by SPF alone, and would fail if forwarded")
-    page.line("      Have the service sign with DKIM as {signer.key}.")
+    page.line("      DKIM {cause.key}")
   }
 
-  page.note_unlisted(signers.size, "    ")
+  page.note_unlisted(causes.size, "    ")
 }
 
 fn passes_by_spf_alone(findings: Findings) -> Bool {
@@ -49,10 +51,8 @@ fn write_causes(edit page: Page, owner: Owner, failures: [Batch]) {
     count = messages(Tally.of(cause.value).messages)
     page.line("    {count} from {sources(cause.value)}, last on {last_seen(cause.value)}")
     (findings, strict_from) = cause.key
-    dkim_remedy = remedy(:dkim, findings.dkim, owner.domain, strict_from)
-    spf_remedy = remedy(:spf, findings.spf, owner.domain, strict_from)
-    page.line("      DKIM {describe(findings.dkim)}. {dkim_remedy}")
-    page.line("      SPF {describe(findings.spf)}. {spf_remedy}")
+    page.line("      DKIM {diagnosis(:dkim, findings.dkim, owner.domain, strict_from)}")
+    page.line("      SPF {diagnosis(:spf, findings.spf, owner.domain, strict_from)}")
   }
 
   page.note_unlisted(causes.size, "    ")
@@ -158,6 +158,10 @@ fn domains(passes: Passes) -> Text {
 }
 
 type Mechanism = dkim | spf
+
+fn diagnosis(mechanism: Mechanism, finding: Finding, domain: Str, strict_from: Text?) -> Text {
+  "{describe(finding)}. {remedy(mechanism, finding, domain, strict_from)}"
+}
 
 fn remedy(mechanism: Mechanism, finding: Finding, domain: Str, strict_from: Text?) -> Text {
   place = if strict_from is some(from) { "at {from} itself" } else { "in {domain}" }

@@ -30,7 +30,7 @@ test "each cause of a service's failures gets its remedy, the largest first" {
           SPF fails for example.com. Check that its SPF record is valid and lists the service.
       Office: 0 of 900 messages failed, within your allowance
         900 messages passed by SPF alone, and would fail if forwarded
-          Have the service sign with DKIM as example.com.
+          DKIM has no pass. Have the service sign as example.com.
 
     """
 }
@@ -61,7 +61,7 @@ test "mail passes once the service uses a domain that its remedy offers" {
   spf = each("", "pass mailer.example", "pass {from}")
   text = fixes_for(record("192.0.2.1", 1, dkim, spf, "spf", from), policy)
 
-  signers = offered(text.replace(" with DKIM", ""), "Have the service sign")
+  signers = offered(text, "Have the service sign")
   bounces = offered(text, "a bounce address")
   expect not signers.is_empty() and bounces.is_empty() == (spf == "pass {from}")
 
@@ -187,7 +187,7 @@ test "mail that passes by SPF alone gets the DKIM lines that it would if it fail
 }
 
 fn explain(mechanism: Mechanism, finding: Finding) -> Text {
-  "{describe(finding)}. {remedy(mechanism, finding, "a.test", none)}"
+  diagnosis(mechanism, finding, "a.test", none)
 }
 
 test explain {
