@@ -125,6 +125,20 @@ test "honest reports aren't blamed for a stranger's count" with scenarios {
   })
 }
 
+test "a file that's larger than --max-unpacked is named, and holds the advice back" with scenarios {
+  xml = report_xml(6, [passing("192.0.2.1", 1)])
+  with_tool(() => {
+    write_file("reports/b.xml", xml.pad_end(1_000_000))
+    expect digest_until(6, "--max-unpacked 1").exit_code == 0
+
+    write_file("reports/b.xml", xml.pad_end(1_000_001))
+    outcome = digest_until(6, "--max-unpacked 1")
+    expect outcome.exit_code == 1 and outcome.stdout.starts_with("example.com: 1,000 messages")
+    expect section(outcome.stdout, "NOT COUNTED")
+      == ["b.xml can't be read: it's larger than --max-unpacked allows"]
+  })
+}
+
 const attachments = embed "../test/attachments/"
 
 test "a report counts once, whichever ways it was packed" with scenarios {
