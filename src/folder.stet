@@ -49,6 +49,10 @@ pub fn read_reports(folder: Path, max_unpacked_bytes: Size, domain: Str, period:
     }
   }
 
+  // No file is read past the limit, and Go never gets more than that.
+  claim before io.read(_, max_bytes) { max_bytes <= max_unpacked_bytes }
+  claim before Attachment.unpack(file, _) { file.size <= max_unpacked_bytes }
+
   // Nothing counts but what was read.
   claim if succeeds {
     every _, entry in result.ledger.entries {

@@ -1,6 +1,6 @@
 #!/usr/bin/env python3
-# An archive is read if all that it holds is within the limit, however that's divided up, and is
-# refused otherwise. The limit is 50 MB unless it's given. It runs in an empty folder.
+# A file is read if its own size, and all that it holds, are within the limit, however that's divided
+# up. It's refused otherwise. The limit is 50 MB unless it's given. It runs in an empty folder.
 import gzip, io, os, subprocess, zipfile
 
 megabyte = 1_000_000
@@ -9,9 +9,9 @@ report = b"""<feedback><report_metadata><org_name>a</org_name><report_id>1</repo
   <policy_published><domain>example.com</domain><p>none</p></policy_published></feedback>"""
 
 
-def zipped(documents):
+def zipped(documents, method=zipfile.ZIP_DEFLATED):
     packed = io.BytesIO()
-    with zipfile.ZipFile(packed, "w", zipfile.ZIP_DEFLATED, compresslevel=1) as archive:
+    with zipfile.ZipFile(packed, "w", method, compresslevel=1) as archive:
         for number, document in enumerate(documents):
             archive.writestr(f"{number}.xml", document)
     return packed.getvalue()
@@ -26,25 +26,53 @@ def archives(size):
     yield "zip entries", zipped([report.ljust(half), report.ljust(size - half)])
 
 
-def outcome(content, options):
-    with open("reports/file", "wb") as file:
+# Yields each kind of file, which is itself exactly `size` bytes.
+def files(size):
+    yield "XML", report.ljust(size)
+    yield "padded gzip", gzip.compress(report).ljust(size)
+    overhead = len(zipped([b""], zipfile.ZIP_STORED))
+    yield "uncompressed zip", zipped([report.ljust(size - overhead)], zipfile.ZIP_STORED)
+
+
+def write(name, content):
+    with open(f"reports/{name}", "wb") as file:
         file.write(content)
+
+
+# Returns "read", or why the file wasn't.
+def outcome(options):
     command = [os.environ["PROGRAM"], "list.json", "reports", *options]
     output = subprocess.run(command, capture_output=True, text=True).stdout
-    if output.endswith("  file can't be read: it unpacks to more than --max-unpacked allows\n"):
-        return "refused"
-    return "read" if " in 1 report," in output and "can't be read" not in output else output
+    if " in 1 report," in output and "can't be read" not in output:
+        return "read"
+    return output.split("\nNOT COUNTED\n  file can't be read: ")[-1].strip()
 
 
 os.mkdir("reports")
 with open("list.json", "w") as file:
     file.write('{"domain": "example.com", "services": []}')
 
+too_much = "it unpacks to more than --max-unpacked allows"
+too_large = "it's larger than --max-unpacked allows"
 wrong = []
 for limit, options in [(50, []), (1, ["--max-unpacked", "1"]), (51, ["--max-unpacked", "51"])]:
-    for size, expected in [(limit * megabyte, "read"), (limit * megabyte + 1, "refused")]:
-        for kind, content in archives(size):
-            if outcome(content, options) != expected:
-                wrong.append(f"{kind} of {size} bytes with {options} isn't {expected}")
+    for kinds, refusal in [(archives, too_much), (files, too_large)]:
+        for size, expected in [(limit * megabyte, "read"), (limit * megabyte + 1, refusal)]:
+            for kind, content in kinds(size):
+                write("file", content)
+                if outcome(options) != expected:
+                    wrong.append(f"{kind} of {size} bytes with {options} didn't get: {expected}")
 assert not wrong, wrong
-assert outcome(report.ljust(50 * megabyte + 1), []) == "read", "plain XML has no limit"
+
+# A disk image, which takes no room here.
+write("file", b"")
+os.truncate("reports/file", 1500 * megabyte)
+assert outcome([]) == too_large
+
+# A link goes by the file that it leads to, which is hidden so that only the link is read.
+os.rename("reports/file", "reports/.target")
+os.symlink(".target", "reports/file")
+assert outcome([]) == too_large
+for size, expected in [(megabyte, "read"), (megabyte + 1, too_large)]:
+    write(".target", report.ljust(size))
+    assert outcome(["--max-unpacked", "1"]) == expected
