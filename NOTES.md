@@ -32,7 +32,7 @@
 - A report with any unusable value is refused whole, and a record's count over 1,000,000,000 is unusable. A report that would take the total past 2^63 - 1 is refused too. A report's domain has to be a well-formed name in ASCII, whoever's it is. A record of 0 messages is ignored.
 - A report is also refused whole if an element that's read appears twice where one belongs, is spelt with capitals, or has markup in its value, or if a `record`, `row` or `source_ip` is out of its place, or if there's text around the report or between its records. Other unknown elements are skipped. An SPF result's `scope` never gets a report refused, by rule 17: of several the last is read, and `Scope` is an unknown element.
 - A file or folder is hidden if its name starts with a dot. In a zip, only the entry's own name matters.
-- The limit on unpacking is on all the files that are read from one archive together, and a megabyte is 1,000,000 bytes. XML has no limit on its shape.
+- `--max-unpacked` limits the size of each file in the folder, or of the one that a link leads to. A larger one is unreadable, and its size adds nothing to the time or the memory. It also limits all the files that are read from one archive together, and a megabyte is 1,000,000 bytes. XML has no limit on its shape.
 - Pipes, links that lead out of the folder, and a zip that's joined to another file, or whose entries hold more than it does, are unreadable files. A folder that can't be listed ends the run with 2.
 - XML may be in UTF-8, ASCII, Latin-1 or Windows-1252. A report with no `org_name` goes by its `email`, and a blank From domain is the report's domain.
 - Reports on the domain's subdomains count. Of a report on any other domain, such as its parent, only the mail from the owner's domain counts. One that has none, or is outside the period, is set aside and holds nothing back.

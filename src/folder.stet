@@ -68,8 +68,12 @@ pub fn read_reports(folder: Path, max_unpacked_bytes: Size, domain: Str, period:
 
     if entry.stat.kind == :folder or is_hidden(entry.name) { continue }
 
-    documents = Attachment.unpack(io.read(entry.path), max_unpacked_bytes) catch e {
+    documents = Attachment.unpack(
+      io.read(entry.path, max_unpacked_bytes),
+      max_unpacked_bytes,
+    ) catch e {
       intake.add_unreadable(entry.name, match e {
+        io.Error(error) if error.reason is :too_large => "it's larger than --max-unpacked allows"
         io.Error(error) => "{error.reason}"
         glue.LibraryError(error) => error.message
       })

@@ -26,7 +26,7 @@ data Options {
   since: Date?,  // leave out reports before this day
   until: Date?,  // leave out reports after this day, and advise as of it (default: today)
   all: Bool,  // list everything, and not just the first ten of each kind
-  max_unpacked: Megabytes = 50,  // refuse an archive that unpacks to more than this
+  max_unpacked: Megabytes = 50,  // refuse a file that's larger or unpacks to more than this
 }
 
 Options is cli.Cli {

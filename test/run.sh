@@ -30,4 +30,4 @@ expect_text "bomb.gz can't be read: it unpacks to more than --max-unpacked allow
 
 "$PROGRAM" --help > out
 expect_text usage
-expect_text "unpacks to more than this (50 by default)"
+expect_text "larger or unpacks to more than this (50 by default)"
