@@ -155,6 +155,18 @@ test "a report counts once, whichever ways it was packed" with scenarios {
   })
 }
 
+test "a report that's resent in Windows-1252 counts once" with scenarios {
+  xml = report_xml(5, [passing("192.0.2.1", 455)], reporter: "O’Brien Mail")
+  declaration = `<?xml version="1.0" encoding="windows-1252"?>`
+  with_tool(() => {
+    write_file("reports/a.xml", xml)
+    write_file("reports/b.xml", concat([declaration, xml.bytes.replace("’", [0x92])]))
+    output = digest_until(6).stdout
+    expect output.starts_with("example.com: 455 messages in 1 report")
+    expect section(output, "NOT COUNTED") == ["1 resent report"]
+  })
+}
+
 test "messages are grouped by sender" with scenarios {
   with_tool(() => {
     write_file("reports/b.xml", report_xml(6, [
