@@ -34,7 +34,7 @@
 - A file or folder is hidden if its name starts with a dot. In a zip, only the entry's own name matters.
 - `--max-unpacked` limits the size of each file in the folder, or of the one that a link leads to. A larger one is unreadable, and its size adds nothing to the time or the memory. It also limits all the files that are read from one archive together, and a megabyte is 1,000,000 bytes. XML has no limit on its shape.
 - Pipes, links that lead out of the folder, and a zip that's joined to another file, or whose entries hold more than it does, are unreadable files. A folder that can't be listed ends the run with 2.
-- XML may be in UTF-8, ASCII, Latin-1 or Windows-1252. A report with no `org_name` goes by its `email`, and a blank From domain is the report's domain.
+- XML may be in UTF-8, ASCII, Latin-1 or Windows-1252, and every character reads as it does in UTF-8. A report with no `org_name` goes by its `email`, and a blank From domain is the report's domain.
 - Reports on the domain's subdomains count. Of a report on any other domain, such as its parent, only the mail from the owner's domain counts. One that has none, or is outside the period, is set aside and holds nothing back.
 - A report covers each day whose noon, in UTC, it includes, or else the day on which it begins. Its messages count on the last of those days.
 - For `min_days` and the gaps, a report gives at most the last seven days that it covers. Resends and conflicts go by all of them. Without `--since`, gaps start from the first day that's given.

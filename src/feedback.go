@@ -65,7 +65,7 @@ var trim = strings.TrimSpace
 func Parse(document []byte) (Feedback, error) {
 	var parsed xmlFeedback
 	source := xml.NewDecoder(bytes.NewReader(document))
-	source.CharsetReader = new(latin1Converter).convert
+	source.CharsetReader = new(charsetConverter).convert
 	checker := &shapeChecker{source: source}
 	if err := decode(xml.NewTokenDecoder(checker), &parsed); err != nil {
 		if syntax, ok := err.(*xml.SyntaxError); ok {
@@ -215,12 +215,17 @@ func holdsMail(name string) bool {
 
 // encoding/xml asks for the rest of the document to be converted at every declaration. Doing that
 // each time would double it again and again.
-type latin1Converter struct{ isDone bool }
+type charsetConverter struct{ isDone bool }
 
-// Windows-1252 differs from Latin-1 only in characters that no address, domain or count uses.
-func (c *latin1Converter) convert(charset string, input io.Reader) (io.Reader, error) {
+// Windows-1252 differs from Latin-1 in the bytes from 0x80 to 0x9F, but for five that it doesn't use.
+var windowsCharacters = []rune("€\u0081‚ƒ„…†‡ˆ‰Š‹Œ\u008dŽ\u008f\u0090‘’“”•–—˜™š›œ\u009džŸ")
+
+func (c *charsetConverter) convert(charset string, input io.Reader) (io.Reader, error) {
+	isWindows := false
 	switch strings.ToLower(charset) {
-	case "us-ascii", "iso-8859-1", "windows-1252":
+	case "us-ascii", "iso-8859-1":
+	case "windows-1252":
+		isWindows = true
 	default:
 		return nil, errors.New("that encoding isn't supported")
 	}
@@ -231,7 +236,11 @@ func (c *latin1Converter) convert(charset string, input io.Reader) (io.Reader, e
 	raw, err := io.ReadAll(input)
 	var text strings.Builder
 	for _, b := range raw {
-		text.WriteRune(rune(b))
+		if isWindows && 0x80 <= b && b <= 0x9F {
+			text.WriteRune(windowsCharacters[b-0x80])
+		} else {
+			text.WriteRune(rune(b))
+		}
 	}
 	return strings.NewReader(text.String()), err
 }
