@@ -52,7 +52,7 @@ pub type Ledger {
     }
   }
 
-  claim every _, entry in @entries { entry.bulk == entry.report.rows.sum(bulk_of) }
+  claim every _, entry in @entries { entry.bulk == essences(entry.report.rows).sum(bulk_of) }
   claim @total == @entries.values().sum(entry => entry.report.rows.sum(row => row.count))
 
   claim every _, entry in @entries {
@@ -125,10 +125,10 @@ pub fn Ledger.add(edit self, file: Str, report: Report) -> Outcome {
     other == identity_of(report) or @entries.get(other) == (old @entries).get(other)
   }
 
-  bulk = report.rows.sum(bulk_of)
+  bulk = report.rows.sum(row => bulk_of(row.essence()))
   if @find_copy(report) is some(found) {
     first = @entries[found]
-    proof permutation_sum(first.report.rows, report.rows, bulk_of)
+    proof permutation_sum(essences(first.report.rows), essences(report.rows), bulk_of)
     is_resent = first.bulk == bulk and says_the_same(first.report, report)
     return if is_resent { :resent } else { :conflicting(first.file) }
   }
