@@ -29,6 +29,32 @@ pub fn service_by_alias(owner: Owner, row: Row) -> Text? {
   owner.services[best.2]
 }
 
+// Only the checks' names and passes have a say in that.
+pub proof fn same_service(owner: Owner, a: Row, b: Row) {
+  require have_same_results(a.dkim.checks, b.dkim.checks),
+    have_same_results(a.spf.checks, b.spf.checks)
+  claim if service_by_alias(owner, a) returns first {
+    if service_by_alias(owner, b) returns second { first == second }
+  }
+
+  prove every domain: Text {
+    shows_pass_within(a.dkim, domain) == shows_pass_within(b.dkim, domain)
+      and shows_pass_within(a.spf, domain) == shows_pass_within(b.spf, domain)
+  }
+
+  prove every alias: Alias {
+    is_shown(owner, a, alias) == is_shown(owner, b, alias) and rank(a, alias) == rank(b, alias)
+  }
+}
+
+pub spec fn have_same_results(a: [Check], b: [Check]) -> Bool {
+  a.size == b.size and every i, check in a {
+    b[i].is_pass == check.is_pass
+      and b[i].domain == check.domain
+      and b[i].selector == check.selector
+  }
+}
+
 // Returns how well the row shows a service's alias, where less is better. The last part is the
 // service's position in the list.
 fn standing(owner: Owner, row: Row, alias: Alias, name: Text) -> (Int, Int, Int)? {

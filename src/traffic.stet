@@ -2,8 +2,8 @@
 // senders.
 import addr { Addr }
 import time { DayNumber }
-import ./aliases { alias_to_list, is_shown, service_by_alias, with_passes }
-import ./alignment { Findings, examine }
+import ./aliases { alias_to_list, is_shown, same_service, service_by_alias, with_passes }
+import ./alignment { Findings, earns_pass, examine }
 import ./ledger { Entry, Ledger }
 import ./owner { Alias, Owner }
 import ./report { Count, Row, RowCount }
@@ -96,6 +96,26 @@ pub proof fn listing_changes_no_count(before: Owner, after: Owner, day: DayNumbe
       first.count == second.count and first.failed() == second.failed()
     }
   }
+}
+
+// What only serves to describe a failure has no say in whether mail passes, whose it is or whom it
+// names.
+pub proof fn describing_changes_no_judgment(owner: Owner, day: DayNumber, row: Row) {
+  claim if Batch.of(owner, day, row) returns first {
+    if Batch.of(owner, day, row.essence()) returns second {
+      first.count == second.count
+        and first.failed() == second.failed()
+        and first.group == second.group
+        and first.named == second.named
+    }
+  }
+
+  plain = row.essence()
+  prove earns_pass(owner, row.header_from, row.dkim)
+    == earns_pass(owner, row.header_from, plain.dkim)
+  prove earns_pass(owner, row.header_from, row.spf) == earns_pass(owner, row.header_from, plain.spf)
+  same_service(owner, row, plain)
+  same_service(owner, with_passes(row), with_passes(plain))
 }
 
 // No fixed_on has a say in whose mail a row is, or anything else that's found about it.
