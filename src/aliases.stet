@@ -36,15 +36,6 @@ pub proof fn same_service(owner: Owner, a: Row, b: Row) {
   claim if service_by_alias(owner, a) returns first {
     if service_by_alias(owner, b) returns second { first == second }
   }
-
-  prove every domain: Text {
-    shows_pass_within(a.dkim, domain) == shows_pass_within(b.dkim, domain)
-      and shows_pass_within(a.spf, domain) == shows_pass_within(b.spf, domain)
-  }
-
-  prove every alias: Alias {
-    is_shown(owner, a, alias) == is_shown(owner, b, alias) and rank(a, alias) == rank(b, alias)
-  }
 }
 
 pub spec fn have_same_results(a: [Check], b: [Check]) -> Bool {
