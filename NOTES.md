@@ -1,5 +1,8 @@
 # Notes
 
+## Open questions
+- Should a resend's `sp` or `np` count, if the first copy leaves that tag out? The ticket says that resends don't change, so for now only the first copy by file name is looked at. That matters only if the resend spells out a default, and another report of that day gives a different policy.
+
 ## Rules that must always hold
 1. A report counts once, however often it was sent and whatever its file is called.
 2. The groups' message counts add up to the accepted total. No message is lost or counted twice.
@@ -28,7 +31,7 @@
 - A report is a resend if it has the same reporter, id and domain as another, and covers a day in common. A report under a new id is a new report.
 - Every usable report is believed.
 - A report that ends after the advice's date is set aside, and holds nothing back.
-- If a resend differs from the first copy in its days, policy or rows, other than in their order, it's a conflict. The first by file name counts, and the advice is to wait until one is removed.
+- If a resend differs from the first copy in its days, policy or rows, other than in their order, an SPF result's scope or the way in which a check failed, it's a conflict. The first by file name counts, and the advice is to wait until one is removed.
 - A report with any unusable value is refused whole, and a record's count over 1,000,000,000 is unusable. A report that would take the total past 2^63 - 1 is refused too. A report's domain has to be a well-formed name in ASCII, whoever's it is. A record of 0 messages is ignored.
 - A report is also refused whole if an element that's read appears twice where one belongs, is spelt with capitals, or has markup in its value, or if a `record`, `row` or `source_ip` is out of its place, or if there's text around the report or between its records. Other unknown elements are skipped. An SPF result's `scope` never gets a report refused, by rule 17: of several the last is read, and `Scope` is an unknown element.
 - A file or folder is hidden if its name starts with a dot. In a zip, only the entry's own name matters.
