@@ -91,6 +91,7 @@ fn has_own_pass(owner: Owner, from: Str, checks: [Check], is_strict: Bool) -> Bo
   )
 }
 
+// DMARC goes by the bounce address, so a HELO result is described only if there's nothing else.
 fn worth_describing(checks: [Check]) -> List<Check> {
   if checks.all(check => check.kind is :helo) { return checks }
   checks.filter(check => check.kind is :ordinary)

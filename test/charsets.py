@@ -1,6 +1,6 @@
 #!/usr/bin/env python3
-# Every character reads as it does in UTF-8, in each encoding that a report may have. Python's codecs
-# say which byte is which. It runs in an empty folder.
+# Every character reads as it does in UTF-8, in each encoding that a report may have. Python's
+# codecs say which byte is which. It runs in an empty folder.
 import html, os, subprocess
 
 
@@ -28,5 +28,5 @@ for encoding in ["US-ASCII", "ISO-8859-1", "windows-1252", "Windows-1252"]:
 
     command = [os.environ["PROGRAM"], "list.json", folder]
     output = subprocess.run(command, capture_output=True, text=True).stdout
-    assert f" in {len(characters)} reports," in output, (encoding, len(characters), output.split("\n")[0])
+    assert f" in {len(characters)} reports," in output, (encoding, output)
     assert output.endswith(f"NOT COUNTED\n  {len(characters)} resent reports\n"), (encoding, output)

@@ -1,6 +1,7 @@
 #!/usr/bin/env python3
-# A file is read if its own size, and all that it holds, are within the limit, however that's divided
-# up. It's refused otherwise. The limit is 50 MB unless it's given. It runs in an empty folder.
+# A file is read if its own size, and all that it holds, are within the limit, however that's
+# divided up, and is refused otherwise. The limit is 50 MB unless it's given. It runs in an empty
+# folder.
 import gzip, io, os, subprocess, zipfile
 
 megabyte = 1_000_000
