@@ -25,6 +25,12 @@ test service_of {
   "", "softfail helpdesk.example"               => "nobody"
 }
 
+test "a selector in an SPF result is nobody's" {
+  xml = record("203.0.113.1", 1, spf: "pass example.com crm1").replace("scope>", "selector>")
+  row = read_report(report_xml(5, [xml])).rows[0]
+  expect service_by_alias(Owner.read(signers_list), row) is none
+}
+
 test "a selector counts throughout the registered domain, which is the domain unless it's given" {
   (organization, service) = each(("", "nobody"), (`, "organization": "example.com"`, "CRM"))
   owner = Owner.read(signers_list.replace(`"example.com"`, "\"shop.example.com\"{organization}"))

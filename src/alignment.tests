@@ -32,10 +32,8 @@ test finding_for {
 }
 
 test "someone else's good signature doesn't make up for the owner's broken one" {
-  theirs = "<dkim><domain>mailer.example</domain><result>pass</result></dkim>"
-  row = record("192.0.2.1", 1, dkim: "fail example.com", credited: "dkim")
-  expect examine_xml(row.replace("<auth_results>", "<auth_results>{theirs}"))
-    == Findings { dkim: :broken("example.com"), spf: :absent }
+  row = record("192.0.2.1", 1, dkim: "pass mailer.example, fail example.com", credited: "dkim")
+  expect examine_xml(row) == Findings { dkim: :broken("example.com"), spf: :absent }
 }
 
 test "strict alignment applies to its own mechanism" {

@@ -13,8 +13,8 @@ pub fn in_2026(month: Int, day: Int) -> Int {
   time.Date { year: 2026, month, day }.day_number() - january(0)
 }
 
-// `dkim` and `spf` are empty, or a result and its domain, as in "pass example.com", which a
-// selector, or the scope "helo" or "mfrom", may follow. Commas separate several. `credited` names
+// `dkim` and `spf` are empty, or a result and its domain, as in "pass example.com". A third word is
+// the selector in `dkim`, and the scope in `spf`. Commas separate several results. `credited` names
 // the mechanisms that the receiver counted as a DMARC pass.
 pub fn record(
   source: Str,
@@ -36,7 +36,9 @@ pub fn record(
         </policy_evaluated>
       </row>
       <identifiers><header_from>{from}</header_from></identifiers>
-      <auth_results>{auth_results("dkim", dkim)}{auth_results("spf", spf)}</auth_results>
+      <auth_results>
+        {results("dkim", "selector", dkim)}{results("spf", "scope", spf)}
+      </auth_results>
     </record>
     """
 }
@@ -45,16 +47,18 @@ fn verdict(mechanism: Str, credited: Str) -> Text {
   "<{mechanism}>{if credited.contains(mechanism) { "pass" } else { "fail" }}</{mechanism}>"
 }
 
-fn auth_results(mechanism: Str, checks: Str) -> Text {
-  checks.split_text(", ").map(words => auth_result(mechanism, words)).join("")
-}
+fn results(mechanism: Str, third_element: Str, checks: Str) -> Text {
+  var xml = ""
+  for words in checks.split_text(", ") {
+    (outcome, some(rest)) = words.cut(' ') else continue
+    (domain, third) = rest.cut(' ')
+    detail = if third is some(word) { "<{third_element}>{word}</{third_element}>" } else { "" }
+    xml.add(
+      "<{mechanism}><domain>{domain}</domain>{detail}<result>{outcome}</result></{mechanism}>"
+    )
+  }
 
-pub fn auth_result(mechanism: Str, words: Str) -> Text {
-  (outcome, some(rest)) = words.cut(' ') else return ""
-  (domain, name) = rest.cut(' ')
-  element = if name?.lower_ascii() is some("helo" | "mfrom") { "scope" } else { "selector" }
-  detail = if name is some(given) { "<{element}>{given}</{element}>" } else { "" }
-  "<{mechanism}><domain>{domain}</domain>{detail}<result>{outcome}</result></{mechanism}>"
+  xml
 }
 
 pub fn passing(source: Str, count: Int) -> Text {

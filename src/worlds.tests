@@ -7,7 +7,7 @@ import ./model {
   Address, Attempt, Block, Damage, File, Mail, Mechanism, Name, OwnerList, Sent, Tags, World,
   actions, date_text,
 }
-import ./samples { auth_result, record, report_xml }
+import ./samples { record, report_xml }
 
 const domains: List<Text> = [
   "example.com",
@@ -260,34 +260,38 @@ fn spelt(name: Str, is_respelt: Bool) -> Text {
   if is_respelt { name.upper_ascii() } else { name }
 }
 
-fn results_xml(name: Str, mechanism: Mechanism, file: File) -> Text {
-  failure = if file.is_detailed and name == "dkim" { "none" } else { "fail" }
-  var xml = ""
-  for at, attempt in mechanism.attempts {
-    outcome = if attempt.is_pass { "pass" } else { failure }
-    detail = if file.is_detailed and name == "spf" and at == 0 {
-      "helo"
-    } else {
-      attempt.selector[..]
-    }
+// This and `lookups` return the results as `record` takes them.
+fn signatures(dkim: Mechanism, file: File) -> Text {
+  failure = if file.is_detailed { "none" } else { "fail" }
+  results = dkim.attempts.map(attempt => in_words(attempt, failure, attempt.selector))
+  spelt(results.join(", "), file.is_respelt)
+}
 
-    xml.add(auth_result(name, spelt("{outcome} {attempt.domain} {detail}".trim(), file.is_respelt)))
+fn lookups(spf: Mechanism, file: File) -> Text {
+  var results = List<Text>()
+  for at, attempt in spf.attempts {
+    results.push(in_words(attempt, "fail", if file.is_detailed and at == 0 { "helo" } else { "" }))
   }
 
-  xml
+  spelt(results.join(", "), file.is_respelt)
+}
+
+fn in_words(attempt: Attempt, failure: Str, third_word: Str) -> Text {
+  "{if attempt.is_pass { "pass" } else { failure }} {attempt.domain} {third_word}".trim()
 }
 
 fn mail_xml(mail: Mail, file: File) -> Text {
   dkim = if mail.dkim.is_credited { "dkim" } else { "" }
   spf = if mail.spf.is_credited { "spf" } else { "" }
-  results = results_xml("dkim", mail.dkim, file) + results_xml("spf", mail.spf, file)
   record(
     address_text(mail.source, file.is_respelt),
     mail.count,
+    dkim: signatures(mail.dkim, file),
+    spf: lookups(mail.spf, file),
     credited: "{dkim} {spf}",
     from: spelt(mail.from, file.is_respelt),
     reason: if mail.is_marked_forwarded { "forwarded" } else { "" },
-  ).replace("<auth_results>", "<auth_results>{results}")
+  )
 }
 
 fn policy_xml(report: Sent) -> Text {
