@@ -1,9 +1,10 @@
 import time { Date }
-import ./samples { january, owner_list, passing, read_report, record, report_xml, signers_list }
+import ./lists { SampleList, owner_list, signers_list }
+import ./samples { january, passing, read_report, record, report_xml }
 
 // The sample list allows 2% to fail, and asks for reports on two days.
-fn advice_on(reports: [Text], today: Int = 30, list: Str = owner_list) -> Advice {
-  owner = Owner.read(list)
+fn advice_on(reports: [Text], today: Int = 30, list: SampleList = owner_list) -> Advice {
+  owner = list.owner()
   period = Period { since: none, until: Date.from_day_number(january(today)) }
   var intake = Intake.new(owner.domain, period)
   for xml in reports { intake.add("file", read_report(xml)) }
@@ -140,10 +141,6 @@ test "unverified services come after the failing ones, in the list's order, and 
     == :wait([:failing("Office"), :unverified("Helpdesk"), :unverified("CRM"), :no_recent_mail])
 }
 
-fn fixed(list: Str, service: Str, date: Str) -> Text {
-  list.replace("\"{service}\"", "\"{service}\", \"fixed_on\": \"{date}\"")
-}
-
 test "a failing service is cleared by mail from its fixed_on on, and never by the date alone" {
   waiting = Advice.wait([:untested_fix("Office")])
   (date, advice) = each(
@@ -157,7 +154,7 @@ test "a failing service is cleared by mail from its fixed_on on, and never by th
 
   news = report_xml(30, [passing("198.51.100.1", 1)])
   reports = [office(28, 1, 0), news, office(27, 0, 50)]
-  expect advice_on(reports, list: fixed(owner_list, "Office", date)) == advice
+  expect advice_on(reports, list: owner_list.with_fixed_on("Office", date)) == advice
 }
 
 test "a fix needs no mail to show it, unless the service was failing overall or in its latest week" {
@@ -171,17 +168,18 @@ test "a fix needs no mail to show it, unless the service was failing overall or 
   )
 
   news = report_xml(30, [passing("198.51.100.1", 1)])
-  expect advice_on(reports + [news], list: fixed(owner_list, "Office", "2027-01-30")) == advice
+  expect advice_on(reports + [news], list: owner_list.with_fixed_on("Office", "2027-01-30"))
+    == advice
 }
 
 test "mail from before a fix is still recent mail, and the service's own" {
-  list = fixed(signers_list, "CRM", "2027-01-30")
+  list = signers_list.with_fixed_on("CRM", "2027-01-30")
   expect advice_on([crm(29, "pass"), crm(29, "fail")], list: list) == to_quarantine()
 }
 
 test "an untested fix comes after the unverified services, and before the rest" {
   expect advice_on(
     [crm(30, "fail"), office(1, 0, 1)],
-    list: fixed(signers_list, "Office", "2027-01-02"),
+    list: signers_list.with_fixed_on("Office", "2027-01-02"),
   ) == :wait([:unverified("CRM"), :untested_fix("Office"), :no_recent_mail])
 }

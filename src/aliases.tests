@@ -1,11 +1,12 @@
-import ./samples { read_report, record, report_xml, signers_list }
+import ./lists { SampleList, SampleService, signers_list }
+import ./samples { read_report, record, report_xml }
 
 fn row_with(dkim: Str, spf: Str) -> Row {
   read_report(report_xml(5, [record("203.0.113.1", 1, dkim, spf)])).rows[0]
 }
 
 fn service_of(dkim: Str, spf: Str) -> Text {
-  service_by_alias(Owner.read(signers_list), row_with(dkim, spf)) else "nobody"
+  service_by_alias(signers_list.owner(), row_with(dkim, spf)) else "nobody"
 }
 
 test service_of {
@@ -28,19 +29,18 @@ test service_of {
 test "a selector in an SPF result is nobody's" {
   xml = record("203.0.113.1", 1, spf: "pass example.com crm1").replace("scope>", "selector>")
   row = read_report(report_xml(5, [xml])).rows[0]
-  expect service_by_alias(Owner.read(signers_list), row) is none
+  expect service_by_alias(signers_list.owner(), row) is none
 }
 
 test "a selector counts throughout the registered domain, which is the domain unless it's given" {
-  (organization, service) = each(("", "nobody"), (`, "organization": "example.com"`, "CRM"))
-  owner = Owner.read(signers_list.replace(`"example.com"`, "\"shop.example.com\"{organization}"))
+  (organization, service) = each((none, "nobody"), (some("example.com"), "CRM"))
+  owner = SampleList { ..signers_list, domain: "shop.example.com", organization }.owner()
   expect (service_by_alias(owner, row_with("pass mail.example.com crm1", "")) else "nobody")
     == service
 }
 
 fn offer(dkim: Str, spf: Str) -> Text {
-  owner =
-    Owner.read(`{"domain": "shop.example.com", "organization": "example.com", "services": []}`)
+  owner = SampleList { domain: "shop.example.com", organization: "example.com" }.owner()
   alias_to_list(owner, row_with(dkim, spf))?.title() else "nothing"
 }
 
@@ -51,11 +51,14 @@ test "whatever is offered can be listed, and then claims the mail" {
     "{each("pass", "fail")} {names[each(0..names.size)]}",
   )
 
-  list = `{"domain": "example.com", "services": [SERVICE]}`
-  alias = alias_to_list(Owner.read(list.replace("SERVICE", "")), row) else return
-  (kind, some(name)) = alias.title().cut(' ') else panic("a title has two words")
-  service = "\{\"name\": \"New\", \"{kind}s\": [\"{name}\"]}"
-  expect service_by_alias(Owner.read(list.replace("SERVICE", service)), row) == "New"
+  alias = alias_to_list(SampleList {}.owner(), row) else return
+  service = match alias.title().cut(' ') {
+    ("domain", some(name)) => SampleService { name: "New", domains: [name] }
+    ("selector", some(name)) => SampleService { name: "New", selectors: [name] }
+    else => panic("a title is a kind and a name")
+  }
+
+  expect service_by_alias(SampleList { services: [service] }.owner(), row) == "New"
 }
 
 test offer {

@@ -1,7 +1,8 @@
-import ./samples { owner_list, read_report, record, report_xml }
+import ./lists { SampleList, owner_list }
+import ./samples { read_report, record, report_xml }
 
-fn examine_xml(row: Str, policy: Str = "<p>none</p>", list: Str = owner_list) -> Findings {
-  examine(Owner.read(list), read_report(report_xml(5, [row], policy: policy)).rows[0])
+fn examine_xml(row: Str, policy: Str = "<p>none</p>", list: SampleList = owner_list) -> Findings {
+  examine(list.owner(), read_report(report_xml(5, [row], policy: policy)).rows[0])
 }
 
 fn only(domain: Str) -> Passes { Passes { domain } }
@@ -56,7 +57,7 @@ test "the first related domain that passes is named, or else the first, and the 
 
 test "a parent domain is related only if the owner says so" {
   row = record("192.0.2.1", 1, dkim: "pass example.com", credited: "dkim", from: "a.example.com")
-  list = `{"domain": "a.example.com", "organization": "example.com", "services": []}`
-  expect examine_xml(row, list: list).is_pass()
-  expect not examine_xml(row, list: `{"domain": "a.example.com", "services": []}`).is_pass()
+  list = SampleList { domain: "a.example.com" }
+  expect examine_xml(row, list: SampleList { ..list, organization: "example.com" }).is_pass()
+  expect not examine_xml(row, list: list).is_pass()
 }

@@ -1,10 +1,11 @@
 import ./ledger { Ledger }
-import ./samples { owner_list, passing, read_report, record, report_xml }
+import ./lists { owner_list }
+import ./samples { passing, read_report, record, report_xml }
 
 fn traffic_of(rows: [Text], policy: Str = "<p>none</p>") -> Traffic {
   var ledger = Ledger.new()
   expect ledger.add("file", read_report(report_xml(5, rows, policy: policy))) == :accepted
-  Traffic.of(Owner.read(owner_list), ledger)
+  Traffic.of(owner_list.owner(), ledger)
 }
 
 test "each cause of a service's failures gets its remedy, the largest first" {
@@ -17,7 +18,7 @@ test "each cause of a service's failures gets its remedy, the largest first" {
   ])
 
   var page = Page.new(list_limit: 10)
-  write_services(edit page, Owner.read(owner_list), traffic, :wait([:failing("News")]))
+  write_services(edit page, owner_list.owner(), traffic, :wait([:failing("News")]))
   expect page.text == """
 
     WHAT TO FIX
@@ -37,7 +38,7 @@ test "each cause of a service's failures gets its remedy, the largest first" {
 
 fn fixes_for(row: Str, policy: Str) -> Text {
   var page = Page.new(list_limit: 10)
-  write_services(edit page, Owner.read(owner_list), traffic_of([row], policy), :wait([]))
+  write_services(edit page, owner_list.owner(), traffic_of([row], policy), :wait([]))
   page.text
 }
 
@@ -105,7 +106,7 @@ fn descriptions(dkim: Str, spf: Str, credited: Str, is_strict: Bool) -> Text {
   rows = ["192.0.2.1", "203.0.113.1"].map(source => record(source, 1, dkim, spf, credited))
   traffic = traffic_of(rows, policy_with(is_strict))
   var page = Page.new(list_limit: 10)
-  write_services(edit page, Owner.read(owner_list), traffic, :wait([]))
+  write_services(edit page, owner_list.owner(), traffic, :wait([]))
   write_networks(edit page, "Unknown senders", traffic, :unknown)
   page.text
 }
@@ -151,12 +152,7 @@ test "\"passes only for\" accounts for every domain that passes" (
 // Returns each DKIM line, with the number of messages in the entry that it's under.
 fn dkim_lines(rows: [Text], is_strict: Bool) -> List<(Text, Int)> {
   var page = Page.new(list_limit: rows.size)
-  write_services(
-    edit page,
-    Owner.read(owner_list),
-    traffic_of(rows, policy_with(is_strict)),
-    :wait([]),
-  )
+  write_services(edit page, owner_list.owner(), traffic_of(rows, policy_with(is_strict)), :wait([]))
   var found = List<(Text, Int)>(), count = 0
   for line in page.text.lines() {
     first_word = line.words().first() else continue

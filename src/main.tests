@@ -1,12 +1,16 @@
 // These tests run the real main, and the real Go code, on a simulated machine.
 import server/scenarios { CommandResult, run_command, start_command, write_file }
 import ./model { Outcome, OwnerList, Sender, World, actions, outcome_of }
-import ./samples { in_2026, january, owner_list, passing, record, report_xml, signers_list }
+import ./lists {
+  SampleList, SampleService, newsletter, newsletter_address, newsletter_by_domain, office,
+  office_list, owner_list, signers_list,
+}
+import ./samples { in_2026, january, passing, record, report_xml }
 import ./worlds { draw_world, file_xml, list_json }
 
 // Runs a test's commands on a machine that has the sample list and one good report.
 fn with_tool(scene: fn()) {
-  scenarios.run(main, autostart: false, files: [("list.json", owner_list)], () => {
+  scenarios.run(main, autostart: false, files: [("list.json", owner_list.json())], () => {
     write_file("reports/a.xml", report_xml(5, [passing("192.0.2.1", 1000)]))
     scene()
   })
@@ -82,7 +86,7 @@ test "a subdomain's mail counts, even in a report on its parent" with scenarios 
   shop = "shop.example.com"
   good = record("192.0.2.1", 1000, dkim: "pass {shop}", credited: "dkim", from: shop)
   with_tool(() => {
-    write_file("list.json", owner_list.replace("example.com", shop))
+    write_file("list.json", SampleList { ..owner_list, domain: shop }.json())
     write_file("reports/b.xml", report_xml(5, [good], domain: shop))
     write_file("reports/c.xml", report_xml(6, [good], domain: shop))
     write_file("reports/d.xml", report_xml(4, [
@@ -224,7 +228,8 @@ test "each obstacle is named, and exits with 1" with scenarios {
 
 test "with no mail from any service, each way of listing one is named" with scenarios {
   with_tool(() => {
-    write_file("list.json", list_of([each(newsletter_by_domain, newsletter("2027-01-01"))]))
+    service = each(newsletter_by_domain, SampleService { ..newsletter, fixed_on: "2027-01-01" })
+    write_file("list.json", SampleList { min_days: 1, services: [service] }.json())
     expect section(digest_until(6).stdout, "ADVICE")
       .has("- No mail came from any of your services. Check their ranges, domains and selectors.")
   })
@@ -365,15 +370,15 @@ test "output that's lost exits with 3" with scenarios {
 
 // These are the owner's own cases, each with all that it prints.
 
-fn office_list(min_days: Int? = none, other_services: Str = "") -> Text {
-  days = if min_days is some(count) { "\"min_days\": {count}," } else { "" }
-  office = `{"name": "Office", "ranges": ["192.0.2.0/24"]}`
-  "\{\"domain\": \"example.com\", {days} \"services\": [{office}{other_services}]}"
-}
-
 // The reports are a.xml, b.xml and so on, and the advice is as of 2027-01-06.
-fn expect_digest(list: Str, reports: [Text], exit_code: Int, stdout: Str, options: Str = "") {
-  scenarios.run(main, autostart: false, files: [("list.json", list)], () => {
+fn expect_digest(
+  list: SampleList,
+  reports: [Text],
+  exit_code: Int,
+  stdout: Str,
+  options: Str = "",
+) {
+  scenarios.run(main, autostart: false, files: [("list.json", list.json())], () => {
     for at, xml in reports { write_file("reports/{Char(u8('a' + at))}.xml", xml) }
     expect digest_until(6, options) == CommandResult { exit_code, stdout }
   })
@@ -386,7 +391,7 @@ test "old mail and a recent empty report aren't enough" with scenarios {
     report_xml(5, []),
   ]
 
-  expect_digest(office_list(2), reports, 1, """
+  expect_digest(SampleList { ..office_list, min_days: 2 }, reports, 1, """
     example.com: 700 messages in 3 reports, 2026-06-20 to 2027-01-05
 
     ADVICE AS OF 2027-01-06
@@ -421,7 +426,7 @@ test "a service's mail from seven days ago is old, and a stranger's doesn't stan
     report_xml(5, [record("198.18.0.9", 400)]),
   ]
 
-  expect_digest(office_list(2), reports, 1, """
+  expect_digest(SampleList { ..office_list, min_days: 2 }, reports, 1, """
     example.com: 800 messages in 2 reports, 2026-12-30 to 2027-01-05
 
     ADVICE AS OF 2027-01-06
@@ -456,14 +461,18 @@ test "a service's mail from seven days ago is old, and a stranger's doesn't stan
 
 test "a service that's been quiet for 30 days gets a caution, and holds nothing back"
     with scenarios {
-  others = `, {"name": "News", "ranges": ["198.51.100.20"]}, {"name": "Billing", "ranges": ["203.0.113.5"]}`
+  list = SampleList { ..office_list, min_days: 2 }.adding([
+    SampleService { name: "News", ranges: ["198.51.100.20"] },
+    SampleService { name: "Billing", ranges: ["203.0.113.5"] },
+  ])
+
   reports = [
     report_xml(in_2026(12, 7), [passing("198.51.100.20", 50)]),
     report_xml(in_2026(12, 8), [passing("203.0.113.5", 20)]),
     report_xml(in_2026(12, 31), [passing("192.0.2.10", 400)]),
   ]
 
-  expect_digest(office_list(2, others), reports, 0, """
+  expect_digest(list, reports, 0, """
     example.com: 470 messages in 3 reports, 2026-12-07 to 2026-12-31
 
     ADVICE AS OF 2027-01-06
@@ -506,7 +515,7 @@ test "a policy with np=none isn't as strict as it can be, even if one receiver o
     ),
   ]
 
-  expect_digest(office_list(1), reports, 0, """
+  expect_digest(office_list, reports, 0, """
     example.com: 430 messages in 2 reports, 2027-01-05
 
     ADVICE AS OF 2027-01-06
@@ -532,7 +541,7 @@ test "a policy with np=none isn't as strict as it can be, even if one receiver o
 
 test "np is printed in the step whenever it's printed in the policy" with scenarios {
   report = report_xml(5, [passing("192.0.2.10", 400)], policy: "<p>quarantine</p><np>reject</np>")
-  expect_digest(office_list(1), [report], 0, """
+  expect_digest(office_list, [report], 0, """
     example.com: 400 messages in 1 report, 2027-01-05
 
     ADVICE AS OF 2027-01-06
@@ -563,7 +572,7 @@ test "two weekly reports give fourteen days" with scenarios {
     report_xml(5, [passing("192.0.2.10", 300)], policy: policy, length: 7),
   ]
 
-  expect_digest(office_list(), reports, 0, """
+  expect_digest(SampleList { services: [office] }, reports, 0, """
     example.com: 700 messages in 2 reports, 2026-12-29 to 2027-01-05
 
     ADVICE AS OF 2027-01-06
@@ -600,7 +609,7 @@ test "a report that starts in 1970 gives seven days, and none before --since cou
   ]
 
   expect_digest(
-    office_list(),
+    SampleList { services: [office] },
     reports,
     1,
     """
@@ -644,7 +653,7 @@ test "a count over a billion refuses its own report" with scenarios {
     report_xml(5, [passing("192.0.2.10", 1_000_000_000)]),
   ]
 
-  expect_digest(office_list(1), reports, 1, """
+  expect_digest(office_list, reports, 1, """
     example.com: 1,000,000,000 messages in 1 report, 2027-01-05
 
     ADVICE AS OF 2027-01-06
@@ -677,7 +686,7 @@ test "a resend may change a selector's case, but not the selector" with scenario
     record("192.0.2.10", 400, "pass example.com {selector}", "pass example.com", "dkim spf"),
   ]))
 
-  expect_digest(office_list(1), reports, 1, """
+  expect_digest(office_list, reports, 1, """
     example.com: 400 messages in 1 report, 2027-01-05
 
     ADVICE AS OF 2027-01-06
@@ -708,19 +717,24 @@ test "a resend may change a selector's case, but not the selector" with scenario
 
 test "a list is refused if it gives a service a parent domain, or two services one selector"
     with scenarios {
-  parent = office_list(1, `, {"name": "Shop", "domains": ["example.com"]}`)
-    .replace(`"domain": "`, `"domain": "shop.`)
-  twice = `, {"name": "CRM", "selectors": ["crm1"]}, {"name": "Sales", "selectors": ["CRM1"]}`
+  parent = SampleList { ..office_list, domain: "shop.example.com" }.adding([
+    SampleService { name: "Shop", domains: ["example.com"] },
+  ])
+  twice = office_list.adding([
+    SampleService { name: "CRM", selectors: ["crm1"] },
+    SampleService { name: "Sales", selectors: ["CRM1"] },
+  ])
+
   (list, message) = each(
     (
       parent,
       "domain example.com can't be listed for Shop, since it's your domain or a parent of it",
     ),
-    (office_list(1, twice), "selector crm1 is listed for both CRM and Sales"),
+    (twice, "selector crm1 is listed for both CRM and Sales"),
   )
 
   with_tool(() => {
-    write_file("list.json", list)
+    write_file("list.json", list.json())
     expect digest_until(6)
       == CommandResult { exit_code: 2, stderr: "mail-readiness: list.json: {message}\n" }
   })
@@ -750,7 +764,7 @@ fn scattered_reports() -> List<Text> {
 }
 
 test "mail that's scattered over networks is offered under what it signs as" with scenarios {
-  expect_digest(office_list(1), scattered_reports(), 0, """
+  expect_digest(office_list, scattered_reports(), 0, """
     example.com: 535 messages in 2 reports, 2027-01-04 to 2027-01-05
 
     ADVICE AS OF 2027-01-06
@@ -856,13 +870,17 @@ test "once that's listed, the mail is a service's, and its failures hold the adv
 
 test "an address outranks a selector, then a signature, then SPF, then labels, then the order"
     with scenarios {
-  others = `
-    ,
-    {"name": "Cloud", "domains": ["cloud.example"]},
-    {"name": "Helpdesk", "domains": ["Helpdesk.Example."]},
-    {"name": "Billing", "domains": ["billing.cloud.example", "em1.example.com"], "selectors": ["bill"]},
-    {"name": "CRM", "selectors": ["crm1"]}
-    `
+  list = office_list.adding([
+    SampleService { name: "Cloud", domains: ["cloud.example"] },
+    SampleService { name: "Helpdesk", domains: ["Helpdesk.Example."] },
+    SampleService {
+      name: "Billing",
+      domains: ["billing.cloud.example", "em1.example.com"],
+      selectors: ["bill"],
+    },
+    SampleService { name: "CRM", selectors: ["crm1"] },
+  ])
+
   own = "pass example.com"
   report = report_xml(5, [
     record("192.0.2.10", 1, "{own} crm1", "", "dkim"),
@@ -875,7 +893,7 @@ test "an address outranks a selector, then a signature, then SPF, then labels, t
     record("10.0.7.7", 128, "{own} crm1, {own} bill", "", "dkim"),
   ])
 
-  expect_digest(office_list(1, others), [report], 0, """
+  expect_digest(list, [report], 0, """
     example.com: 255 messages in 1 report, 2027-01-05
 
     ADVICE AS OF 2027-01-06
@@ -1017,25 +1035,19 @@ test "if the newest mail that names a service is recent and fails, the advice is
     """)
 }
 
-fn newsletter(fixed_on: Str) -> Text {
-  `{"name": "Newsletter", "ranges": ["198.51.100.20"], "fixed_on": "DAY"}`.replace("DAY", fixed_on)
+fn newsletter_fixed_on(date: Str) -> SampleList {
+  office_list.adding([SampleService { ..newsletter, fixed_on: date }])
 }
 
 test "a list is refused if a fixed_on isn't a real date" with scenarios {
   with_tool(() => {
-    write_file("list.json", office_list(1, ", {newsletter("2027-02-30")}"))
+    write_file("list.json", newsletter_fixed_on("2027-02-30").json())
     expect digest_until(6) == CommandResult {
       exit_code: 2,
       stderr: "mail-readiness: list.json: \"services[1].fixed_on\": must be a date, such as 2026-01-02\n",
     }
   })
 }
-
-fn list_of(services: [Text]) -> Text {
-  `{"domain": "example.com", "min_days": 1, "services": [ALL]}`.replace("ALL", services.join(", "))
-}
-
-const newsletter_address = "198.51.100.20"
 
 fn signed_by_mailer(count: Int) -> Text {
   record(newsletter_address, count, "pass mailer.example", "pass mailer.example")
@@ -1050,7 +1062,8 @@ test "a service's failures before its fix get their own line, and hold nothing b
     report_xml(5, [passing("192.0.2.1", 100), passing(newsletter_address, 200)]),
   ]
 
-  expect_digest(office_list(3, ", {newsletter("2027-01-04")}"), reports, 0, """
+  list = SampleList { ..newsletter_fixed_on("2027-01-04"), min_days: 3 }
+  expect_digest(list, reports, 0, """
     example.com: 1,650 messages in 3 reports, 2027-01-03 to 2027-01-05
 
     ADVICE AS OF 2027-01-06
@@ -1088,7 +1101,7 @@ test "its passes before the fix don't make up for its failures since" with scena
     report_xml(5, [passing(newsletter_address, 100)]),
   ]
 
-  expect_digest(office_list(1, ", {newsletter("2027-01-04")}"), reports, 1, """
+  expect_digest(newsletter_fixed_on("2027-01-04"), reports, 1, """
     example.com: 9,320 messages in 3 reports, 2027-01-03 to 2027-01-05
 
     ADVICE AS OF 2027-01-06
@@ -1123,7 +1136,10 @@ test "its passes before the fix don't make up for its failures since" with scena
 }
 
 test "one service's fix doesn't excuse another's failures" with scenarios {
-  list = list_of([newsletter("2027-01-05"), `{"name": "Office", "ranges": ["192.0.2.0/24"]}`])
+  list = SampleList { min_days: 1, services: [newsletter, office] }.with_fixed_on(
+    "Newsletter",
+    "2027-01-05",
+  )
   reports = [
     report_xml(4, [record("192.0.2.1", 10, "fail example.com"), signed_by_mailer(400)]),
     report_xml(5, [
@@ -1171,8 +1187,13 @@ test "one service's fix doesn't excuse another's failures" with scenarios {
 }
 
 test "a weekly report that spans the fix counts as after it" with scenarios {
-  list =
-    list_of([`{"name": "Helpdesk", "domains": ["helpdesk.example"], "fixed_on": "2027-01-02"}`])
+  helpdesk = SampleService {
+    name: "Helpdesk",
+    domains: ["helpdesk.example"],
+    fixed_on: "2027-01-02",
+  }
+
+  list = SampleList { min_days: 1, services: [helpdesk] }
   reports = [
     report_xml(in_2026(12, 29), [record("10.0.1.7", 70, "pass helpdesk.example")], length: 7),
     report_xml(
@@ -1224,8 +1245,7 @@ test "a weekly report that spans the fix counts as after it" with scenarios {
 
 test "--since chooses the reports first, and a line with no earlier mail is left out"
     with scenarios {
-  list = office_list(1, ", {newsletter("2027-01-03")}")
-    .replace(`"Office"`, `"Office", "fixed_on": "2027-01-05"`)
+  list = newsletter_fixed_on("2027-01-03").with_fixed_on("Office", "2027-01-05")
   reports = [
     report_xml(2, [record("192.0.2.1", 500, "fail example.com"), signed_by_mailer(500)]),
     report_xml(4, [record("192.0.2.1", 5, "fail example.com"), passing(newsletter_address, 60)]),
@@ -1268,7 +1288,8 @@ test "--since chooses the reports first, and a line with no earlier mail is left
 }
 
 test "a fixed service has to meet the allowance in its latest week too" with scenarios {
-  list = list_of([newsletter("2026-12-26")])
+  list =
+    SampleList { min_days: 1, services: [newsletter] }.with_fixed_on("Newsletter", "2026-12-26")
   reports = [
     report_xml(in_2026(12, 25), [signed_by_mailer(500)]),
     report_xml(in_2026(12, 26), [passing(newsletter_address, 1900)]),
@@ -1318,7 +1339,7 @@ test "a fixed service has to meet the allowance in its latest week too" with sce
 
 test "a failing service with no mail since its fix holds the advice back" with scenarios {
   reports = [report_xml(5, [passing("192.0.2.1", 100), signed_by_mailer(800)])]
-  expect_digest(office_list(1, ", {newsletter("2027-01-06")}"), reports, 1, """
+  expect_digest(newsletter_fixed_on("2027-01-06"), reports, 1, """
     example.com: 900 messages in 1 report, 2027-01-05
 
     ADVICE AS OF 2027-01-06
@@ -1345,8 +1366,6 @@ test "a failing service with no mail since its fix holds the advice back" with s
     """)
 }
 
-const newsletter_by_domain = `{"name": "Newsletter", "domains": ["mailer.example"]}`
-
 test "dmarc=pass in a receiver's comment doesn't clear a failing service" with scenarios {
   mailer = "pass mailer.example"
   overruled = "local_policy"
@@ -1356,7 +1375,7 @@ test "dmarc=pass in a receiver's comment doesn't clear a failing service" with s
     record("203.0.113.9", 4, mailer, mailer, reason: overruled, comment: "dmarc=pass;ARC=Pass"),
   ])
 
-  expect_digest(office_list(1, ", {newsletter_by_domain}"), [report], 1, """
+  expect_digest(office_list.adding([newsletter_by_domain]), [report], 1, """
     example.com: 1,309 messages in 1 report, 2027-01-05
 
     ADVICE AS OF 2027-01-06
@@ -1404,7 +1423,7 @@ fn reports_of_one_day(big: Str, small: Str) -> List<Text> {
 
 test "a report that leaves out sp doesn't make the step loosen it" with scenarios {
   reports = reports_of_one_day("<p>none</p><sp>reject</sp>", "<p>none</p>")
-  expect_digest(office_list(1), reports, 0, """
+  expect_digest(office_list, reports, 0, """
     example.com: 455 messages in 2 reports, 2027-01-05
 
     ADVICE AS OF 2027-01-06
@@ -1431,7 +1450,7 @@ test "a report that leaves out sp doesn't make the step loosen it" with scenario
 test "a report that leaves out np takes another's, and its own pct still counts" with scenarios {
   shared = "<p>quarantine</p><sp>quarantine</sp>"
   reports = reports_of_one_day("{shared}<np>reject</np>", "{shared}<pct>50</pct>")
-  expect_digest(office_list(1), reports, 0, """
+  expect_digest(office_list, reports, 0, """
     example.com: 455 messages in 2 reports, 2027-01-05
 
     ADVICE AS OF 2027-01-06
@@ -1457,7 +1476,7 @@ test "a report that leaves out np takes another's, and its own pct still counts"
 
 test "if the newest reports disagree about the policy, that's the first caution" with scenarios {
   reports = reports_of_one_day("<p>reject</p><sp>reject</sp>", "<p>none</p>")
-  expect_digest(office_list(1, ", {newsletter_by_domain}"), reports, 0, """
+  expect_digest(office_list.adding([newsletter_by_domain]), reports, 0, """
     example.com: 455 messages in 2 reports, 2027-01-05
 
     ADVICE AS OF 2027-01-06
@@ -1493,7 +1512,8 @@ test "unsigned mail isn't blamed on a key, and a HELO result doesn't hide the bo
     "none example.com",
     "fail mx.example.com helo, pass shop.example mfrom",
   )
-  expect_digest(list_of([newsletter_by_domain]), [report_xml(5, [row])], 1, """
+  list = SampleList { min_days: 1, services: [newsletter_by_domain] }
+  expect_digest(list, [report_xml(5, [row])], 1, """
     example.com: 12 messages in 1 report, 2027-01-05
 
     ADVICE AS OF 2027-01-06
@@ -1538,7 +1558,7 @@ test "a broken key is named, even while SPF passes" with scenarios {
     record("192.0.2.11", 10, "None example.com", own, "spf"),
   ])
 
-  expect_digest(office_list(1), [report], 0, """
+  expect_digest(office_list, [report], 0, """
     example.com: 515 messages in 1 report, 2027-01-05
 
     ADVICE AS OF 2027-01-06
@@ -1582,7 +1602,7 @@ test "each failure gets the remedy that would mend it" with scenarios {
     record(newsletter_address, 83, mailer, "pass mx.example.com helo, {mailer}", "spf"),
   ])
 
-  list = list_of([`{"name": "Newsletter", "ranges": ["198.51.100.20"]}`])
+  list = SampleList { min_days: 1, services: [newsletter] }
   expect_digest(list, [report], 1, """
     example.com: 1,000 messages in 1 report, 2027-01-05
 

@@ -1,4 +1,4 @@
-// An owner's list and the XML of reports, for the other tests.
+// The XML of reports, for the other tests.
 import time
 import ./feedback { Xml }
 import ./report { Report }
@@ -89,29 +89,3 @@ pub fn report_xml(
 }
 
 pub fn read_report(xml: Str) -> Report { Report.read(Xml.parse(xml)) }
-
-pub const owner_list = `
-  {
-    "domain": "example.com",
-    "allowed_failure_percent": 2,
-    "min_days": 2,
-    "services": [
-      {"name": "Office", "ranges": ["192.0.2.0/24", "2001:db8::/48"]},
-      {"name": "News", "ranges": ["198.51.100.0/24"]},
-      {"name": "Billing", "ranges": ["192.0.2.200"]}
-    ]
-  }
-  `
-
-// Only Office is known by its addresses.
-pub const signers_list = `
-  {
-    "domain": "example.com",
-    "min_days": 1,
-    "services": [
-      {"name": "Office", "ranges": ["192.0.2.0/24"]},
-      {"name": "Helpdesk", "domains": ["Helpdesk.Example."]},
-      {"name": "CRM", "selectors": ["crm1"]}
-    ]
-  }
-  `

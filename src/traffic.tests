@@ -1,10 +1,11 @@
-import ./samples { owner_list, passing, read_report, record, report_xml, signers_list }
+import ./lists { SampleList, owner_list, signers_list }
+import ./samples { passing, read_report, record, report_xml }
 
-fn batch_of(row: Str, list: Str) -> Batch {
-  Batch.of(Owner.read(list), 0, read_report(report_xml(5, [row])).rows[0])
+fn batch_of(row: Str, list: SampleList) -> Batch {
+  Batch.of(list.owner(), 0, read_report(report_xml(5, [row])).rows[0])
 }
 
-fn group_of(row: Str, list: Str = owner_list) -> Group { batch_of(row, list).group }
+fn group_of(row: Str, list: SampleList = owner_list) -> Group { batch_of(row, list).group }
 
 test "a listed address is its service's, however forwarded its mail looks" {
   expect group_of(record("192.0.2.1", 1, reason: "forwarded")) == :service("Office")

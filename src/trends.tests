@@ -1,5 +1,6 @@
 import ./ledger { Ledger }
-import ./samples { owner_list, passing, read_report, record, report_xml }
+import ./lists { owner_list }
+import ./samples { passing, read_report, record, report_xml }
 
 test "failures are shown by week, newest first, and each service's latest week is compared" {
   var ledger = Ledger.new()
@@ -16,7 +17,7 @@ test "failures are shown by week, newest first, and each service's latest week i
     expect ledger.add("file", read_report(xml)) == :accepted
   }
 
-  owner = Owner.read(owner_list)
+  owner = owner_list.owner()
   var page = Page.new(list_limit: 10)
   write(edit page, owner, Traffic.of(owner, ledger))
   expect page.text == """

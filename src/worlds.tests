@@ -7,6 +7,8 @@ import ./model {
   Address, Attempt, Block, Damage, File, Mail, Mechanism, Name, OwnerList, Sent, Tags, World,
   actions, date_text,
 }
+import ./owner { Percent }
+import ./lists { SampleList, SampleService }
 import ./samples { record, report_xml }
 
 const domains: List<Text> = [
@@ -219,41 +221,37 @@ fn address_text(address: Address, is_respelt: Bool = false) -> Text {
   "{if is_respelt { "::ffff:" } else { "" }}192.0.2.{address.number}"
 }
 
-fn block_json(block: Block) -> Text {
+fn range_text(block: Block) -> Text {
   bits = if block.first.is_v6 { 128 } else { 32 }
   host_bits = [1, 2, 4, 8, 16].find(block.size) else panic("a block has one of those sizes")
-  "\"{address_text(block.first)}/{bits - host_bits}\""
+  "{address_text(block.first)}/{bits - host_bits}"
 }
 
-// A list that's empty has to be left out.
-fn field_json(field: Str, items: [Text]) -> Text {
-  if items.is_empty() { "" } else { ", \"{field}\": [{items.join(", ")}]" }
+fn unless_empty(items: [Text]) -> List<Text>? {
+  if items.is_empty() { none } else { copy items }
 }
 
-fn service_json(list: OwnerList, service: Str) -> Text {
-  ranges = list.blocks.filter(block => block.service == service).map(block_json)
+fn sample_service(list: OwnerList, service: Text) -> SampleService {
   names = list.names.filter(name => name.service == service)
-  fields = field_json("ranges", ranges)
-    + field_json("domains", names.filter(name => not name.is_selector).map(name_json))
-    + field_json("selectors", names.filter(name => name.is_selector).map(name_json))
-  fix = if list.fixed_on.get(service) is some(day) {
-    ", \"fixed_on\": \"{date_text(day)}\""
-  } else {
-    ""
+  SampleService {
+    name: service,
+    ranges: unless_empty(list.blocks.filter(block => block.service == service).map(range_text)),
+    domains: unless_empty(names.filter(name => not name.is_selector).map(name_text)),
+    selectors: unless_empty(names.filter(name => name.is_selector).map(name_text)),
+    fixed_on: list.fixed_on.get(service).map(day => date_text(day)),
   }
-
-  "\{\"name\": \"{service}\"{fields}{fix}}"
 }
 
-fn name_json(name: Name) -> Text { "\"{spelt(name.text, is_respelt: name.service == "CRM")}\"" }
+fn name_text(name: Name) -> Text { spelt(name.text, is_respelt: name.service == "CRM") }
 
 pub fn list_json(list: OwnerList) -> Text {
-  services = list.services().map(service => service_json(list, service))
-  organization = if list.organization is some(name) { "\"organization\": \"{name}\"," } else { "" }
-  """
-    \{"domain": "{list.domain}", {organization} "min_days": {list.min_days},
-    "allowed_failure_percent": {list.allowed_percent}, "services": [{services.join(", ")}]}
-    """
+  SampleList {
+    domain: list.domain,
+    organization: list.organization,
+    allowed_failure_percent: Percent(list.allowed_percent),
+    min_days: list.min_days,
+    services: list.services().map(service => sample_service(list, service)),
+  }.json()
 }
 
 fn spelt(name: Str, is_respelt: Bool) -> Text {
