@@ -1,5 +1,5 @@
 // A plain model of the whole command, written from SPEC.md and NOTES.md. It calls none of the
-// command's code. worlds.tests draws its inputs, and main.tests compares the two.
+// command's code. worlds.tests draws its inputs, and command/comparison.tests compares the two.
 import time { Date }
 import ./samples { january }
 
