@@ -66,7 +66,7 @@ test "output that's lost exits with 3" with scenarios {
   })
 }
 
-test "a list is refused if it gives a service a parent domain, or two services one selector"
+test "a list is refused if it gives a service a parent domain, or two services one selector or range"
     with scenarios {
   parent = SampleList { ..office_list, domain: "shop.example.com" }.adding([
     SampleService { name: "Shop", domains: ["example.com"] },
@@ -76,12 +76,18 @@ test "a list is refused if it gives a service a parent domain, or two services o
     SampleService { name: "Sales", selectors: ["CRM1"] },
   ])
 
+  two_mistakes = office_list.adding([
+    SampleService { name: "Billing", ranges: ["::ffff:192.0.2.0/120"] },
+    SampleService { name: "Office", ranges: ["198.51.100.20"] },
+  ])
+
   (list, message) = each(
     (
       parent,
       "domain example.com can't be listed for Shop, since it's your domain or a parent of it",
     ),
     (twice, "selector crm1 is listed for both CRM and Sales"),
+    (two_mistakes, "::ffff:192.0.2.0/120 is listed for both Office and Billing"),
   )
 
   with_tool(() => {

@@ -1,4 +1,6 @@
-import ./lists { SampleList, SampleService, newsletter, office_list, owner_list, signers_list }
+import ./lists {
+  SampleList, SampleService, newsletter, office, office_list, owner_list, signers_list,
+}
 
 test "a list needs only its domain and services" {
   owner = Owner.read(`{"domain": "Example.COM.", "services": []}`)
@@ -161,4 +163,29 @@ test "a fixed_on that isn't text is refused, and named" {
     """)
 
   expect refusal.contains("services[1]") and refusal.contains("fixed_on")
+}
+
+// Each of these is a mistake, once Office and Helpdesk are listed.
+const mistakes = Map.of_pairs([
+  ("name", SampleService { name: "Office", ranges: ["198.51.100.20"] }),
+  ("range", SampleService { name: "Billing", ranges: ["192.0.2.0/24"] }),
+  ("both", SampleService { name: "Helpdesk", ranges: ["192.0.2.0/24"] }),
+  ("alias", SampleService { name: "CRM", domains: ["helpdesk.example"] }),
+  ("blank", SampleService { name: " ", selectors: ["s1"] }),
+])
+
+fn refusal_among(kinds: Str, organization: Str) -> Text {
+  list = SampleList { organization, services: [office, helpdesk] }
+  refusal_of(list.adding(kinds.words().map(kind => mistakes[kind])).json())
+}
+
+test refusal_among {
+  "name range", "example.com"  => "two services are named Office"
+  "range name", "example.com"  => "192.0.2.0/24 is listed for both Office and Billing"
+  "both", "example.com"        => "two services are named Helpdesk"
+  "both name", "example.com"   => "two services are named Helpdesk"
+  "alias name", "example.com"  => "two services are named Office"
+  "alias range", "example.com" => "192.0.2.0/24 is listed for both Office and Billing"
+  "name", "ample.com"          => "example.com isn't part of ample.com"
+  "name blank", "ample.com"    => `"services[3].name": can't be blank`
 }

@@ -245,3 +245,90 @@ test "a report that starts in 1970 gives seven days, and none before --since cou
     "--since 2026-12-20",
   )
 }
+
+test "a service that fails exactly as much as is allowed holds nothing back" with scenarios {
+  list = SampleList {
+    allowed_failure_percent: 2.5,
+    min_days: 1,
+    services: [SampleService { name: "Office", ranges: ["192.0.2.0/24", "2001:db8:1::/48"] }],
+  }
+
+  rows = [
+    passing("::ffff:192.0.2.10", 100),
+    passing("2001:db8:1::25", 95),
+    record("2001:db8:1::25", 5, "fail example.com"),
+  ]
+
+  expect_digest(list, [report_xml(5, rows, policy: "<p>reject</p>")], 0, """
+    example.com: 200 messages in 1 report, 2027-01-05
+
+    ADVICE AS OF 2027-01-06
+      Your policy is p=reject; sp=reject.
+      It's as strict as it can be, and your services are healthy.
+
+    SENDERS
+      Sender             Messages  Failed   Rate
+      Office                  200       5  2.50%
+      Likely forwarding         0       0      -
+      Unknown senders           0       0      -
+      Total                   200       5  2.50%
+
+    WHAT TO FIX
+      Office: 5 of 200 messages failed, within your allowance
+        5 messages from 2001:db8:1::25, last on 2027-01-05
+          DKIM fails for example.com. Check the key in your DNS, and that nothing edits signed mail.
+          SPF has no pass. Give the service a bounce address in example.com.
+
+    FAILURES BY WEEK
+      Week of     Messages  Your services  Forwarding  Unknown
+      2027-01-04       200      5 (2.50%)           0        0
+
+    GAPS IN REPORTING
+      None
+
+    """)
+}
+
+// A report on another domain, whose mail all passes.
+fn report_on(domain: Str, day: Int, count: Int) -> Text {
+  row = record("192.0.2.10", count, "pass {domain}", "pass {domain}", "dkim spf", domain)
+  report_xml(day, [row], domain: domain)
+}
+
+test "a subdomain's old report, a stranger's and a torn one aren't evidence enough" with scenarios {
+  reports = [
+    report_on("shop.example.com", in_2026(12, 30), 400),
+    report_on("notexample.com", 5, 5),
+    "<feedback><rec",
+  ]
+
+  expect_digest(office_list, reports, 1, """
+    example.com: 400 messages in 1 report, 2026-12-30
+
+    ADVICE AS OF 2027-01-06
+      Don't tighten yet:
+      - 1 file couldn't be counted, and may hide failures.
+      - There's no report for the last 7 days.
+      - There's no report on example.com itself, so its policy isn't known.
+
+    SENDERS
+      Sender             Messages  Failed   Rate
+      Office                  400       0  0.00%
+      Likely forwarding         0       0      -
+      Unknown senders           0       0      -
+      Total                   400       0  0.00%
+
+    FAILURES BY WEEK
+      Week of     Messages  Your services  Forwarding  Unknown
+      2026-12-28       400              0           0        0
+
+    GAPS IN REPORTING
+      No reports at all for 5 days:
+        2026-12-31 to 2027-01-04
+
+    NOT COUNTED
+      c.xml can't be read: XML syntax error on line 1: unexpected EOF
+      1 report about notexample.com
+
+    """)
+}

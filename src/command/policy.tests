@@ -222,3 +222,77 @@ test "if the newest reports disagree about the policy, that's the first caution"
 
     """)
 }
+
+test "only the copy that counts supplies sp, and describes its failures" with scenarios {
+  first = record("192.0.2.10", 400, "fail example.com", "pass example.com mfrom", "spf")
+  resent = record("192.0.2.10", 400, "none example.com", "pass example.com helo", "spf")
+  reports = [
+    report_xml(5, [first]),
+    report_xml(5, [resent], policy: "<p>none</p><sp>none</sp>"),
+    report_xml(
+      5,
+      [passing("192.0.2.10", 55)],
+      reporter: "small.example",
+      policy: "<p>none</p><sp>reject</sp>",
+    ),
+  ]
+
+  expect_digest(office_list, reports, 0, """
+    example.com: 455 messages in 2 reports, 2027-01-05
+
+    ADVICE AS OF 2027-01-06
+      Your policy is p=none; sp=reject.
+      Ready to tighten it to p=quarantine; sp=reject.
+
+    SENDERS
+      Sender             Messages  Failed   Rate
+      Office                  455       0  0.00%
+      Likely forwarding         0       0      -
+      Unknown senders           0       0      -
+      Total                   455       0  0.00%
+
+    WHAT TO FIX
+      Office: 0 of 455 messages failed, within your allowance
+        400 messages passed by SPF alone, and would fail if forwarded
+          DKIM fails for example.com. Check the key in your DNS, and that nothing edits signed mail.
+
+    FAILURES BY WEEK
+      Week of     Messages  Your services  Forwarding  Unknown
+      2027-01-04       455              0           0        0
+
+    GAPS IN REPORTING
+      None
+
+    NOT COUNTED
+      1 resent report
+
+    """)
+}
+
+test "a step from an enforced policy only drops t=y" with scenarios {
+  policy = "<p>quarantine</p><sp>none</sp><testing>y</testing>"
+  report = report_xml(5, [passing("192.0.2.10", 400)], policy: policy)
+
+  expect_digest(office_list, [report], 0, """
+    example.com: 400 messages in 1 report, 2027-01-05
+
+    ADVICE AS OF 2027-01-06
+      Your policy is p=quarantine; sp=none; t=y.
+      Ready to tighten it to p=quarantine; sp=none.
+
+    SENDERS
+      Sender             Messages  Failed   Rate
+      Office                  400       0  0.00%
+      Likely forwarding         0       0      -
+      Unknown senders           0       0      -
+      Total                   400       0  0.00%
+
+    FAILURES BY WEEK
+      Week of     Messages  Your services  Forwarding  Unknown
+      2027-01-04       400              0           0        0
+
+    GAPS IN REPORTING
+      None
+
+    """)
+}

@@ -368,3 +368,59 @@ test "if the newest mail that names a service is recent and fails, the advice is
 
     """)
 }
+
+test "networks that tie keep the report's order, and senders that tie go by name" with scenarios {
+  rows = [
+    passing("192.0.2.10", 400),
+    record("203.0.113.9", 30, "pass z.example"),
+    record("198.51.100.9", 30, "pass a.example"),
+    record("2001:db8:7:1::1", 25),
+    record("2001:db8:7:2::1", 15),
+  ]
+
+  small = List.filled_by(8, i => record("10.0.{i + 1}.1", 8 - i))
+
+  expect_digest(office_list, [report_xml(5, rows + small)], 0, """
+    example.com: 536 messages in 1 report, 2027-01-05
+
+    ADVICE AS OF 2027-01-06
+      Your policy is p=none; sp=none.
+      Ready to tighten it to p=quarantine; sp=quarantine.
+      Bear in mind:
+      - 136 messages from unknown senders failed. Check that none is yours.
+
+    SENDERS
+      Sender             Messages  Failed     Rate
+      Office                  400       0    0.00%
+      Likely forwarding         0       0        -
+      Unknown senders         136     136  100.00%
+      Total                   536     136   25.38%
+
+    SENDERS YOU COULD LIST
+      Sender            Messages  Failed     Rate  Last seen
+      domain a.example        30      30  100.00%  2027-01-05
+      domain z.example        30      30  100.00%  2027-01-05
+
+    UNKNOWN SENDERS
+      Network          Messages  Failed     Rate  Last seen   Main finding
+      2001:db8:7::/48        40      40  100.00%  2027-01-05  DKIM has no pass, SPF has no pass
+      203.0.113.0/24         30      30  100.00%  2027-01-05  DKIM passes only for z.example, SPF has no pass
+      198.51.100.0/24        30      30  100.00%  2027-01-05  DKIM passes only for a.example, SPF has no pass
+      10.0.1.0/24             8       8  100.00%  2027-01-05  DKIM has no pass, SPF has no pass
+      10.0.2.0/24             7       7  100.00%  2027-01-05  DKIM has no pass, SPF has no pass
+      10.0.3.0/24             6       6  100.00%  2027-01-05  DKIM has no pass, SPF has no pass
+      10.0.4.0/24             5       5  100.00%  2027-01-05  DKIM has no pass, SPF has no pass
+      10.0.5.0/24             4       4  100.00%  2027-01-05  DKIM has no pass, SPF has no pass
+      10.0.6.0/24             3       3  100.00%  2027-01-05  DKIM has no pass, SPF has no pass
+      10.0.7.0/24             2       2  100.00%  2027-01-05  DKIM has no pass, SPF has no pass
+      and 1 more, which --all lists
+
+    FAILURES BY WEEK
+      Week of     Messages  Your services  Forwarding        Unknown
+      2027-01-04       536              0           0  136 (100.00%)
+
+    GAPS IN REPORTING
+      None
+
+    """)
+}
