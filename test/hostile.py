@@ -2,7 +2,8 @@
 # Anyone can mail a report, so a small file mustn't hold the program up.
 # Each file here has one part that's very long or repeated, beside another that might make the
 # program go over it again. It runs in an empty folder.
-import gzip, io, os, resource, struct, subprocess, zipfile
+import gzip, resource, struct
+from support import check, record, report, run, write_list, write_report, zipped
 
 size = 1_000_000  # This is about the size of each part.
 max_seconds = 20  # This is processor time, and no file needs more than 3 s.
@@ -12,29 +13,8 @@ def repeated(piece):
     return piece * (size // len(piece))
 
 
-def report(records=b"", name=b"a"):
-    return (
-        b"<feedback><report_metadata><org_name>%s</org_name><report_id>1</report_id>"
-        b"<date_range><begin>0</begin><end>1</end></date_range></report_metadata>"
-        b"<policy_published><domain>example.com</domain><p>none</p></policy_published>%s</feedback>"
-    ) % (name, records)
-
-
-def record(count=1, rest=b""):
-    return b"<record><row><source_ip>::1</source_ip><count>%d</count></row>%s</record>" % (count, rest)
-
-
-def signed(domain, selector=b"", result=b"pass"):
-    fields = b"<domain>%s</domain><selector>%s</selector><result>%s</result>" % (domain, selector, result)
-    return record(rest=b"<auth_results><dkim>%s</dkim></auth_results>" % fields)
-
-
-def zipped(documents):
-    packed = io.BytesIO()
-    with zipfile.ZipFile(packed, "w", zipfile.ZIP_DEFLATED) as archive:
-        for number, document in enumerate(documents):
-            archive.writestr(f"{number}.xml", document)
-    return packed.getvalue()
+def signed(domain, selector="", result="pass"):
+    return record(checks=check("dkim", domain, result, selector))
 
 
 # Every line of its directory points at the same data, which unpacks to nothing.
@@ -50,38 +30,36 @@ def overlapping_zip():
 
 def files():
     markup = {
-        "declarations": b'<?xml version="1.0" encoding="ISO-8859-1"?>',
-        "instructions": b"<?a?>",
-        "comments": b"<!-- -->",
-        "directives": b"<!DOCTYPE a>",
-        "character data": b"<![CDATA[a]]>",
-        "entities": b"&amp;",
-        "open elements": b"<a xmlns:a='a'>",
-        "closed elements": b"<a/>",
+        "declarations": '<?xml version="1.0" encoding="ISO-8859-1"?>',
+        "instructions": "<?a?>",
+        "comments": "<!-- -->",
+        "directives": "<!DOCTYPE a>",
+        "character data": "<![CDATA[a]]>",
+        "entities": "&amp;",
+        "open elements": "<a xmlns:a='a'>",
+        "closed elements": "<a/>",
     }
-    long_text = repeated("é".encode())
+    long_text = repeated("é".encode()).decode()
     for name, piece in markup.items():
-        yield f"{name} before a report", repeated(piece) + report(name=long_text)
-        yield f"{name} in a value", report(name=repeated(piece) + long_text)
+        yield f"{name} before a report", repeated(piece).encode() + report(reporter=long_text)
+        yield f"{name} in a value", report(reporter=repeated(piece) + long_text)
 
-    long_name = repeated(b"a.") + b"example.com"
-    check = b"<dkim><domain>example.com</domain><result>pass</result></dkim>"
-    checks = b"<auth_results>%s</auth_results>" % (repeated(check) * 3)
-    sender = b"<identifiers><header_from>%s</header_from></identifiers>" % long_name
-    yield "a long reporter and many records", report(repeated(record()), name=long_name)
-    yield "a long sender and many checks", report(record(rest=sender + checks))
+    long_name = repeated("a.") + "example.com"
+    checks = repeated(check("dkim", "example.com", "pass")) * 3
+    yield "a long reporter and many records", report(repeated(record()), reporter=long_name)
+    yield "a long sender and many checks", report(record(sender=long_name, checks=checks))
 
-    distinct_records = b"".join(record(count) for count in range(size // 40))
+    distinct_records = "".join(record(count=count) for count in range(size // 40))
     conflicts = [report(record())] * 8000
-    unsigned = [report(record(rest=b"<auth_results><dkim/></auth_results>"))] * 8000
+    unsigned = [report(record(checks=check("dkim")))] * 8000
     yield "a long report and many conflicts", zipped([report(distinct_records)] + conflicts)
-    yield "a long record and many conflicts", zipped([report(record(rest=checks))] + conflicts)
-    signature = b"<auth_results><dkim><selector>%s</selector></dkim></auth_results>" % (long_name * 30)
-    yield "a long selector and many conflicts", zipped([report(record(rest=signature))] + unsigned)
-    yield "a long signer that passes", report(signed(long_name * 30 + b".test"))
-    yield "a long signer that fails", report(signed(long_name * 30 + b".test", result=b"fail"))
-    signers = b"".join(signed(b"%d.test" % number) for number in range(size // 2000))
-    yield "a long selector and many signers", report(signed(b"example.com", long_name) + signers)
+    yield "a long record and many conflicts", zipped([report(record(checks=checks))] + conflicts)
+    signature = check("dkim", selector=long_name * 30)
+    yield "a long selector and many conflicts", zipped([report(record(checks=signature))] + unsigned)
+    yield "a long signer that passes", report(signed(long_name * 30 + ".test"))
+    yield "a long signer that fails", report(signed(long_name * 30 + ".test", result="fail"))
+    signers = "".join(signed(f"{number}.test") for number in range(size // 2000))
+    yield "a long selector and many signers", report(signed("example.com", long_name) + signers)
     yield "gzip members and padding", repeated(gzip.compress(b"")) + repeated(b" ") * 2
     yield "zip entries and padding", zipped([b""] * 10_000) + repeated(b" ")
     yield "zip entries that overlap", overlapping_zip()
@@ -93,15 +71,11 @@ def limit_time():
 
 
 def is_digested(content):
-    with open("reports/file", "wb") as file:
-        file.write(content)
-    command = [os.environ["PROGRAM"], "list.json", "reports", "--all"]
-    run = subprocess.run(command, preexec_fn=limit_time, capture_output=True)
-    return run.returncode == 1 and len(run.stdout) < 100 * size
+    write_report("file", content)
+    outcome = run("--all", preexec_fn=limit_time)
+    return outcome.returncode == 1 and len(outcome.stdout.encode()) < 100 * size
 
 
-os.mkdir("reports")
-with open("list.json", "w") as file:
-    file.write('{"domain": "example.com", "services": [{"name": "A", "domains": ["a.example"]}]}')
+write_list([{"name": "A", "domains": ["a.example"]}])
 failed = [name for name, content in files() if not is_digested(content)]
 assert not failed, f"these ran out of time, crashed or printed too much: {failed}"

@@ -2,57 +2,39 @@
 # A file is read if its own size, and all that it holds, are within the limit, however that's
 # divided up, and is refused otherwise. The limit is 50 MB unless it's given. It runs in an empty
 # folder.
-import gzip, io, os, subprocess, zipfile
+import gzip, os, zipfile
+from support import report, run, write_list, write_report, zipped
 
 megabyte = 1_000_000
-report = b"""<feedback><report_metadata><org_name>a</org_name><report_id>1</report_id>
-  <date_range><begin>0</begin><end>86399</end></date_range></report_metadata>
-  <policy_published><domain>example.com</domain><p>none</p></policy_published></feedback>"""
-
-
-def zipped(documents, method=zipfile.ZIP_DEFLATED):
-    packed = io.BytesIO()
-    with zipfile.ZipFile(packed, "w", method, compresslevel=1) as archive:
-        for number, document in enumerate(documents):
-            archive.writestr(f"{number}.xml", document)
-    return packed.getvalue()
+xml = report()
 
 
 # Yields each kind of archive, which unpacks to exactly `size` bytes.
 def archives(size):
-    whole, half = report.ljust(size), size // 2
+    whole, half = xml.ljust(size), size // 2
     yield "gzip", gzip.compress(whole, 1)
     yield "gzip members", gzip.compress(whole[:half], 1) + gzip.compress(whole[half:], 1)
     yield "zip", zipped([whole])
-    yield "zip entries", zipped([report.ljust(half), report.ljust(size - half)])
+    yield "zip entries", zipped([xml.ljust(half), xml.ljust(size - half)])
 
 
 # Yields each kind of file, which is itself exactly `size` bytes.
 def files(size):
-    yield "XML", report.ljust(size)
-    yield "padded gzip", gzip.compress(report).ljust(size)
+    yield "XML", xml.ljust(size)
+    yield "padded gzip", gzip.compress(xml).ljust(size)
     overhead = len(zipped([b""], zipfile.ZIP_STORED))
-    yield "uncompressed zip", zipped([report.ljust(size - overhead)], zipfile.ZIP_STORED)
-
-
-def write(name, content):
-    with open(f"reports/{name}", "wb") as file:
-        file.write(content)
+    yield "uncompressed zip", zipped([xml.ljust(size - overhead)], zipfile.ZIP_STORED)
 
 
 # Returns "read", or why the file wasn't.
 def outcome(options):
-    command = [os.environ["PROGRAM"], "list.json", "reports", *options]
-    output = subprocess.run(command, capture_output=True, text=True).stdout
+    output = run(*options).stdout
     if " in 1 report," in output and "can't be read" not in output:
         return "read"
     return output.split("\nNOT COUNTED\n  file can't be read: ")[-1].strip()
 
 
-os.mkdir("reports")
-with open("list.json", "w") as file:
-    file.write('{"domain": "example.com", "services": []}')
-
+write_list()
 too_much = "it unpacks to more than --max-unpacked allows"
 too_large = "it's larger than --max-unpacked allows"
 wrong = []
@@ -60,13 +42,13 @@ for limit, options in [(50, []), (1, ["--max-unpacked", "1"]), (51, ["--max-unpa
     for kinds, refusal in [(archives, too_much), (files, too_large)]:
         for size, expected in [(limit * megabyte, "read"), (limit * megabyte + 1, refusal)]:
             for kind, content in kinds(size):
-                write("file", content)
+                write_report("file", content)
                 if outcome(options) != expected:
                     wrong.append(f"{kind} of {size} bytes with {options} didn't get: {expected}")
 assert not wrong, wrong
 
 # A disk image, which takes no room here.
-write("file", b"")
+write_report("file", b"")
 os.truncate("reports/file", 1500 * megabyte)
 assert outcome([]) == too_large
 
@@ -75,5 +57,5 @@ os.rename("reports/file", "reports/.target")
 os.symlink(".target", "reports/file")
 assert outcome([]) == too_large
 for size, expected in [(megabyte, "read"), (megabyte + 1, too_large)]:
-    write(".target", report.ljust(size))
+    write_report(".target", xml.ljust(size))
     assert outcome(["--max-unpacked", "1"]) == expected
