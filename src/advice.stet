@@ -211,7 +211,7 @@ fn failing_services(owner: Owner, traffic: Traffic) -> List<Text> {
     result.has(name) != is_healthy(judged_mail(owner, traffic.batches, name), owner.allowance)
   }
 
-  owner.services.filter(name => is_failing(traffic.mail_since_fix(owner, name), owner.allowance))
+  owner.services.filter(name => is_failing(traffic.mail_to_judge(owner, name), owner.allowance))
 }
 
 fn is_failing(mail: [Batch], allowance: Allowance) -> Bool {
@@ -257,7 +257,7 @@ fn untested_fixes(owner: Owner, traffic: Traffic) -> List<Text> {
   }
 
   owner.services.filter(
-    name => traffic.mail_since_fix(owner, name).is_empty()
+    name => traffic.mail_to_judge(owner, name).is_empty()
       and is_failing(traffic.mail_of(:service(name)), owner.allowance)
   )
 }

@@ -46,7 +46,7 @@ fn write_overview(edit page: Page, intake: Intake) {
 fn write_groups(edit page: Page, owner: Owner, traffic: Traffic, advice: Advice) {
   var rows: List<List<Text>> = [["Sender", "Messages", "Failed", "Rate"]]
   for name in owner.services {
-    var cells = tally_cells(name, Tally.of(traffic.mail_since_fix(owner, name)))
+    var cells = tally_cells(name, Tally.of(traffic.mail_to_judge(owner, name)))
     if advice.blames(name) { cells.push("misconfigured") }
     rows.push(cells)
 

@@ -43,11 +43,11 @@ type xmlRecord struct {
 	} `xml:"row>policy_evaluated>reason"`
 	HeaderFrom string          `xml:"identifiers>header_from"`
 	Dkim       []xmlSignature  `xml:"auth_results>dkim"`
-	Spf        []xmlAuthResult `xml:"auth_results>spf"`
+	Spf        []xmlSpfResult `xml:"auth_results>spf"`
 }
 
 // A scope only bears on how a failure is described, so an odd one mustn't get a report refused.
-type xmlAuthResult struct {
+type xmlSpfResult struct {
 	Domain string `xml:"domain"`
 	Scope  string `xml:"scope" shape:"any"`
 	Result string `xml:"result"`
@@ -277,15 +277,15 @@ func (parsed xmlRecord) convert() Record {
 		EvaluatedDkim: trim(parsed.EvaluatedDkim),
 		EvaluatedSpf:  trim(parsed.EvaluatedSpf),
 		Dkim:          convertSignatures(parsed.Dkim),
-		Spf:           convertResults(parsed.Spf),
+		Spf:           convertSpfResults(parsed.Spf),
 	}
 	for _, reason := range parsed.Reasons {
-		record.Reasons = append(record.Reasons, Reason{Kind: trim(reason.Type), Comment: trim(reason.Comment)})
+		record.Reasons = append(record.Reasons, OverrideReason{Kind: trim(reason.Type), Comment: trim(reason.Comment)})
 	}
 	return record
 }
 
-func convertResults(parsed []xmlAuthResult) (results []AuthResult) {
+func convertSpfResults(parsed []xmlSpfResult) (results []AuthResult) {
 	for _, result := range parsed {
 		results = append(results, AuthResult{
 			Domain:  trim(result.Domain),

@@ -33,13 +33,13 @@ pub data Record {
   header_from: Text,
   evaluated_dkim: Text,
   evaluated_spf: Text,
-  reasons: List<Reason>,
+  reasons: List<OverrideReason>,
   dkim: List<AuthResult>,
   spf: List<AuthResult>,
 }
 
 // Why the receiver didn't apply the policy.
-pub data Reason { kind: Text, comment: Text }
+pub data OverrideReason { kind: Text, comment: Text }
 
 // Only a DKIM signature has a selector, and only an SPF result has a scope.
 pub data AuthResult { domain: Text, selector: Text = "", scope: Text = "", outcome: Text }

@@ -56,7 +56,7 @@ test "every part of a report is read" {
         header_from: "example.com",
         evaluated_dkim: "pass",
         evaluated_spf: "fail",
-        reasons: [Reason { kind: "local_policy", comment: "arc=pass" }],
+        reasons: [OverrideReason { kind: "local_policy", comment: "arc=pass" }],
         dkim: [
           AuthResult { domain: "example.com", selector: "s1", outcome: "pass" },
           AuthResult { domain: "list.example", outcome: "fail" },

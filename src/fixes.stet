@@ -10,7 +10,7 @@ import ./traffic { Batch, Group, Tally, Traffic }
 pub fn write_services(edit page: Page, owner: Owner, traffic: Traffic, advice: Advice) {
   var has_heading = false
   for name in owner.services.sorted_by(name => not advice.blames(name)) {
-    mail = traffic.mail_since_fix(owner, name)
+    mail = traffic.mail_to_judge(owner, name)
     tally = Tally.of(mail)
     by_spf_alone = mail.filter(batch => passes_by_spf_alone(batch.findings))
     if tally.failed == 0 and by_spf_alone.is_empty() { continue }

@@ -12,7 +12,7 @@ fn Period.has(self, day: DayNumber) -> Bool {
   date <= @until and not (@since is some(since) and date < since)
 }
 
-pub type Reason =
+pub type SetAsideReason =
   | resent
   | outside_period
   | other_domain(Text)
@@ -20,12 +20,12 @@ pub type Reason =
   | unreadable(why: Text)
 
 // Returns whether the file may hold failures of the owner's that weren't counted.
-pub table Reason.is_problem(self) -> Bool {
+pub table SetAsideReason.is_problem(self) -> Bool {
   :resent or :outside_period or :other_domain(_) => false
   :conflicting(_) or :unreadable(_)              => true
 }
 
-pub data SetAside { file: Text, reason: Reason }
+pub data SetAside { file: Text, reason: SetAsideReason }
 
 pub type Intake {
   pub readonly domain: Text,
@@ -122,7 +122,7 @@ pub fn Intake.add(edit self, file: Str, report: Report) {
       or (is_relevant(report, @domain, @period) and not @ledger.holds(own_part(report, @domain))))
 
   own = own_part(report, @domain)
-  reason: Reason = if not is_within(report.domain, @domain) and own.rows.is_empty() {
+  reason: SetAsideReason = if not is_within(report.domain, @domain) and own.rows.is_empty() {
     :other_domain(report.domain)
   } else if not @period.has(report.days.last) {
     :outside_period

@@ -3,7 +3,7 @@
 import addr { Addr }
 import time { DayNumber }
 import ./domains
-import ./feedback { AuthResult, Feedback, Published, Reason, Record }
+import ./feedback { AuthResult, Feedback, Published, OverrideReason, Record }
 import ./policy { Action, Coverage, Reported }
 
 pub type Count = Int where it >= 0
@@ -148,9 +148,9 @@ spec fn is_evidence_of(evidence: Evidence, results: [AuthResult], evaluated: Str
 }
 
 spec fn is_policy_of(policy: Reported, published: Published) -> Bool {
-  published.p.equals_no_case_ascii(policy.domain.word)
-    and is_tag_of(policy.subdomains, published.sp)
-    and is_tag_of(policy.nonexistent, published.np)
+  published.p.equals_no_case_ascii(policy.p.word)
+    and is_tag_of(policy.sp, published.sp)
+    and is_tag_of(policy.np, published.np)
     and (if published.pct.is_empty() {
       policy.percent == 100
     } else {
@@ -207,9 +207,9 @@ fn read_percent(value: Str) -> Coverage {
 
 fn read_policy(published: Published) -> Reported {
   Reported {
-    domain: read_action("p", published.p),
-    subdomains: if published.sp.is_empty() { none } else { read_action("sp", published.sp) },
-    nonexistent: if published.np.is_empty() { none } else { read_action("np", published.np) },
+    p: read_action("p", published.p),
+    sp: if published.sp.is_empty() { none } else { read_action("sp", published.sp) },
+    np: if published.np.is_empty() { none } else { read_action("np", published.np) },
     percent: if published.pct.is_empty() { 100 } else { read_percent(published.pct) },
     is_testing: published.testing.equals_no_case_ascii("y"),
   }
@@ -274,7 +274,7 @@ fn lookup_kind(found: AuthResult) -> Kind {
   if found.scope.equals_no_case_ascii("helo") { :helo } else { :ordinary }
 }
 
-fn means_forwarded(reason: Reason) -> Bool {
+fn means_forwarded(reason: OverrideReason) -> Bool {
   match reason.kind.lower_ascii() {
     "forwarded" | "trusted_forwarder" | "mailing_list" => true
     "local_policy" => says_arc_passed(reason.comment.lower_ascii())

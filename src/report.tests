@@ -14,7 +14,7 @@ test "values are read in one spelling, with the standard's defaults" {
     id: "1",
     domain: "example.com",
     days: Days { first: january(5), last: january(5) },
-    policy: Reported { domain: :reject },
+    policy: Reported { p: :reject },
     rows: [
       Row {
         source: :v4(0xc000_0201),
@@ -40,7 +40,7 @@ test "an np that's missing or blank isn't given, and defaults to sp" {
   np = each("", "<np/>", "<np> </np>")
   xml = report_xml(5, [], policy: "<p>reject</p><sp>quarantine</sp>{np}")
   policy = read_report(xml).policy
-  expect policy.nonexistent is none and policy.with_defaults().nonexistent == :quarantine
+  expect policy.np is none and policy.with_defaults().np == :quarantine
 }
 
 test "a reporter with no name goes by its address" {
@@ -98,10 +98,10 @@ test read_days {
 }
 
 test means_forwarded {
-  Reason { kind: "Mailing_List", comment: "" }         => true
-  Reason { kind: "local_policy", comment: "arc=pass" } => true
-  Reason { kind: "local_policy", comment: "arc=fail" } => false
-  Reason { kind: "sampled_out", comment: "" }          => false
+  OverrideReason { kind: "Mailing_List", comment: "" }         => true
+  OverrideReason { kind: "local_policy", comment: "arc=pass" } => true
+  OverrideReason { kind: "local_policy", comment: "arc=fail" } => false
+  OverrideReason { kind: "sampled_out", comment: "" }          => false
 }
 
 // The checks that a receiver's comment may give a result for. Some names end with another's.

@@ -119,7 +119,7 @@ pub proof fn describing_changes_no_judgment(owner: Owner, day: DayNumber, row: R
 }
 
 // No fixed_on has a say in whose mail a row is, or anything else that's found about it.
-pub proof fn fixes_change_no_batch(before: Owner, after: Owner, day: DayNumber, row: Row) {
+pub proof fn fixed_on_changes_no_batch(before: Owner, after: Owner, day: DayNumber, row: Row) {
   require before.domain == after.domain and before.organization == after.organization
   require before.services == after.services
   require identical(before.ranges, after.ranges) and identical(before.aliases, after.aliases)
@@ -193,7 +193,7 @@ pub fn Traffic.mail_of(self, group: Group) -> [Batch] {
 }
 
 // Returns the mail that a service is judged on, which is all of it if it has no fixed_on.
-pub fn Traffic.mail_since_fix(self, owner: Owner, service: Text) -> List<Batch> {
+pub fn Traffic.mail_to_judge(self, owner: Owner, service: Text) -> List<Batch> {
   claim result == judged_mail(owner, @batches, service)
 
   mail = @mail_of(:service(service))

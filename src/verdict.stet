@@ -36,7 +36,7 @@ pub fn write(edit page: Page, owner: Owner, intake: Intake, traffic: Traffic, ad
 fn describe(obstacle: Obstacle, owner: Owner, traffic: Traffic) -> Text {
   match obstacle {
     :failing(service) => {
-      mail = traffic.mail_since_fix(owner, service)
+      mail = traffic.mail_to_judge(owner, service)
       overall = failure_rate(Tally.of(mail))
       lately = failure_rate(Tally.of(latest_week(mail)))
       "{service} fails {overall} overall and {lately} in its latest week. You allow {owner.allowance}%."

@@ -180,15 +180,15 @@ fn draw_copy(edit rng: Rng, first: Sent) -> Sent {
 }
 
 // These days are on, before and after those that reports end on.
-fn draw_fixes(edit rng: Rng, list: OwnerList) -> Map<Text, Int> {
-  var fixes = Map<Text, Int>()
+fn draw_fix_dates(edit rng: Rng, list: OwnerList) -> Map<Text, Int> {
+  var dates = Map<Text, Int>()
   for service in list.services() {
     if rng.below(2) == 0 {
-      fixes[service] = pick(edit rng, [-19, -18, 4, 5, 5, 6, 10, 11, 11, 12])
+      dates[service] = pick(edit rng, [-19, -18, 4, 5, 5, 6, 10, 11, 11, 12])
     }
   }
 
-  fixes
+  dates
 }
 
 pub fn draw_world(seed: Int) -> World {
@@ -212,7 +212,7 @@ pub fn draw_world(seed: Int) -> World {
   }
 
   since: Int? = if is_rare(edit rng) { pick(edit rng, [4, 5]) } else { none }
-  fixed_on = if rng.below(2) == 0 { draw_fixes(edit rng, list) } else { Map<Text, Int>() }
+  fixed_on = if rng.below(2) == 0 { draw_fix_dates(edit rng, list) } else { Map<Text, Int>() }
   World { list: OwnerList { ..list, fixed_on }, since, files }
 }
 
