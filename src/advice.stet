@@ -1,12 +1,11 @@
 // Decides whether the owner should tighten the policy, and what stands in the way.
 import time { DayNumber }
-import ./intake { Intake, Period }
+import ./intake { Intake }
 import ./owner { Allowance, Owner }
+import ./period { Period, is_in_week_to }
 import ./policy { Policy, Reported, weakest }
 import ./report { Report }
 import ./traffic { Batch, Tally, Traffic, counted_mail, judged_mail, names_only_services }
-
-pub const week = 7
 
 pub type Obstacle =
   | failing(service: Text)
@@ -109,7 +108,7 @@ pub fn advise(owner: Owner, intake: Intake, traffic: Traffic) -> Advice {
     }
   }
 
-  var obstacles = service_obstacles(owner, traffic, intake.period.until.day_number())
+  var obstacles = service_obstacles(owner, traffic, intake.period)
   obstacles.append(evidence_obstacles(owner, intake, traffic))
   if not obstacles.is_empty() { return :wait(obstacles) }
 
@@ -189,10 +188,10 @@ pub spec fn is_allowed(mail: [Batch], allowance: Allowance) -> Bool {
 }
 
 // Returns the reasons why tightening could hurt one of the owner's services.
-fn service_obstacles(owner: Owner, traffic: Traffic, today: DayNumber) -> List<Obstacle> {
+fn service_obstacles(owner: Owner, traffic: Traffic, period: Period) -> List<Obstacle> {
   claim result.is_empty() == every name in owner.services {
     is_healthy(judged_mail(owner, traffic.batches, name), owner.allowance)
-      and is_verified(traffic.batches, name, today)
+      and is_verified(traffic.batches, name, period.until.day_number())
       and not has_untested_fix(owner, traffic.batches, name)
   }
 
@@ -202,7 +201,7 @@ fn service_obstacles(owner: Owner, traffic: Traffic, today: DayNumber) -> List<O
   }
 
   failing_services(owner, traffic).map(name => Obstacle.failing(name))
-    + unverified_services(owner, traffic, today).map(name => Obstacle.unverified(name))
+    + unverified_services(owner, traffic, period).map(name => Obstacle.unverified(name))
     + untested_fixes(owner, traffic).map(name => Obstacle.untested_fix(name))
 }
 
@@ -229,24 +228,24 @@ pub fn latest_week(mail: [Batch]) -> List<Batch> {
   claim result == mail.filter(batch => mail.all(other => other.day - batch.day < 7))
 
   latest = mail.max_by(batch => batch.day) else return []
-  mail.filter(batch => latest.day - batch.day < week)
+  mail.filter(batch => is_in_week_to(latest.day, batch.day))
 }
 
-fn unverified_services(owner: Owner, traffic: Traffic, today: DayNumber) -> List<Text> {
+fn unverified_services(owner: Owner, traffic: Traffic, period: Period) -> List<Text> {
   claim every name in result { owner.services.has(name) }
   claim every name in owner.services {
-    result.has(name) != is_verified(traffic.batches, name, today)
+    result.has(name) != is_verified(traffic.batches, name, period.until.day_number())
   }
 
-  owner.services.filter(name => is_unverified(traffic, name, today))
+  owner.services.filter(name => is_unverified(traffic, name, period))
 }
 
 // If a service's key breaks, its mail turns unknown, and the mail that's left looks healthy.
-fn is_unverified(traffic: Traffic, service: Text, today: DayNumber) -> Bool {
-  claim result == not is_verified(traffic.batches, service, today)
+fn is_unverified(traffic: Traffic, service: Text, period: Period) -> Bool {
+  claim result == not is_verified(traffic.batches, service, period.until.day_number())
 
   newest = traffic.mail_naming(service).map(batch => batch.day).max() else return false
-  today - newest < week and traffic.mail_of(:service(service)).all(own => own.day < newest)
+  period.is_recent(newest) and traffic.mail_of(:service(service)).all(own => own.day < newest)
 }
 
 // With no mail since its fix, the newest that's known of a service is that it fails.
@@ -275,13 +274,12 @@ fn evidence_obstacles(owner: Owner, intake: Intake, traffic: Traffic) -> List<Ob
 
   days = days_with_reports(intake)
   if days.size < owner.min_days { obstacles.push(:too_few_days(days.size)) }
-  today = intake.period.until.day_number()
-  has_recent_report = report_days(intake).any(day => today - day < week)
+  has_recent_report = report_days(intake).any(day => intake.period.is_recent(day))
   if not has_recent_report { obstacles.push(:no_recent_report) }
   if current_policy(intake) is none { obstacles.push(:no_own_report) }
 
   has_recent_mail =
-    traffic.batches.any(batch => batch.group is :service(_) and today - batch.day < week)
+    traffic.batches.any(batch => batch.group is :service(_) and intake.period.is_recent(batch.day))
   if not traffic.batches.any(batch => batch.group is :service(_)) {
     obstacles.push(:no_known_mail)
   } else if has_recent_report and not has_recent_mail {
@@ -313,8 +311,7 @@ fn add_days(edit days: Set<DayNumber>, report: Report, period: Period) {
   claim days.size <= old days.size + 7
 
   given = report.given_days()
-  first = max(given.first, period.since?.day_number() else given.first)
-  for day in first..=given.last { days.add(day) }
+  for day in period.first_from(given.first)..=given.last { days.add(day) }
 }
 
 spec fn counts_for(report: Report, period: Period, day: Int) -> Bool {

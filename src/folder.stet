@@ -4,7 +4,8 @@ import glue
 import io
 import ./attachment { Attachment }
 import ./feedback { Xml }
-import ./intake { Intake, Period, own_part }
+import ./intake { Intake, own_part }
+import ./period { Period }
 import ./report { Invalid, Report }
 
 fn is_hidden(path: Str) -> Bool { path.starts_with(".") or path.contains("/.") }

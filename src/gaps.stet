@@ -17,8 +17,8 @@ pub fn write(edit page: Page, intake: Intake) {
   }
 
   all = by_reporter.values().join([])
-  start = intake.period.since?.day_number() else all.map(days => days.first).min() else return
-  due = intake.period.until.day_number() - days_to_arrive
+  start = intake.period.first_day() else all.map(days => days.first).min() else return
+  due = intake.period.last_day() - days_to_arrive
   silence = uncovered(all, start, due)
 
   page.heading("Gaps in reporting")
@@ -29,7 +29,7 @@ pub fn write(edit page: Page, intake: Intake) {
     if not is_regular(reported, span) { continue }
 
     // The days that nobody reported on are listed only once.
-    gaps = uncovered(reported + copy silence, max(span.first, start), due)
+    gaps = uncovered(reported + copy silence, intake.period.first_from(span.first), due)
     if write_gaps(edit page, "Nothing from {reporter}", gaps) { has_gaps = true }
   }
 

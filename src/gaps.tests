@@ -1,5 +1,5 @@
 import time { Date }
-import ./intake { Period }
+import ./period { Period }
 import ./samples { january, read_report, report_xml }
 
 type SmallDay = Int where 0 <= it <= 15

@@ -1,16 +1,9 @@
 // Decides what becomes of each file in the folder: its report counts, or it's set aside for a
 // reason.
-import time { Date, DayNumber }
 import ./domains { is_within }
 import ./ledger { Ledger, identity_of }
+import ./period { Period }
 import ./report { Report, Row }
-
-pub data Period { since: Date?, until: Date }
-
-fn Period.has(self, day: DayNumber) -> Bool {
-  date = Date.from_day_number(day)
-  date <= @until and not (@since is some(since) and date < since)
-}
 
 pub type SetAsideReason =
   | resent
@@ -50,11 +43,6 @@ pub fn Intake.new(domain: Str, period: Period) -> Intake {
   claim result.ledger.entries.size == 0 and result.set_aside.size == 0
 
   Intake { domain, period }
-}
-
-spec fn Period.includes(self, day: DayNumber) -> Bool {
-  date = Date.from_day_number(day)
-  (@since else date) <= date <= @until
 }
 
 // The report ends in the period, and is on the owner's domain or has mail from it.

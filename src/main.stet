@@ -10,8 +10,9 @@ import time { Date }
 import ./advice { Advice, advise, has_evidence, is_safe }
 import ./digest
 import ./folder
-import ./intake { Intake, Period }
+import ./intake { Intake }
 import ./owner { InvalidList, Owner }
+import ./period { Period }
 import ./traffic { Traffic, counted_mail }
 
 const megabyte = 1_000_000

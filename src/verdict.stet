@@ -1,9 +1,10 @@
 // Puts the advice into words.
 import time { Date }
-import ./advice { Advice, Obstacle, current_policy, latest_week, newest_policies, week }
+import ./advice { Advice, Obstacle, current_policy, latest_week, newest_policies }
 import ./intake { Intake }
 import ./layout { Page, counted, failure_rate }
 import ./owner { Owner }
+import ./period { week }
 import ./policy { disagree }
 import ./traffic { Tally, Traffic }
 
@@ -63,11 +64,11 @@ fn write_cautions(edit page: Page, owner: Owner, intake: Intake, traffic: Traffi
     cautions.push("The newest reports disagree about your policy. Check your DNS record.")
   }
 
-  today = intake.period.until
+  today = intake.period.last_day()
   for service in owner.services {
     match traffic.mail_of(:service(service)).max_by(batch => batch.day) {
       none => cautions.push("{service} sent nothing that was reported, so it's untested.")
-      some(newest) => if today.day_number() - newest.day >= quiet_days {
+      some(newest) => if today - newest.day >= quiet_days {
         cautions.push("{service} has sent nothing since {Date.from_day_number(newest.day)}.")
       }
     }
