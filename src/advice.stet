@@ -1,11 +1,13 @@
 // Decides whether the owner should tighten the policy, and what stands in the way.
-import time { DayNumber }
+import ./calendar { days_with_reports, report_days }
+import ./current { current_policy, is_newest_own, newest_policies }
 import ./intake { Intake }
 import ./owner { Allowance, Owner }
-import ./period { Period, is_in_week_to }
-import ./policy { Policy, Reported, weakest }
-import ./report { Report }
-import ./traffic { Batch, Tally, Traffic, counted_mail, judged_mail, names_only_services }
+import ./period { Period }
+import ./policy { Policy }
+import ./traffic {
+  Batch, Tally, Traffic, counted_mail, judged_mail, latest_week, names_only_services,
+}
 
 pub type Obstacle =
   | failing(service: Text)
@@ -132,12 +134,6 @@ pub proof fn no_fix_changes_nothing(owner: Owner, mail: [Batch], service: Text) 
   claim not has_untested_fix(owner, mail, service)
 }
 
-spec fn is_newest_own(intake: Intake, report: Report) -> Bool {
-  report.domain == intake.domain and every _, other in intake.ledger.entries {
-    other.report.domain != intake.domain or other.report.days.last <= report.days.last
-  }
-}
-
 // No file is in doubt, and in the reports that count each service is healthy and verified, and
 // has no untested fix.
 pub spec fn is_safe(owner: Owner, intake: Intake) -> Bool {
@@ -223,14 +219,6 @@ fn exceeds(tally: Tally, allowance: Allowance) -> Bool {
   i128(tally.failed) * 10_000 > i128(allowance.units) * i128(tally.messages)
 }
 
-// The week ends with the service's own latest mail, so that it covers one that sends only monthly.
-pub fn latest_week(mail: [Batch]) -> List<Batch> {
-  claim result == mail.filter(batch => mail.all(other => other.day - batch.day < 7))
-
-  latest = mail.max_by(batch => batch.day) else return []
-  mail.filter(batch => is_in_week_to(latest.day, batch.day))
-}
-
 fn unverified_services(owner: Owner, traffic: Traffic, period: Period) -> List<Text> {
   claim every name in result { owner.services.has(name) }
   claim every name in owner.services {
@@ -287,74 +275,4 @@ fn evidence_obstacles(owner: Owner, intake: Intake, traffic: Traffic) -> List<Ob
   }
 
   obstacles
-}
-
-// Returns the days that count toward min_days.
-fn days_with_reports(intake: Intake) -> Set<DayNumber> {
-  claim every day: DayNumber {
-    result.has(day)
-      == any _, entry in intake.ledger.entries { counts_for(entry.report, intake.period, day) }
-  }
-
-  claim result.size <= 7 * intake.ledger.entries.size
-
-  var days = Set<DayNumber>()
-  for _, entry in intake.ledger.entries { add_days(edit days, entry.report, intake.period) }
-  days
-}
-
-fn add_days(edit days: Set<DayNumber>, report: Report, period: Period) {
-  claim every day: DayNumber {
-    days.has(day) == ((old days).has(day) or counts_for(report, period, day))
-  }
-
-  claim days.size <= old days.size + 7
-
-  given = report.given_days()
-  for day in period.first_from(given.first)..=given.last { days.add(day) }
-}
-
-spec fn counts_for(report: Report, period: Period, day: Int) -> Bool {
-  report.gives(day) and not (period.since is some(since) and day < since.day_number())
-}
-
-pub fn report_days(intake: Intake) -> List<DayNumber> {
-  claim result == intake.ledger.entries.values().map(entry => entry.report.days.last)
-
-  intake.ledger.entries.map((_, entry) => entry.report.days.last)
-}
-
-// On the day of a change receivers disagree, and the weakest policy is taken.
-pub fn current_policy(intake: Intake) -> Policy? {
-  claim (result is not none)
-    == intake.ledger.entries.values().any(entry => entry.report.domain == intake.domain)
-  claim if result is some(policy) { policy.is_weakest_of(newest_policies(intake)) }
-
-  weakest(newest_policies(intake))
-}
-
-// Returns what the newest day's reports on the domain itself say, since a subdomain may have its
-// own policy.
-pub fn newest_policies(intake: Intake) -> List<Reported> {
-  claim result.is_empty()
-    != intake.ledger.entries.values().any(entry => entry.report.domain == intake.domain)
-  claim every _, entry in intake.ledger.entries {
-    if is_newest_own(intake, entry.report) { result.has(entry.report.policy) }
-  }
-
-  claim every policy in result {
-    any _, entry in intake.ledger.entries {
-      is_newest_own(intake, entry.report) and entry.report.policy == policy
-    }
-  }
-
-  sightings = intake.ledger.entries.filter_map(
-    (_, entry) => if entry.report.domain == intake.domain {
-      some((entry.report.days.last, entry.report.policy))
-    } else {
-      none
-    }
-  )
-  (newest, _) = sightings.max_by(((day, _)) => day) else return []
-  sightings.filter_map(((day, policy)) => if day == newest { some(policy) } else { none })
 }

@@ -1,5 +1,6 @@
 // Writes what the command prints.
-import ./advice { Advice, report_days }
+import ./advice { Advice }
+import ./calendar { report_days }
 import ./fixes
 import ./gaps
 import ./intake { Intake }

@@ -6,6 +6,7 @@ import ./aliases { alias_to_list, is_shown, same_service, service_by_alias, with
 import ./alignment { Findings, earns_pass, examine }
 import ./ledger { Entry, Ledger }
 import ./owner { Alias, Owner }
+import ./period { is_in_week_to }
 import ./report { Count, Row, RowCount }
 
 pub type Group = service(Text) | forwarding | unknown
@@ -225,6 +226,14 @@ pub fn Traffic.mail_naming(self, service: Str) -> List<Batch> {
   claim every batch in @batches { batch.named != service or result.has(batch) }
 
   @naming.filter(batch => batch.named == service)
+}
+
+// The week ends with the service's own latest mail, so that it covers one that sends only monthly.
+pub fn latest_week(mail: [Batch]) -> List<Batch> {
+  claim result == mail.filter(batch => mail.all(other => other.day - batch.day < 7))
+
+  latest = mail.max_by(batch => batch.day) else return []
+  mail.filter(batch => is_in_week_to(latest.day, batch.day))
 }
 
 pub data Tally { messages: Count, failed: Count }

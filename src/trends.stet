@@ -1,9 +1,8 @@
 // Shows how failures have changed over time.
 import time { Date }
-import ./advice { latest_week }
 import ./layout { Page, failure_rate }
 import ./owner { Owner }
-import ./traffic { Batch, Tally, Traffic }
+import ./traffic { Batch, Tally, Traffic, latest_week }
 
 pub fn write(edit page: Page, owner: Owner, traffic: Traffic) {
   write_weeks(edit page, traffic)

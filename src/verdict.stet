@@ -1,12 +1,13 @@
 // Puts the advice into words.
 import time { Date }
-import ./advice { Advice, Obstacle, current_policy, latest_week, newest_policies }
+import ./advice { Advice, Obstacle }
+import ./current { current_policy, newest_policies }
 import ./intake { Intake }
 import ./layout { Page, counted, failure_rate }
 import ./owner { Owner }
 import ./period { week }
 import ./policy { disagree }
-import ./traffic { Tally, Traffic }
+import ./traffic { Tally, Traffic, latest_week }
 
 // A service whose newest mail is this old gets a caution.
 const quiet_days = 30
