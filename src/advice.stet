@@ -1,6 +1,6 @@
 // Decides whether the owner should tighten the policy, and what stands in the way.
 import ./calendar { days_with_reports, report_days }
-import ./current { current_policy, is_newest_own, newest_policies }
+import ./current { CurrentPolicy, current_policy, is_newest_own, newest_policies }
 import ./intake { Intake }
 import ./owner { Allowance, Owner }
 import ./period { Period }
@@ -20,19 +20,30 @@ pub type Obstacle =
   | no_known_mail
   | no_recent_mail
 
-pub type Advice = tighten(Policy) | already_strictest | wait(List<Obstacle>)
+// Each case has the policy that was judged. Only a wait can be given without knowing it.
+pub type Advice =
+  | tighten(current: CurrentPolicy, next: Policy)
+  | already_strictest(current: CurrentPolicy)
+  | wait(current: CurrentPolicy?, obstacles: List<Obstacle>)
+
+pub fn Advice.current(self) -> CurrentPolicy? {
+  match self {
+    :tighten(current, _) | :already_strictest(current) => current
+    :wait(current, _) => current
+  }
+}
 
 pub fn Advice.blames(self, service: Str) -> Bool {
-  self is :wait(obstacles) and obstacles.has(:failing(service))
+  self is :wait(_, obstacles) and obstacles.has(:failing(service))
 }
 
 pub fn advise(owner: Owner, intake: Intake, traffic: Traffic) -> Advice {
   proved require traffic.batches == counted_mail(owner, intake.ledger)
   proved require names_only_services(owner, traffic.batches)
-  claim (result is not :wait(_)) == (is_safe(owner, intake) and has_evidence(owner, intake))
+  claim (result is not :wait(_, _)) == (is_safe(owner, intake) and has_evidence(owner, intake))
 
   // Tightening is never recommended while a known service exceeds the allowed failure rate.
-  claim if result is not :wait(_) {
+  claim if result is not :wait(_, _) {
     every name in owner.services {
       is_healthy(judged_mail(owner, traffic.batches, name), owner.allowance)
     }
@@ -40,7 +51,7 @@ pub fn advise(owner: Owner, intake: Intake, traffic: Traffic) -> Advice {
 
   // A date alone never clears a service. If it fails over all its mail, it takes mail from that
   // day or later.
-  claim if result is not :wait(_) {
+  claim if result is not :wait(_, _) {
     every name in owner.services {
       is_healthy(traffic.batches.filter(batch => batch.group == :service(name)), owner.allowance)
         or (owner.fixed_on.get(name) is some(date) and any own in traffic.batches {
@@ -49,19 +60,19 @@ pub fn advise(owner: Owner, intake: Intake, traffic: Traffic) -> Advice {
     }
   }
 
-  claim if result is not :wait(_) {
+  claim if result is not :wait(_, _) {
     every item in intake.set_aside { not (item.reason is :unreadable(_) | :conflicting(_)) }
   }
 
   // Advice to go ahead never rests on old mail alone.
-  claim if result is not :wait(_) {
+  claim if result is not :wait(_, _) {
     any batch in traffic.batches {
       batch.group is :service(_) and intake.period.until.day_number() - batch.day < 7
     }
   }
 
   // Nor is it given while recent mail names a service, and is newer than all of that service's own.
-  claim if result is not :wait(_) {
+  claim if result is not :wait(_, _) {
     every batch in traffic.batches {
       if batch.named is some(name) and intake.period.until.day_number() - batch.day < 7 {
         any own in traffic.batches { own.group == :service(name) and own.day >= batch.day }
@@ -70,18 +81,20 @@ pub fn advise(owner: Owner, intake: Intake, traffic: Traffic) -> Advice {
   }
 
   // No report stands in for more than a week of the days that the owner asks for.
-  claim if result is not :wait(_) { owner.min_days <= 7 * intake.ledger.entries.size }
+  claim if result is not :wait(_, _) { owner.min_days <= 7 * intake.ledger.entries.size }
+
+  claim result.current() == current_policy(intake)
 
   // Advice to go ahead starts from the weakest policy in the newest reports on the domain itself.
-  claim if result is not :wait(_) {
+  claim if result is not :wait(_, _) {
     current_policy(intake) is some(current)
-      and current.is_weakest_of(newest_policies(intake))
-      and current.stricter() == if result is :tighten(next) { some(next) } else { none }
+      and current.policy.is_weakest_of(newest_policies(intake))
+      and current.policy.stricter() == if result is :tighten(_, next) { some(next) } else { none }
   }
 
   // A step loosens a tag that one of that day's reports gives only if another contradicts that
   // report, and never because one leaves the tag out.
-  claim if result is :tighten(next) {
+  claim if result is :tighten(_, next) {
     every _, entry in intake.ledger.entries {
       if is_newest_own(intake, entry.report) and next.loosens(entry.report.policy) {
         any _, other in intake.ledger.entries {
@@ -94,7 +107,7 @@ pub fn advise(owner: Owner, intake: Intake, traffic: Traffic) -> Advice {
 
   // Nothing is left to tighten only if all of that day's reports say that every failure is
   // rejected.
-  claim if result is :already_strictest {
+  claim if result is :already_strictest(_) {
     every _, entry in intake.ledger.entries {
       if is_newest_own(intake, entry.report) {
         entry.report.policy.with_defaults().rejects_every_failure()
@@ -103,7 +116,7 @@ pub fn advise(owner: Owner, intake: Intake, traffic: Traffic) -> Advice {
   }
 
   // The services that are blamed are exactly those that exceed it.
-  claim if result is :wait(obstacles) {
+  claim if result is :wait(_, obstacles) {
     every name in owner.services {
       obstacles.has(:failing(name))
         != is_healthy(judged_mail(owner, traffic.batches, name), owner.allowance)
@@ -112,10 +125,13 @@ pub fn advise(owner: Owner, intake: Intake, traffic: Traffic) -> Advice {
 
   var obstacles = service_obstacles(owner, traffic, intake.period)
   obstacles.append(evidence_obstacles(owner, intake, traffic))
-  if not obstacles.is_empty() { return :wait(obstacles) }
-
-  policy = current_policy(intake) else panic("having no report on the domain is an obstacle")
-  if policy.stricter() is some(next) { :tighten(next) } else { :already_strictest }
+  current = current_policy(intake) else return :wait(none, obstacles)
+  if not obstacles.is_empty() { return :wait(current, obstacles) }
+  if current.policy.stricter() is some(next) {
+    :tighten(current, next)
+  } else {
+    :already_strictest(current)
+  }
 }
 
 // On the same mail, no fixed_on but a service's own has a say in whether it holds the advice back.

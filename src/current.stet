@@ -1,15 +1,21 @@
 // Finds the domain's current policy, which is known only from the reports.
 import ./intake { Intake }
-import ./policy { Policy, Reported, weakest }
+import ./policy { Policy, Reported, disagree, weakest }
 import ./report { Report }
 
+pub data CurrentPolicy {
+  policy: Policy,
+  is_disputed: Bool,  // The newest reports give different values for p, sp or np.
+}
+
 // On the day of a change receivers disagree, and the weakest policy is taken.
-pub fn current_policy(intake: Intake) -> Policy? {
+pub fn current_policy(intake: Intake) -> CurrentPolicy? {
   claim (result is not none)
     == intake.ledger.entries.values().any(entry => entry.report.domain == intake.domain)
-  claim if result is some(policy) { policy.is_weakest_of(newest_policies(intake)) }
+  claim if result is some(current) { current.policy.is_weakest_of(newest_policies(intake)) }
 
-  weakest(newest_policies(intake))
+  policies = newest_policies(intake)
+  CurrentPolicy { policy: try weakest(policies), is_disputed: disagree(policies) }
 }
 
 // Returns what the newest day's reports on the domain itself say, since a subdomain may have its

@@ -15,7 +15,7 @@ fn policy_from(reports: Str) -> Text {
     intake.add("file", read_report(report_xml(5, [], id: "{at}", policy: tags.join(""))))
   }
 
-  policy = current_policy(intake) else panic("there's a report")
+  policy = current_policy(intake)?.policy else panic("there's a report")
   policy.tags(policy)
 }
 

@@ -19,7 +19,7 @@ pub fn write(
 ) -> Text {
   var page = Page.new(list_limit)
   write_overview(edit page, intake)
-  verdict.write(edit page, owner, intake, traffic, advice)
+  verdict.write(edit page, owner, intake.period, traffic, advice)
   write_groups(edit page, owner, traffic, advice)
   fixes.write_services(edit page, owner, traffic, advice)
   fixes.write_listable(edit page, traffic)

@@ -18,7 +18,7 @@ test "each cause of a service's failures gets its remedy, the largest first" {
   ])
 
   var page = Page.new(list_limit: 10)
-  write_services(edit page, owner_list.owner(), traffic, :wait([:failing("News")]))
+  write_services(edit page, owner_list.owner(), traffic, :wait(none, [:failing("News")]))
   expect page.text == """
 
     WHAT TO FIX
@@ -38,7 +38,7 @@ test "each cause of a service's failures gets its remedy, the largest first" {
 
 fn fixes_for(row: Str, policy: Str) -> Text {
   var page = Page.new(list_limit: 10)
-  write_services(edit page, owner_list.owner(), traffic_of([row], policy), :wait([]))
+  write_services(edit page, owner_list.owner(), traffic_of([row], policy), :wait(none, []))
   page.text
 }
 
@@ -106,7 +106,7 @@ fn descriptions(dkim: Str, spf: Str, credited: Str, is_strict: Bool) -> Text {
   rows = ["192.0.2.1", "203.0.113.1"].map(source => record(source, 1, dkim, spf, credited))
   traffic = traffic_of(rows, policy_with(is_strict))
   var page = Page.new(list_limit: 10)
-  write_services(edit page, owner_list.owner(), traffic, :wait([]))
+  write_services(edit page, owner_list.owner(), traffic, :wait(none, []))
   write_networks(edit page, "Unknown senders", traffic, :unknown)
   page.text
 }
@@ -152,7 +152,12 @@ test "\"passes only for\" accounts for every domain that passes" (
 // Returns each DKIM line, with the number of messages in the entry that it's under.
 fn dkim_lines(rows: [Text], is_strict: Bool) -> List<(Text, Int)> {
   var page = Page.new(list_limit: rows.size)
-  write_services(edit page, owner_list.owner(), traffic_of(rows, policy_with(is_strict)), :wait([]))
+  write_services(
+    edit page,
+    owner_list.owner(),
+    traffic_of(rows, policy_with(is_strict)),
+    :wait(none, []),
+  )
   var found = List<(Text, Int)>(), count = 0
   for line in page.text.lines() {
     first_word = line.words().first() else continue

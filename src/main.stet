@@ -69,13 +69,15 @@ spec fn is_digest(options: Options, text: [u8], is_ready: Bool) -> Bool {
     written.bytes == text
       and was_read(options, owner, intake)
       and traffic.batches == counted_mail(owner, intake.ledger)
-      and is_ready == (advice is not :wait(_))
+      and is_ready == (advice is not :wait(_, _))
       and is_ready == (is_safe(owner, intake) and has_evidence(owner, intake))
   }
 }
 
 fn run(options: Options) -> (Text, Advice) {
-  claim if succeeds { is_digest(options, result.0.bytes, result.1 is not :wait(_)) }
+  claim if succeeds {
+    is_digest(options, result.0.bytes, result.1 is not :wait(_, _))
+  }
 
   period = Period { since: options.since, until: options.until else time.date(Clock.now()) }
   if period.since is some(since) and since > period.until {
@@ -120,5 +122,5 @@ fn main() -> u8 {
     return report_error(3, "the output is incomplete: {e.text()}")
   }
 
-  if advice is :wait(_) { 1 } else { 0 }
+  if advice is :wait(_, _) { 1 } else { 0 }
 }

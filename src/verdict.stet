@@ -1,30 +1,26 @@
 // Puts the advice into words.
 import time { Date }
 import ./advice { Advice, Obstacle }
-import ./current { current_policy, newest_policies }
-import ./intake { Intake }
 import ./layout { Page, counted, failure_rate }
 import ./owner { Owner }
-import ./period { week }
-import ./policy { disagree }
+import ./period { Period, week }
 import ./traffic { Tally, Traffic, latest_week }
 
 // A service whose newest mail is this old gets a caution.
 const quiet_days = 30
 
-pub fn write(edit page: Page, owner: Owner, intake: Intake, traffic: Traffic, advice: Advice) {
-  page.heading("Advice as of {intake.period.until}")
-  policy = current_policy(intake)
-  if policy is some(current) { page.line("  Your policy is {current.tags(current)}.") }
+pub fn write(edit page: Page, owner: Owner, period: Period, traffic: Traffic, advice: Advice) {
+  page.heading("Advice as of {period.until}")
+  if advice.current()?.policy is some(policy) {
+    page.line("  Your policy is {policy.tags(policy)}.")
+  }
 
   match advice {
-    :tighten(next) => {
-      current = policy else panic("a step starts from the current policy")
-      page.line("  Ready to tighten it to {next.tags(current)}.")
-    }
-    :already_strictest => page.line("  It's as strict as it can be, and your services are healthy.")
-    :wait(obstacles) => {
-      is_strictest = policy is some(current) and current.stricter() is none
+    :tighten(current, next) => page.line("  Ready to tighten it to {next.tags(current.policy)}.")
+    :already_strictest(_) =>
+      page.line("  It's as strict as it can be, and your services are healthy.")
+    :wait(current, obstacles) => {
+      is_strictest = current is some(known) and known.policy.stricter() is none
       page.line(
         if is_strictest { "  Failures are already rejected, but:" } else { "  Don't tighten yet:" }
       )
@@ -32,7 +28,7 @@ pub fn write(edit page: Page, owner: Owner, intake: Intake, traffic: Traffic, ad
     }
   }
 
-  write_cautions(edit page, owner, intake, traffic)
+  write_cautions(edit page, owner, period, traffic, advice)
 }
 
 fn describe(obstacle: Obstacle, owner: Owner, traffic: Traffic) -> Text {
@@ -59,13 +55,13 @@ fn describe(obstacle: Obstacle, owner: Owner, traffic: Traffic) -> Text {
 }
 
 // These don't hold a stricter policy back, but only the owner can tell whether they matter.
-fn write_cautions(edit page: Page, owner: Owner, intake: Intake, traffic: Traffic) {
+fn write_cautions(edit page: Page, owner: Owner, period: Period, traffic: Traffic, advice: Advice) {
   var cautions = List<Text>()
-  if disagree(newest_policies(intake)) {
+  if advice.current() is some(current) and current.is_disputed {
     cautions.push("The newest reports disagree about your policy. Check your DNS record.")
   }
 
-  today = intake.period.last_day()
+  today = period.last_day()
   for service in owner.services {
     match traffic.mail_of(:service(service)).max_by(batch => batch.day) {
       none => cautions.push("{service} sent nothing that was reported, so it's untested.")
