@@ -4,7 +4,7 @@ import ./calendar { report_days }
 import ./fixes
 import ./gaps
 import ./intake { Intake }
-import ./layout { Page, counted, day_range, tally_cells }
+import ./layout { Page, counted, day_range, messages, tally_cells }
 import ./owner { Owner }
 import ./traffic { Group, Tally, Traffic }
 import ./trends
@@ -23,8 +23,8 @@ pub fn write(
   write_groups(edit page, owner, traffic, advice)
   fixes.write_services(edit page, owner, traffic, advice)
   fixes.write_listable(edit page, traffic)
-  fixes.write_networks(edit page, title_of(:forwarding), traffic, :forwarding)
-  fixes.write_networks(edit page, title_of(:unknown), traffic, :unknown)
+  fixes.write_networks(edit page, traffic, :forwarding)
+  fixes.write_networks(edit page, traffic, :unknown)
   trends.write(edit page, owner, traffic)
   gaps.write(edit page, intake)
   write_set_aside(edit page, intake)
@@ -32,7 +32,6 @@ pub fn write(
 }
 
 fn write_overview(edit page: Page, intake: Intake) {
-  messages = counted(intake.ledger.total, "message", "messages")
   reports = counted(intake.ledger.entries.size, "report", "reports")
   days = report_days(intake)
   dates = if (days.min(), days.max()) is (some(first), some(last)) {
@@ -41,7 +40,7 @@ fn write_overview(edit page: Page, intake: Intake) {
     ""
   }
 
-  page.line("{intake.domain}: {messages} in {reports}{dates}")
+  page.line("{intake.domain}: {messages(intake.ledger.total)} in {reports}{dates}")
 }
 
 fn write_groups(edit page: Page, owner: Owner, traffic: Traffic, advice: Advice) {
@@ -57,20 +56,12 @@ fn write_groups(edit page: Page, owner: Owner, traffic: Traffic, advice: Advice)
   }
 
   for group in [Group.forwarding, :unknown] {
-    rows.push(tally_cells(title_of(group), Tally.of(traffic.mail_of(group))))
+    rows.push(tally_cells(group.title(), Tally.of(traffic.mail_of(group))))
   }
 
   rows.push(tally_cells("Total", Tally.of(traffic.batches)))
   page.heading("Senders")
   page.columns(rows, [:left, :right, :right, :right])
-}
-
-fn title_of(group: Group) -> Text {
-  match group {
-    :service(name) => name
-    :forwarding => "Likely forwarding"
-    :unknown => "Unknown senders"
-  }
 }
 
 fn write_set_aside(edit page: Page, intake: Intake) {

@@ -3,7 +3,7 @@ import addr { Net }
 import time { Date }
 import ./advice { Advice }
 import ./alignment { Finding, Findings, Passes }
-import ./layout { Page, counted, tally_cells }
+import ./layout { Page, counted, messages, tally_cells }
 import ./owner { Owner }
 import ./traffic { Batch, Group, Tally, Traffic }
 
@@ -42,8 +42,6 @@ fn write_spf_alone(edit page: Page, owner: Owner, mail: [Batch]) {
 fn passes_by_spf_alone(findings: Findings) -> Bool {
   findings.spf is :aligned and findings.dkim is not :aligned
 }
-
-fn messages(count: Int) -> Text { counted(count, "message", "messages") }
 
 fn write_causes(edit page: Page, owner: Owner, failures: [Batch]) {
   causes = largest_first(failures.group_by(batch => (batch.findings, batch.strict_from)))
@@ -92,7 +90,7 @@ fn title_to_list(batch: Batch) -> Text {
 }
 
 // Lists a group that isn't a known service, by network, with the most failures first.
-pub fn write_networks(edit page: Page, title: Str, traffic: Traffic, group: Group) {
+pub fn write_networks(edit page: Page, traffic: Traffic, group: Group) {
   networks = largest_first(traffic.mail_of(group).group_by(network_of))
   if networks.is_empty() { return }
 
@@ -107,7 +105,7 @@ pub fn write_networks(edit page: Page, title: Str, traffic: Traffic, group: Grou
     )
   }
 
-  page.heading(title)
+  page.heading(group.title())
   page.columns(rows, [:left, :right, :right, :right])
   page.note_unlisted(networks.size, "  ")
 }

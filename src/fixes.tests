@@ -107,7 +107,7 @@ fn descriptions(dkim: Str, spf: Str, credited: Str, is_strict: Bool) -> Text {
   traffic = traffic_of(rows, policy_with(is_strict))
   var page = Page.new(list_limit: 10)
   write_services(edit page, owner_list.owner(), traffic, :wait(none, []))
-  write_networks(edit page, "Unknown senders", traffic, :unknown)
+  write_networks(edit page, traffic, :unknown)
   page.text
 }
 
@@ -206,8 +206,8 @@ test "other senders are listed by network, with the most failures first" {
   ])
 
   var page = Page.new(list_limit: 2)
-  write_networks(edit page, "Unknown senders", traffic, :unknown)
-  write_networks(edit page, "Likely forwarding", traffic, :forwarding)
+  write_networks(edit page, traffic, :unknown)
+  write_networks(edit page, traffic, :forwarding)
   expect page.text == """
 
     UNKNOWN SENDERS

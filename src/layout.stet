@@ -43,6 +43,8 @@ pub fn counted(count: Int, singular: Str, plural: Str) -> Text {
   "{count.with_commas()} {if count == 1 { singular } else { plural }}"
 }
 
+pub fn messages(count: Int) -> Text { counted(count, "message", "messages") }
+
 pub fn day_range(first: DayNumber, last: DayNumber) -> Text {
   if first == last { return "{Date.from_day_number(first)}" }
   "{Date.from_day_number(first)} to {Date.from_day_number(last)}"

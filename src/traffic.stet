@@ -11,6 +11,14 @@ import ./report { Count, Row, RowCount }
 
 pub type Group = service(Text) | forwarding | unknown
 
+pub fn Group.title(self) -> Text {
+  match self {
+    :service(name) => name
+    :forwarding => "Likely forwarding"
+    :unknown => "Unknown senders"
+  }
+}
+
 // One row of a report, once it's been judged.
 pub data Batch {
   day: DayNumber,

@@ -1,7 +1,7 @@
 // Puts the advice into words.
 import time { Date }
 import ./advice { Advice, Obstacle }
-import ./layout { Page, counted, failure_rate }
+import ./layout { Page, counted, failure_rate, messages }
 import ./owner { Owner }
 import ./period { Period, week }
 import ./traffic { Tally, Traffic, latest_week }
@@ -74,19 +74,18 @@ fn write_cautions(edit page: Page, owner: Owner, period: Period, traffic: Traffi
   for service in owner.services {
     failed = Tally.of(traffic.mail_naming(service)).failed
     if failed == 0 { continue }
-    messages = counted(failed, "failed message", "failed messages")
-    cautions.push("{service} is named, without proof, by {messages}.")
+    count = counted(failed, "failed message", "failed messages")
+    cautions.push("{service} is named, without proof, by {count}.")
   }
 
   forwarded = Tally.of(traffic.mail_of(:forwarding)).failed
   if forwarded > 0 {
-    cautions.push("{counted(forwarded, "message", "messages")} failed after likely forwarding.")
+    cautions.push("{messages(forwarded)} failed after likely forwarding.")
   }
 
   unknown = Tally.of(traffic.mail_of(:unknown)).failed
   if unknown > 0 {
-    messages = counted(unknown, "message", "messages")
-    cautions.push("{messages} from unknown senders failed. Check that none is yours.")
+    cautions.push("{messages(unknown)} from unknown senders failed. Check that none is yours.")
   }
 
   if not cautions.is_empty() { page.line("  Bear in mind:") }
