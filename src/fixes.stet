@@ -1,8 +1,8 @@
 // Says which mail a stricter policy would hurt, why it fails, and what to do about it.
 import addr { Net }
-import time { Date }
 import ./advice { Advice }
 import ./alignment { Finding, Findings, Passes }
+import ./clusters { Cluster, clusters_by, largest_first }
 import ./layout { Page, counted, messages, tally_cells }
 import ./owner { Owner }
 import ./traffic { Batch, Group, Tally, Traffic }
@@ -21,19 +21,44 @@ pub fn write_services(edit page: Page, owner: Owner, traffic: Traffic, advice: A
     page.line(
       "  {name}: {tally.failed.with_commas()} of {messages(tally.messages)} failed, {standing}"
     )
-    write_causes(edit page, owner, mail.filter(batch => not batch.findings.is_pass()))
+    write_failures(edit page, owner, mail.filter(batch => not batch.findings.is_pass()))
     write_spf_alone(edit page, owner, by_spf_alone)
   }
 }
 
+fn write_failures(edit page: Page, owner: Owner, mail: [Batch]) {
+  causes = clusters_by(mail, batch => (batch.findings, batch.strict_from))
+  write_causes(edit page, causes, cause => {
+    (findings, strict_from) = cause.key
+    Entry {
+      summary: "from {sources(cause.mail)}, last on {cause.last_seen()}",
+      diagnoses: [
+        "DKIM {diagnosis(:dkim, findings.dkim, owner.domain, strict_from)}",
+        "SPF {diagnosis(:spf, findings.spf, owner.domain, strict_from)}",
+      ],
+    }
+  })
+}
+
 fn write_spf_alone(edit page: Page, owner: Owner, mail: [Batch]) {
-  causes = largest_first(
-    mail.group_by(batch => diagnosis(:dkim, batch.findings.dkim, owner.domain, batch.strict_from))
+  causes = clusters_by(
+    mail,
+    batch => diagnosis(:dkim, batch.findings.dkim, owner.domain, batch.strict_from),
   )
+  write_causes(edit page, causes, cause => Entry {
+    summary: "passed by SPF alone, and would fail if forwarded",
+    diagnoses: ["DKIM {cause.key}"],
+  })
+}
+
+// What's said of one cause. The summary follows its number of messages.
+data Entry { summary: Text, diagnoses: List<Text> }
+
+fn write_causes<K>(edit page: Page, causes: [Cluster<K>], entry_for: fn(Cluster<K>) -> Entry) {
   for cause in causes.first_items(page.list_limit) {
-    count = messages(Tally.of(cause.value).messages)
-    page.line("    {count} passed by SPF alone, and would fail if forwarded")
-    page.line("      DKIM {cause.key}")
+    entry = entry_for(cause)
+    page.line("    {messages(cause.tally.messages)} {entry.summary}")
+    for line in entry.diagnoses { page.line("      {line}") }
   }
 
   page.note_unlisted(causes.size, "    ")
@@ -43,35 +68,33 @@ fn passes_by_spf_alone(findings: Findings) -> Bool {
   findings.spf is :aligned and findings.dkim is not :aligned
 }
 
-fn write_causes(edit page: Page, owner: Owner, failures: [Batch]) {
-  causes = largest_first(failures.group_by(batch => (batch.findings, batch.strict_from)))
-  for cause in causes.first_items(page.list_limit) {
-    count = messages(Tally.of(cause.value).messages)
-    page.line("    {count} from {sources(cause.value)}, last on {last_seen(cause.value)}")
-    (findings, strict_from) = cause.key
-    page.line("      DKIM {diagnosis(:dkim, findings.dkim, owner.domain, strict_from)}")
-    page.line("      SPF {diagnosis(:spf, findings.spf, owner.domain, strict_from)}")
-  }
-
-  page.note_unlisted(causes.size, "    ")
-}
-
 // Lists the domains and selectors that would claim mail for a service, with the most failures
 // first.
 pub fn write_listable(edit page: Page, traffic: Traffic) {
-  groups = traffic.batches.filter(batch => batch.listable is not none).group_by(title_to_list)
-  if groups.is_empty() { return }
+  senders = largest_first(listable_by_title(traffic.batches))
+  if senders.is_empty() { return }
 
-  var senders = groups.map((title, mail) => (title, Tally.of(mail), last_seen(mail)))
-  senders.sort_by(((title, tally, _)) => (-tally.failed, -tally.messages, title[..]))
   var rows: List<List<Text>> = [["Sender", "Messages", "Failed", "Rate", "Last seen"]]
-  for (title, tally, last) in senders.first_items(page.list_limit) {
-    rows.push(tally_cells(shortened(title), tally) + ["{last}"])
+  for sender in senders.first_items(page.list_limit) {
+    rows.push(tally_cells(shortened(sender.key), sender.tally) + ["{sender.last_seen()}"])
   }
 
   page.heading("Senders you could list")
   page.columns(rows, [:left, :right, :right, :right])
   page.note_unlisted(senders.size, "  ")
+}
+
+// The titles are in byte order, which settles ties.
+fn listable_by_title(mail: [Batch]) -> List<(Text, List<Batch>)> {
+  var groups = Map<Text, List<Batch>>()
+  for batch in mail {
+    alias = batch.listable else continue
+    groups.get_or_insert(alias.title(), []).push(batch)
+  }
+
+  var titled = groups.into_list()
+  titled.sort_by(((title, _)) => title[..])
+  titled
 }
 
 // A stranger can send a selector of any length, and every row is padded to the longest. This is far
@@ -85,23 +108,19 @@ fn shortened(title: Str) -> Text {
 expect shortened("a".repeat(1000)) == "a".repeat(1000)
 expect shortened("a".repeat(1001)) == "a".repeat(1000) + "..."
 
-fn title_to_list(batch: Batch) -> Text {
-  batch.listable?.title() else panic("only mail that can be listed is grouped")
-}
-
 // Lists a group that isn't a known service, by network, with the most failures first.
 pub fn write_networks(edit page: Page, traffic: Traffic, group: Group) {
-  networks = largest_first(traffic.mail_of(group).group_by(network_of))
+  networks = clusters_by(traffic.mail_of(group), network_of)
   if networks.is_empty() { return }
 
   var rows: List<List<Text>> = [
     ["Network", "Messages", "Failed", "Rate", "Last seen", "Main finding"],
   ]
   for network in networks.first_items(page.list_limit) {
-    usual = largest_first(network.value.group_by(batch => batch.findings))[0].key
+    usual = clusters_by(network.mail, batch => batch.findings)[0].key
     rows.push(
-      tally_cells("{network.key}", Tally.of(network.value))
-        + ["{last_seen(network.value)}", "DKIM {describe(usual.dkim)}, SPF {describe(usual.spf)}"]
+      tally_cells("{network.key}", network.tally)
+        + ["{network.last_seen()}", "DKIM {describe(usual.dkim)}, SPF {describe(usual.spf)}"]
     )
   }
 
@@ -116,26 +135,13 @@ fn network_of(batch: Batch) -> Net {
     else panic("each length suits its kind of address")
 }
 
-// Sorts by failures, and then by messages.
-fn largest_first<K: Key + Copy>(groups: Map<K, List<Batch>>) -> List<MapEntry<K, List<Batch>>> {
-  var ranked = groups.map((key, mail) => (Tally.of(mail), MapEntry { key, value: mail }))
-  ranked.sort_by(((tally, _)) => (-tally.failed, -tally.messages))
-  var entries = List<MapEntry<K, List<Batch>>>()
-  for (_, entry) in take ranked { entries.push(entry) }
-  entries
-}
-
 // Names the address that sent the most.
 fn sources(mail: [Batch]) -> Text {
   require mail.size > 0
 
-  addresses = largest_first(mail.group_by(batch => batch.source))
+  addresses = clusters_by(mail, batch => batch.source)
   if addresses.size == 1 { return "{addresses[0].key}" }
   "{addresses[0].key} and {counted(addresses.size - 1, "other address", "other addresses")}"
-}
-
-fn last_seen(mail: [Batch]) -> Date {
-  Date.from_day_number(mail.map(batch => batch.day).max() else panic("a group is never empty"))
 }
 
 fn describe(finding: Finding) -> Text {
