@@ -1,11 +1,13 @@
 // Writes what the command prints.
 import ./advice { Advice }
 import ./calendar { report_days }
-import ./fixes
 import ./gaps
 import ./intake { Intake }
 import ./layout { Page, counted, day_range, messages, tally_cells }
+import ./listable
+import ./networks
 import ./owner { Owner }
+import ./remedies
 import ./traffic { Group, Tally, Traffic }
 import ./trends
 import ./verdict
@@ -21,10 +23,10 @@ pub fn write(
   write_overview(edit page, intake)
   verdict.write(edit page, owner, intake.period, traffic, advice)
   write_groups(edit page, owner, traffic, advice)
-  fixes.write_services(edit page, owner, traffic, advice)
-  fixes.write_listable(edit page, traffic)
-  fixes.write_networks(edit page, traffic, :forwarding)
-  fixes.write_networks(edit page, traffic, :unknown)
+  remedies.write(edit page, owner, traffic, advice)
+  listable.write(edit page, traffic)
+  networks.write(edit page, traffic, :forwarding)
+  networks.write(edit page, traffic, :unknown)
   trends.write(edit page, owner, traffic)
   gaps.write(edit page, intake)
   write_set_aside(edit page, intake)

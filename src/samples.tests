@@ -1,7 +1,10 @@
 // The XML of reports, for the other tests.
 import time
 import ./feedback { Xml }
+import ./ledger { Ledger }
+import ./lists { owner_list }
 import ./report { Report }
+import ./traffic { Traffic }
 
 // Returns the day number of a date in January 2027, whose 4th is a Monday.
 pub fn january(day: Int) -> Int {
@@ -89,3 +92,10 @@ pub fn report_xml(
 }
 
 pub fn read_report(xml: Str) -> Report { Report.read(Xml.parse(xml)) }
+
+// Judges one report that has these records, by `owner_list`.
+pub fn traffic_of(rows: [Text], policy: Str = "<p>none</p>") -> Traffic {
+  var ledger = Ledger.new()
+  expect ledger.add("file", read_report(report_xml(5, rows, policy: policy))) == :accepted
+  Traffic.of(owner_list.owner(), ledger)
+}

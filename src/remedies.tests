@@ -1,12 +1,6 @@
-import ./ledger { Ledger }
 import ./lists { owner_list }
-import ./samples { passing, read_report, record, report_xml }
-
-fn traffic_of(rows: [Text], policy: Str = "<p>none</p>") -> Traffic {
-  var ledger = Ledger.new()
-  expect ledger.add("file", read_report(report_xml(5, rows, policy: policy))) == :accepted
-  Traffic.of(owner_list.owner(), ledger)
-}
+import ./networks
+import ./samples { passing, record, traffic_of }
 
 test "each cause of a service's failures gets its remedy, the largest first" {
   traffic = traffic_of([
@@ -18,7 +12,7 @@ test "each cause of a service's failures gets its remedy, the largest first" {
   ])
 
   var page = Page.new(list_limit: 10)
-  write_services(edit page, owner_list.owner(), traffic, :wait(none, [:failing("News")]))
+  write(edit page, owner_list.owner(), traffic, :wait(none, [:failing("News")]))
   expect page.text == """
 
     WHAT TO FIX
@@ -38,7 +32,7 @@ test "each cause of a service's failures gets its remedy, the largest first" {
 
 fn fixes_for(row: Str, policy: Str) -> Text {
   var page = Page.new(list_limit: 10)
-  write_services(edit page, owner_list.owner(), traffic_of([row], policy), :wait(none, []))
+  write(edit page, owner_list.owner(), traffic_of([row], policy), :wait(none, []))
   page.text
 }
 
@@ -106,8 +100,8 @@ fn descriptions(dkim: Str, spf: Str, credited: Str, is_strict: Bool) -> Text {
   rows = ["192.0.2.1", "203.0.113.1"].map(source => record(source, 1, dkim, spf, credited))
   traffic = traffic_of(rows, policy_with(is_strict))
   var page = Page.new(list_limit: 10)
-  write_services(edit page, owner_list.owner(), traffic, :wait(none, []))
-  write_networks(edit page, traffic, :unknown)
+  write(edit page, owner_list.owner(), traffic, :wait(none, []))
+  networks.write(edit page, traffic, :unknown)
   page.text
 }
 
@@ -152,12 +146,7 @@ test "\"passes only for\" accounts for every domain that passes" (
 // Returns each DKIM line, with the number of messages in the entry that it's under.
 fn dkim_lines(rows: [Text], is_strict: Bool) -> List<(Text, Int)> {
   var page = Page.new(list_limit: rows.size)
-  write_services(
-    edit page,
-    owner_list.owner(),
-    traffic_of(rows, policy_with(is_strict)),
-    :wait(none, []),
-  )
+  write(edit page, owner_list.owner(), traffic_of(rows, policy_with(is_strict)), :wait(none, []))
   var found = List<(Text, Int)>(), count = 0
   for line in page.text.lines() {
     first_word = line.words().first() else continue
@@ -185,63 +174,4 @@ test "mail that passes by SPF alone gets the DKIM lines that it would if it fail
 
   expect dkim_lines(by_spf, is_strict)
     == expected.map((line, count) => (line, count)).sorted_by(((_, count)) => -count)
-}
-
-fn explain(mechanism: Mechanism, finding: Finding) -> Text {
-  diagnosis(mechanism, finding, "a.test", none)
-}
-
-test explain {
-  :dkim, :inexact(Passes { domain: "b.a.test" }) => "passes only for b.a.test, and your policy is strict. Sign as the From domain itself, or set adkim=r."
-  :spf, :inexact(Passes { domain: "b.a.test" })  => "passes only for b.a.test, and your policy is strict. Use the From domain itself for bounces, or set aspf=r."
-  :spf, :foreign_from("b.test")                  => "is for mail from b.test. Check the From address, which isn't in a.test."
-}
-
-test "other senders are listed by network, with the most failures first" {
-  traffic = traffic_of([
-    passing("10.0.0.1", 5000),
-    record("2001:db8:1::1", 7),
-    passing("203.0.113.1", 30),
-    record("203.0.113.2", 10, spf: "pass crm.example"),
-  ])
-
-  var page = Page.new(list_limit: 2)
-  write_networks(edit page, traffic, :unknown)
-  write_networks(edit page, traffic, :forwarding)
-  expect page.text == """
-
-    UNKNOWN SENDERS
-      Network          Messages  Failed     Rate  Last seen   Main finding
-      203.0.113.0/24         40      10   25.00%  2027-01-05  DKIM has no pass, SPF passes only for crm.example
-      2001:db8:1::/48         7       7  100.00%  2027-01-05  DKIM has no pass, SPF has no pass
-      and 1 more, which --all lists
-
-    """
-}
-
-test "senders that could be listed are sorted by failures, then messages, then name" {
-  traffic = traffic_of([
-    record("10.0.0.1", 7, "fail example.com s1", "pass c.test"),
-    record("10.0.0.2", 7, "pass example.com a"),
-    record("10.0.0.3", 7, "pass b.test"),
-    record("10.0.0.4", 900, "pass example.com big", credited: "dkim"),
-    record("10.0.0.5", 7, "pass z.test"),
-    record("10.0.0.6", 1, "pass z.test", "pass example.com", "spf"),
-    record("10.0.0.7", 50, "pass z.test", reason: "forwarded"),
-    record("192.0.2.1", 50, "pass z.test"),
-  ])
-
-  var page = Page.new(list_limit: 4)
-  write_listable(edit page, traffic)
-  expect page.text == """
-
-    SENDERS YOU COULD LIST
-      Sender         Messages  Failed     Rate  Last seen
-      domain z.test         8       7   87.50%  2027-01-05
-      domain b.test         7       7  100.00%  2027-01-05
-      domain c.test         7       7  100.00%  2027-01-05
-      selector a            7       7  100.00%  2027-01-05
-      and 1 more, which --all lists
-
-    """
 }
