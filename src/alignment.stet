@@ -7,9 +7,11 @@ import ./domains { is_within }
 import ./owner { Owner }
 import ./report { Check, Evidence, Row }
 
-// How one mechanism, DKIM or SPF, went. Only the first is a pass.
-pub type Finding =
-  | aligned
+// How one mechanism, DKIM or SPF, went.
+pub type Finding = aligned | failed(Failure)
+
+// Why a mechanism didn't count as a pass.
+pub type Failure =
   | foreign_from(Text)  // The From domain isn't the owner's.
   | uncredited          // It passed for the right domain, but the receiver didn't count it.
   | inexact(Passes)     // It passed for a related domain, and the policy demands an exact match.
@@ -61,11 +63,21 @@ fn finding(owner: Owner, from: Str, evidence: Evidence) -> Finding {
   claim (result is :aligned)
     == (is_within(from, owner.domain) and earns_pass(owner, from, evidence))
 
-  if not is_within(from, owner.domain) { return :foreign_from(from) }
-
-  if evidence.is_credited and has_own_pass(owner, from, evidence.checks, evidence.is_strict) {
-    return :aligned
+  if is_aligned(owner, from, evidence) {
+    :aligned
+  } else {
+    :failed(why_failed(owner, from, evidence))
   }
+}
+
+fn is_aligned(owner: Owner, from: Str, evidence: Evidence) -> Bool {
+  is_within(from, owner.domain)
+    and evidence.is_credited
+    and has_own_pass(owner, from, evidence.checks, evidence.is_strict)
+}
+
+fn why_failed(owner: Owner, from: Str, evidence: Evidence) -> Failure {
+  if not is_within(from, owner.domain) { return :foreign_from(from) }
 
   checks = worth_describing(evidence.checks)
   if has_own_pass(owner, from, checks, evidence.is_strict) { return :uncredited }
@@ -91,10 +103,10 @@ fn has_own_pass(owner: Owner, from: Str, checks: [Check], is_strict: Bool) -> Bo
   )
 }
 
-// DMARC goes by the bounce address, so a HELO result is described only if there's nothing else.
+// Leaves out DKIM's results of "none", and SPF's for HELO unless there's nothing else.
 fn worth_describing(checks: [Check]) -> List<Check> {
-  if checks.all(check => check.kind is :helo) { return checks }
-  checks.filter(check => check.kind is :ordinary)
+  if checks.all(check => check.role is :last_resort) { return checks }
+  checks.filter(check => check.role is :usual)
 }
 
 fn passes_beside(named: Check, checks: [Check]) -> Passes {

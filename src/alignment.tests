@@ -21,37 +21,38 @@ test finding_for {
   "pass example.com", true, "example.com"           => :aligned
   "pass bounce.example.com", true, "a.example.com"  => :aligned
   "pass example.com", true, ""                      => :aligned
-  "pass example.com", false, "example.com"          => :uncredited
-  "temperror example.com", true, "example.com"      => :broken("example.com")
-  "pass mailer.example", true, "example.com"        => :unrelated(only("mailer.example"))
-  "pass notexample.com", true, "example.com"        => :unrelated(only("notexample.com"))
-  "pass example.com.evil.test", true, "example.com" => :unrelated(only("example.com.evil.test"))
-  "pass com", true, "example.com"                   => :unrelated(only("com"))
-  "pass example.com", true, "evil.test"             => :foreign_from("evil.test")
-  "fail mailer.example", false, "example.com"       => :absent
-  "", true, "example.com"                           => :absent
+  "pass example.com", false, "example.com"          => :failed(:uncredited)
+  "temperror example.com", true, "example.com"      => :failed(:broken("example.com"))
+  "pass mailer.example", true, "example.com"        => :failed(:unrelated(only("mailer.example")))
+  "pass notexample.com", true, "example.com"        => :failed(:unrelated(only("notexample.com")))
+  "pass example.com.evil.test", true, "example.com" => :failed(:unrelated(only("example.com.evil.test")))
+  "pass com", true, "example.com"                   => :failed(:unrelated(only("com")))
+  "pass example.com", true, "evil.test"             => :failed(:foreign_from("evil.test"))
+  "fail mailer.example", false, "example.com"       => :failed(:absent)
+  "", true, "example.com"                           => :failed(:absent)
 }
 
 test "someone else's good signature doesn't make up for the owner's broken one" {
   row = record("192.0.2.1", 1, dkim: "pass mailer.example, fail example.com", credited: "dkim")
-  expect examine_xml(row) == Findings { dkim: :broken("example.com"), spf: :absent }
+  expect examine_xml(row)
+    == Findings { dkim: :failed(:broken("example.com")), spf: :failed(:absent) }
 }
 
 test "strict alignment applies to its own mechanism" {
   outcome = "pass mail.example.com"
   row = record("192.0.2.1", 1, dkim: outcome, spf: outcome, credited: "dkim spf")
   expect examine_xml(row, "<p>none</p><adkim>s</adkim>")
-    == Findings { dkim: :inexact(only("mail.example.com")), spf: :aligned }
+    == Findings { dkim: :failed(:inexact(only("mail.example.com"))), spf: :aligned }
   expect examine_xml(row, "<p>none</p><aspf>s</aspf>")
-    == Findings { dkim: :aligned, spf: :inexact(only("mail.example.com")) }
+    == Findings { dkim: :aligned, spf: :failed(:inexact(only("mail.example.com"))) }
 }
 
 test "the first related domain that passes is named, or else the first, and the rest are counted" {
   theirs = "pass z.test, pass a.test, fail b.test, pass A.test."
   row = record("192.0.2.1", 1, "{theirs}, pass mail.example.com", "pass c.test helo, {theirs}")
   expect examine_xml(row, "<p>none</p><adkim>s</adkim>") == Findings {
-    dkim: :inexact(Passes { domain: "mail.example.com", others: 2 }),
-    spf: :unrelated(Passes { domain: "z.test", others: 1 }),
+    dkim: :failed(:inexact(Passes { domain: "mail.example.com", others: 2 })),
+    spf: :failed(:unrelated(Passes { domain: "z.test", others: 1 })),
   }
 }
 

@@ -12,15 +12,18 @@ pub type RowCount = Int where 1 <= it <= 1_000_000_000
 // Both days are included, and are in UTC.
 pub data Days { first: DayNumber, last: DayNumber } where first <= last
 
-// Some results say nothing of why mail fails: DKIM's "none", and SPF's for the server's own name.
-pub type Kind = ordinary | unsigned | helo
+// Whether a check is used to describe why mail fails. It has no say in anything else.
+pub type DescriptionRole =
+  | usual
+  | left_out     // DKIM's "none", which says that there was no signature to go wrong.
+  | last_resort  // SPF for the server's HELO name, since DMARC goes by the bounce address.
 
 // One DKIM signature or SPF lookup, which may be for any domain.
 pub data Check {
   domain: Text,
   selector: Text = "",  // This is in lower case, and empty unless a signature gave one.
   is_pass: Bool,
-  kind: Kind = :ordinary,  // This only bears on how a failure is described.
+  role: DescriptionRole = :usual,
 }
 
 // What a receiver says about one mechanism, DKIM or SPF.
@@ -59,7 +62,7 @@ spec fn is_essence_of(essence: Evidence, evidence: Evidence) -> Bool {
 }
 
 fn Evidence.essence(self) -> Evidence {
-  Evidence { ..self, checks: @checks.map(check => Check { ..check, kind: :ordinary }) }
+  Evidence { ..self, checks: @checks.map(check => Check { ..check, role: :usual }) }
 }
 
 pub data Report {
@@ -236,8 +239,8 @@ fn read_rows(records: [Record], published: Published) -> List<Row> {
       source: source.unmapped(),
       count,
       header_from: domains.normalize(from),
-      dkim: read_evidence(record.dkim, record.evaluated_dkim, published.adkim, signature_kind),
-      spf: read_evidence(record.spf, record.evaluated_spf, published.aspf, lookup_kind),
+      dkim: read_evidence(record.dkim, record.evaluated_dkim, published.adkim, signature_role),
+      spf: read_evidence(record.spf, record.evaluated_spf, published.aspf, lookup_role),
       is_marked_forwarded: record.reasons.any(means_forwarded),
     })
   }
@@ -250,7 +253,7 @@ fn read_evidence(
   results: [AuthResult],
   evaluated: Str,
   alignment: Str,
-  kind_of: fn(AuthResult) -> Kind,
+  role_of: fn(AuthResult) -> DescriptionRole,
 ) -> Evidence {
   claim is_evidence_of(result, results, evaluated)
 
@@ -259,19 +262,19 @@ fn read_evidence(
       domain: domains.normalize(found.domain),
       selector: found.selector.lower_ascii(),
       is_pass: found.outcome.equals_no_case_ascii("pass"),
-      kind: kind_of(found),
+      role: role_of(found),
     }),
     is_credited: evaluated.equals_no_case_ascii("pass"),
     is_strict: alignment.equals_no_case_ascii("s"),
   }
 }
 
-fn signature_kind(found: AuthResult) -> Kind {
-  if found.outcome.equals_no_case_ascii("none") { :unsigned } else { :ordinary }
+fn signature_role(found: AuthResult) -> DescriptionRole {
+  if found.outcome.equals_no_case_ascii("none") { :left_out } else { :usual }
 }
 
-fn lookup_kind(found: AuthResult) -> Kind {
-  if found.scope.equals_no_case_ascii("helo") { :helo } else { :ordinary }
+fn lookup_role(found: AuthResult) -> DescriptionRole {
+  if found.scope.equals_no_case_ascii("helo") { :last_resort } else { :usual }
 }
 
 fn means_forwarded(reason: OverrideReason) -> Bool {

@@ -3,8 +3,8 @@ import ./alignment { Finding, Passes }
 import ./layout { counted }
 
 pub fn describe(finding: Finding) -> Text {
-  match finding {
-    :aligned => "passes"
+  :failed(failure) = finding else return "passes"
+  match failure {
     :foreign_from(domain) => "is for mail from {domain}"
     :uncredited => "passes, but the receiver didn't count it"
     :inexact(passes) => "passes only for {domains(passes)}, and your policy is strict"
@@ -26,9 +26,9 @@ pub fn diagnosis(mechanism: Mechanism, finding: Finding, domain: Str, strict_fro
 }
 
 fn remedy(mechanism: Mechanism, finding: Finding, domain: Str, strict_from: Text?) -> Text {
+  :failed(failure) = finding else return "Nothing needs to change."
   place = if strict_from is some(from) { "at {from} itself" } else { "in {domain}" }
-  match (mechanism, finding) {
-    (_, :aligned) => "Nothing needs to change."
+  match (mechanism, failure) {
     (_, :foreign_from(_)) => "Check the From address, which isn't in {domain}."
     (_, :uncredited) => "Check that it's for the same domain as the From address."
     (:dkim, :inexact(_)) => "Sign as the From domain itself, or set adkim=r."

@@ -1,5 +1,7 @@
-fn explain(mechanism: Mechanism, finding: Finding) -> Text {
-  diagnosis(mechanism, finding, "a.test", none)
+import ./alignment { Failure }
+
+fn explain(mechanism: Mechanism, failure: Failure) -> Text {
+  diagnosis(mechanism, :failed(failure), "a.test", none)
 }
 
 test explain {
