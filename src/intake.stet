@@ -1,5 +1,6 @@
 // Decides what becomes of each file in the folder: its report counts, or it's set aside for a
 // reason.
+import ./compared { ComparedRow }
 import ./domains { is_within }
 import ./ledger { Ledger, identity_of }
 import ./period { Period }
@@ -87,7 +88,7 @@ pub fn Intake.add(edit self, file: Str, report: Report) {
     every row in report.rows {
       if is_within(row.header_from, @domain) {
         @ledger.entries.get(identity_of(report)) is some(entry)
-          and entry.report.rows.any(kept => kept.essence() == row.essence())
+          and entry.report.rows.any(kept => ComparedRow.of(kept) == ComparedRow.of(row))
       }
     }
   }

@@ -1,5 +1,6 @@
 // The reports that count. Each is here once, however often it was sent.
 import time { DayNumber }
+import ./compared { ComparedRow }
 import ./report { Count, Days, Report, Row }
 
 // An id is only unique to its reporter, and some reporters use it again for another domain or day.
@@ -52,7 +53,9 @@ pub type Ledger {
     }
   }
 
-  claim every _, entry in @entries { entry.bulk == essences(entry.report.rows).sum(bulk_of) }
+  claim every _, entry in @entries {
+    entry.bulk == as_compared(entry.report.rows).sum(row => row.bulk())
+  }
   claim @total == @entries.values().sum(entry => entry.report.rows.sum(row => row.count))
 
   claim every _, entry in @entries {
@@ -72,10 +75,10 @@ pub spec fn Ledger.holds(self, report: Report) -> Bool {
   @entries.get(identity_of(report)) is some(entry)
     and entry.report.days == report.days
     and entry.report.policy.with_defaults() == report.policy.with_defaults()
-    and is_permutation(essences(entry.report.rows), essences(report.rows))
+    and is_permutation(as_compared(entry.report.rows), as_compared(report.rows))
 }
 
-spec fn essences(rows: [Row]) -> [Row] { rows.map(row => row.essence()) }
+spec fn as_compared(rows: [Row]) -> [ComparedRow] { rows.map(row => ComparedRow.of(row)) }
 
 pub spec fn Ledger.has_copy_of(self, report: Report) -> Bool {
   any _, entry in @entries { is_same_report(entry.report, report) }
@@ -125,10 +128,14 @@ pub fn Ledger.add(edit self, file: Str, report: Report) -> Outcome {
     other == identity_of(report) or @entries.get(other) == (old @entries).get(other)
   }
 
-  bulk = report.rows.sum(row => bulk_of(row.essence()))
+  bulk = report.rows.sum(row => ComparedRow.of(row).bulk())
   if @find_copy(report) is some(found) {
     first = @entries[found]
-    proof permutation_sum(essences(first.report.rows), essences(report.rows), bulk_of)
+    proof permutation_sum(
+      as_compared(first.report.rows),
+      as_compared(report.rows),
+      row => row.bulk(),
+    )
     is_resent = first.bulk == bulk and says_the_same(first.report, report)
     return if is_resent { :resent } else { :conflicting(first.file) }
   }
@@ -152,35 +159,26 @@ proof fn messages_by_rows(entries: [Entry]) {
   if entries.size > 0 { messages_by_rows(entries[..entries.size - 1]) }
 }
 
-// Measures the work of comparing a row. Reports of different bulk aren't compared, or a stranger
-// could have one long report gone over again for each of many short ones.
-fn bulk_of(row: Row) -> Int {
-  var bulk: Int = 1 + row.header_from.size  // As in a checksum, it does no harm if this wraps.
-  for check in row.dkim.checks { bulk = bulk +% (1 + check.domain.size + check.selector.size) }
-  for check in row.spf.checks { bulk = bulk +% (1 + check.domain.size) }
-  bulk
-}
-
 // A receiver that writes a report again may put its rows in another order, spell out a default, or
 // describe a failure differently.
 fn says_the_same(a: Report, b: Report) -> Bool {
   claim result
     == (a.days == b.days
       and a.policy.with_defaults() == b.policy.with_defaults()
-      and is_permutation(essences(a.rows), essences(b.rows)))
+      and is_permutation(as_compared(a.rows), as_compared(b.rows)))
 
   a.days == b.days
     and a.policy.with_defaults() == b.policy.with_defaults()
     and occurrences(a.rows) == occurrences(b.rows)
 }
 
-fn occurrences(rows: [Row]) -> Map<Row, Int> {
-  claim every row: Row {
+fn occurrences(rows: [Row]) -> Map<ComparedRow, Int> {
+  claim every row: ComparedRow {
     result.get(row)
-      == if essences(rows).has(row) { some(essences(rows).count_of(row)) } else { none }
+      == if as_compared(rows).has(row) { some(as_compared(rows).count_of(row)) } else { none }
   }
 
-  var counts = Map<Row, Int>()
-  for row in rows { counts.increment(row.essence()) }
+  var counts = Map<ComparedRow, Int>()
+  for row in rows { counts.increment(ComparedRow.of(row)) }
   counts
 }

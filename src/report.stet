@@ -43,28 +43,6 @@ pub data Row {
   is_marked_forwarded: Bool = false,
 }
 
-// Returns the row without what only serves to describe its failures.
-pub fn Row.essence(self) -> Row {
-  claim result == Row { ..self, dkim: result.dkim, spf: result.spf }
-  claim is_essence_of(result.dkim, @dkim) and is_essence_of(result.spf, @spf)
-
-  Row { ..self, dkim: @dkim.essence(), spf: @spf.essence() }
-}
-
-spec fn is_essence_of(essence: Evidence, evidence: Evidence) -> Bool {
-  essence.is_credited == evidence.is_credited
-    and essence.is_strict == evidence.is_strict
-    and essence.checks.size == evidence.checks.size
-    and every i, check in evidence.checks {
-      essence.checks[i]
-        == Check { domain: check.domain, selector: check.selector, is_pass: check.is_pass }
-    }
-}
-
-fn Evidence.essence(self) -> Evidence {
-  Evidence { ..self, checks: @checks.map(check => Check { ..check, role: :usual }) }
-}
-
 pub data Report {
   reporter: Text,
   id: Text,

@@ -4,6 +4,7 @@ import addr { Addr }
 import time { DayNumber }
 import ./aliases { alias_to_list, is_shown, same_service, service_by_alias, with_passes }
 import ./alignment { Findings, earns_pass, examine }
+import ./compared { ComparedRow }
 import ./ledger { Entry, Ledger }
 import ./owner { Alias, Owner }
 import ./period { is_in_week_to }
@@ -108,10 +109,11 @@ pub proof fn listing_changes_no_count(before: Owner, after: Owner, day: DayNumbe
 }
 
 // What only serves to describe a failure has no say in whether mail passes, whose it is or whom it
-// names.
-pub proof fn describing_changes_no_judgment(owner: Owner, day: DayNumber, row: Row) {
-  claim if Batch.of(owner, day, row) returns first {
-    if Batch.of(owner, day, row.essence()) returns second {
+// names. So rows that differ in nothing else are judged alike.
+pub proof fn describing_changes_no_judgment(owner: Owner, day: DayNumber, a: Row, b: Row) {
+  require ComparedRow.of(a) == ComparedRow.of(b)
+  claim if Batch.of(owner, day, a) returns first {
+    if Batch.of(owner, day, b) returns second {
       first.count == second.count
         and first.failed() == second.failed()
         and first.group == second.group
@@ -119,12 +121,11 @@ pub proof fn describing_changes_no_judgment(owner: Owner, day: DayNumber, row: R
     }
   }
 
-  plain = row.essence()
-  prove earns_pass(owner, row.header_from, row.dkim)
-    == earns_pass(owner, row.header_from, plain.dkim)
-  prove earns_pass(owner, row.header_from, row.spf) == earns_pass(owner, row.header_from, plain.spf)
-  same_service(owner, row, plain)
-  same_service(owner, with_passes(row), with_passes(plain))
+  prove earns_pass(owner, a.header_from, a.dkim) == earns_pass(owner, b.header_from, b.dkim)
+  prove earns_pass(owner, a.header_from, a.spf) == earns_pass(owner, b.header_from, b.spf)
+
+  same_service(owner, a, b)
+  same_service(owner, with_passes(a), with_passes(b))
 }
 
 // No fixed_on has a say in whose mail a row is, or anything else that's found about it.
