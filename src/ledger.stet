@@ -4,28 +4,18 @@ import ./compared { ComparedRow }
 import ./report { Count, Days, Report, Row }
 
 // An id is only unique to its reporter, and some reporters use it again for another domain or day.
-pub data Identity { reporter: Text, id: Text, domain: Text, day: DayNumber }
-
-pub fn identity_of(report: Report) -> Identity {
-  claim result.reporter == report.reporter and result.id == report.id
-  claim result.domain == report.domain and result.day == report.days.last
-
-  Identity {
-    reporter: report.reporter,
-    id: report.id,
-    domain: report.domain,
-    day: report.days.last,
-  }
-}
-
-data Label { reporter: Text, id: Text, domain: Text }
+pub data Label { reporter: Text, id: Text, domain: Text }
+pub data Identity { label: Label, last_day: DayNumber }
 
 fn label_of(report: Report) -> Label {
   Label { reporter: report.reporter, id: report.id, domain: report.domain }
 }
 
-fn Label.on(self, day: DayNumber) -> Identity {
-  Identity { reporter: @reporter, id: @id, domain: @domain, day }
+pub fn identity_of(report: Report) -> Identity {
+  claim result.label.reporter == report.reporter and result.label.id == report.id
+  claim result.label.domain == report.domain and result.last_day == report.days.last
+
+  Identity { label: label_of(report), last_day: report.days.last }
 }
 
 // They have the same reporter, id and domain, and cover a day in common.
@@ -64,7 +54,8 @@ pub type Ledger {
 
   claim every label, spans in @covered {
     every days in spans {
-      @entries.get(label.on(days.last)) is some(entry) and entry.report.days == days
+      @entries.get(Identity { label, last_day: days.last }) is some(entry)
+        and entry.report.days == days
     }
   }
 
@@ -94,7 +85,7 @@ fn Ledger.find_copy(self, report: Report) -> Identity? {
   spans = try @covered.get(label)
   shared =
     try spans.first_where(days => days.first <= report.days.last and report.days.first <= days.last)
-  label.on(shared.last)
+  Identity { label, last_day: shared.last }
 }
 
 pub type Outcome =
