@@ -127,40 +127,12 @@ fn Owner.of(file: ListFile) -> Owner {
     fail InvalidList { message: "{domain} isn't part of {organization}" }
   }
 
-  var services = List<Text>(), ranges = Ranges.new(), fixed_on = Map<Text, Date>()
-  for done, service in file.services {
-    invariant has_ranges_of(ranges, file.services[..done])
-    invariant every kept, holder in ranges.services {
-      services.has(holder) and is_listed(file.services, kept, holder)
-    }
-
-    invariant every name, _ in fixed_on { services.has(name) }
-    invariant every earlier in file.services[..done] {
-      services.has(earlier.name) and fixed_on.get(earlier.name) == earlier.fix_date()
-    }
-
-    name: Text = service.name
-    if services.has(name) {
-      fail InvalidList { message: "two services are named {name}" }
-    }
-
-    services.push(name)
-    if service.fix_date() is some(date) { fixed_on[name] = date }
-
-    for at, range in service.listed_ranges() {
-      invariant has_ranges_of(ranges, file.services[..done])
-      invariant every earlier in service.listed_ranges()[..at] {
-        ranges.services.get(unmapped(earlier)) == name
-      }
-
-      invariant every kept, holder in ranges.services {
-        services.has(holder) and is_listed(file.services, kept, holder)
-      }
-
-      if ranges.put(range, name) is some(other) and other != name {
-        fail InvalidList { message: "{range} is listed for both {other} and {name}" }
-      }
-    }
+  // The first service with a mistake in its name or ranges is the one that's named, so ranges are
+  // only read as far as a repeated name.
+  services = names_before_repeat(file.services)
+  ranges = read_ranges(file.services[..services.size])
+  if file.services.get(services.size) is some(repeated) {
+    fail InvalidList { message: "two services are named {repeated.name}" }
   }
 
   Owner {
@@ -171,8 +143,49 @@ fn Owner.of(file: ListFile) -> Owner {
     services,
     ranges,
     aliases: read_aliases(file.services, domain),
-    fixed_on,
+    fixed_on: fix_dates(file.services),
   }
+}
+
+fn names_before_repeat(services: [Service]) -> List<Text> {
+  claim result.size <= services.size
+  claim result == services[..result.size].map(service => service.name)
+  claim every name in result { result.count_of(name) == 1 }
+
+  var names = List<Text>()
+  for service in services {
+    if names.has(service.name) { break }
+    names.push(service.name)
+  }
+
+  names
+}
+
+fn fix_dates(services: [Service]) -> Map<Text, Date> {
+  var dates = Map<Text, Date>()
+  for service in services {
+    if service.fix_date() is some(date) { dates[service.name] = date }
+  }
+
+  dates
+}
+
+fn read_ranges(services: [Service]) -> Ranges {
+  claim if succeeds { has_ranges_of(result, services) }
+  claim if succeeds {
+    every range, name in result.services { is_listed(services, range, name) }
+  }
+
+  var ranges = Ranges.new()
+  for service in services {
+    for range in service.listed_ranges() {
+      if ranges.put(range, service.name) is some(other) and other != service.name {
+        fail InvalidList { message: "{range} is listed for both {other} and {service.name}" }
+      }
+    }
+  }
+
+  ranges
 }
 
 fn read_aliases(services: [Service], own_domain: Str) -> Map<Alias, Text> {
