@@ -8,6 +8,12 @@ import ./report { Check, Evidence, Row }
 // The ways in which mail can show an alias. An earlier one outranks a later one.
 type Sign = selector | signature | bounce_address
 
+// How well a row shows an alias, and its service's position in the list.
+data Standing { sign: Sign, depth: Size, position: Size }
+
+// The least is the best.
+fn Standing.order(self) -> (Int, Int, Int) { (Int(@sign), -@depth, @position) }
+
 // Returns the service whose listed domain or selector the row shows best.
 pub fn service_by_alias(owner: Owner, row: Row) -> Text? {
   claim (result is none) == every alias, _ in owner.aliases { not is_shown(owner, row, alias) }
@@ -15,18 +21,19 @@ pub fn service_by_alias(owner: Owner, row: Row) -> Text? {
     any alias, holder in owner.aliases { holder == name and is_best(owner, row, alias, name) }
   }
 
-  best = try owner.aliases.filter_map((alias, name) => standing(owner, row, alias, name)).min()
+  standings = owner.aliases.filter_map((alias, name) => standing(owner, row, alias, name))
+  best = try standings.min_by(found => found.order())
   prove every alias, name in owner.aliases {
-    if is_shown(owner, row, alias) { best <= place(owner, row, alias, name) }
+    if is_shown(owner, row, alias) { best.order() <= place(owner, row, alias, name) }
   }
 
   prove any alias, name in owner.aliases {
     is_shown(owner, row, alias)
-      and best == place(owner, row, alias, name)
-      and owner.services[best.2] == name
+      and best.order() == place(owner, row, alias, name)
+      and owner.services[best.position] == name
   }
 
-  owner.services[best.2]
+  owner.services[best.position]
 }
 
 // Only the checks' names and passes have a say in that.
@@ -46,15 +53,14 @@ pub spec fn have_same_results(a: [Check], b: [Check]) -> Bool {
   }
 }
 
-// Returns how well the row shows a service's alias, where less is better. The last part is the
-// service's position in the list.
-fn standing(owner: Owner, row: Row, alias: Alias, name: Text) -> (Int, Int, Int)? {
+// Returns none if the row doesn't show the service's alias at all.
+fn standing(owner: Owner, row: Row, alias: Alias, name: Text) -> Standing? {
   claim (result is not none) == is_shown(owner, row, alias)
-  claim if result is some(found) { found == place(owner, row, alias, name) }
+  claim if result is some(found) { found.order() == place(owner, row, alias, name) }
 
   sign = try best_sign(owner, row, alias)
   position = owner.services.find(name) else panic("an alias is a listed service's")
-  (Int(sign), -depth(alias), position)
+  Standing { sign, depth: depth(alias), position }
 }
 
 // Returns what the owner could list for a service, to claim the row's mail for it.
