@@ -5,21 +5,32 @@ import ./traffic { Batch, Tally }
 // The mail that has one key in common.
 pub data Cluster<K> { key: K, mail: List<Batch>, tally: Tally }
 
-// Sorts by failures, and then by messages. Those that tie stay in the order that they're given.
-pub fn largest_first<K>(take groups: List<(K, List<Batch>)>) -> List<Cluster<K>> {
+// Sorts by failures, and then by messages. Any that tie, where neither key `wins_tie` over the
+// other, stay in the map's order.
+pub fn largest_first<K: Key>(
+  take groups: Map<K, List<Batch>>,
+  wins_tie: fn(K, K) -> Bool,
+) -> List<Cluster<K>> {
   var clusters = List<Cluster<K>>()
-  for (key, mail) in take groups {
+  for (key, mail) in take groups.into_list() {
     tally = Tally.of(mail)
     clusters.push(Cluster { key, mail, tally })
   }
 
-  clusters.sort_by(cluster => (-cluster.tally.failed, -cluster.tally.messages))
+  clusters.sort_with((a, b) => if a.size() == b.size() {
+    wins_tie(a.key, b.key)
+  } else {
+    a.size() > b.size()
+  })
+
   clusters
 }
 
+fn Cluster.size(self) -> (Int, Int) { (@tally.failed, @tally.messages) }
+
 // Groups the mail by a key, and ranks the groups. Those that tie are in the mail's order.
 pub fn clusters_by<K: Key + Copy>(mail: [Batch], key: fn(Batch) -> K) -> List<Cluster<K>> {
-  largest_first(mail.group_by(key).into_list())
+  largest_first(mail.group_by(key), (_, _) => false)
 }
 
 pub fn Cluster.last_seen(self) -> Date {

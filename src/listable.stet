@@ -6,7 +6,7 @@ import ./traffic { Batch, Traffic }
 // Lists the domains and selectors that would claim mail for a service, with the most failures
 // first.
 pub fn write(edit page: Page, traffic: Traffic) {
-  senders = largest_first(by_title(traffic.batches))
+  senders = largest_first(by_title(traffic.batches), (title, other) => title < other)
   if senders.is_empty() { return }
 
   var rows: List<List<Text>> = [["Sender", "Messages", "Failed", "Rate", "Last seen"]]
@@ -19,17 +19,14 @@ pub fn write(edit page: Page, traffic: Traffic) {
   page.note_unlisted(senders.size, "  ")
 }
 
-// The titles are in byte order, which settles ties.
-fn by_title(mail: [Batch]) -> List<(Text, List<Batch>)> {
+fn by_title(mail: [Batch]) -> Map<Text, List<Batch>> {
   var groups = Map<Text, List<Batch>>()
   for batch in mail {
-    alias = batch.listable else continue
-    groups.get_or_insert(alias.title(), []).push(batch)
+    title = batch.listable?.title() else continue
+    groups.get_or_insert(title, []).push(batch)
   }
 
-  var titled = groups.into_list()
-  titled.sort_by(((title, _)) => title[..])
-  titled
+  groups
 }
 
 // A stranger can send a selector of any length, and every row is padded to the longest. This is far
