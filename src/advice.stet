@@ -153,6 +153,7 @@ pub proof fn no_fix_changes_nothing(owner: Owner, mail: [Batch], service: Text) 
 // No file is in doubt, and in the reports that count each service is healthy and verified, and
 // has no untested fix.
 pub spec fn is_safe(owner: Owner, intake: Intake) -> Bool {
+  opaque
   mail = counted_mail(owner, intake.ledger)
   not intake.has_problem() and every name in owner.services {
     is_healthy(judged_mail(owner, mail, name), owner.allowance)
@@ -179,6 +180,7 @@ spec fn is_verified(mail: [Batch], service: Text, today: Int) -> Bool {
 // There are reports for enough days, one from the last seven, one on the domain itself, and mail
 // from a known service in the last seven.
 pub spec fn has_evidence(owner: Owner, intake: Intake) -> Bool {
+  opaque
   days = intake.ledger.entries.values().map(entry => entry.report.days.last)
   days_with_reports(intake).size >= owner.min_days
     and days.any(day => intake.period.until.day_number() - day < 7)

@@ -151,6 +151,7 @@ fn names_before_repeat(services: [Service]) -> List<Text> {
   claim result.size <= services.size
   claim result == services[..result.size].map(service => service.name)
   claim every name in result { result.count_of(name) == 1 }
+  claim have_distinct_names(services[..result.size])
 
   var names = List<Text>()
   for service in services {
@@ -162,8 +163,14 @@ fn names_before_repeat(services: [Service]) -> List<Text> {
 }
 
 fn fix_dates(services: [Service]) -> Map<Text, Date> {
+  proved require have_distinct_names(services)
+  claim every service in services { result.get(service.name) == service.fix_date() }
+
   var dates = Map<Text, Date>()
-  for service in services {
+  for done, service in services {
+    invariant every earlier in services[..done] { dates.get(earlier.name) == earlier.fix_date() }
+    invariant every later in services[done..] { not dates.has(later.name) }
+
     if service.fix_date() is some(date) { dates[service.name] = date }
   }
 
@@ -227,6 +234,12 @@ spec fn are_aliases_of(aliases: Map<Alias, Text>, listed: [Service]) -> Bool {
     and every alias, name in aliases {
       any service in listed { service.name == name and service.aliases().has(alias) }
     }
+}
+
+spec fn have_distinct_names(listed: [Service]) -> Bool {
+  every at, service in listed {
+    every earlier in listed[..at] { earlier.name != service.name }
+  }
 }
 
 spec fn has_ranges_of(ranges: Ranges, listed: [Service]) -> Bool {
